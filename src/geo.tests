@@ -1,0 +1,15 @@
+const square = Area { south: 0.0, west: 0.0, north: 1.0, east: 1.0 }
+
+test "a point on a shared edge is in just one of two neighbors" {
+  neighbor = Area { ..square, west: 1.0, east: 2.0 }
+  on_edge = Point { lat: 0.5, lon: 1.0 }
+  expect neighbor.contains(on_edge) and not square.contains(on_edge)
+  expect not square.overlaps(neighbor) and not neighbor.overlaps(square)
+}
+
+test "areas overlap when one is inside the other or crosses it" {
+  inside = Area { south: 0.2, west: 0.2, north: 0.4, east: 0.4 }
+  across = Area { south: 0.2, west: -1.0, north: 0.4, east: 2.0 }
+  other = each(square, inside, across)
+  expect square.overlaps(other) and other.overlaps(square)
+}

@@ -1,0 +1,26 @@
+// What the scenes share. They run the real server on a simulated network, disk and clock.
+import json
+import server/scenarios { Reply, TestClient, anonymous, as_user }
+import ../main
+
+pub fn with_server(scene: fn()) {
+  scenarios.run(main.main, settings: ["ADMIN_NAME=root", "ADMIN_PASSWORD=root password"], scene)
+}
+
+pub fn sign_up(name: Str) -> TestClient {
+  as_user(name).with_login(anonymous().post("/join", "name={name}&password={name}+password", :form))
+}
+
+pub fn log_in(name: Str) -> TestClient {
+  as_user(name)
+    .with_login(anonymous().post("/login", "name={name}&password={name}+password", :form))
+}
+
+// Adds a zone of one degree on each side, just north of the equator. Its drivers go 10 m a second.
+pub fn add_zone(staff: TestClient, name: Str, west: Int) -> Reply {
+  area = json.object().put("south", 0).put("west", west).put("north", 1).put("east", west + 1)
+  staff.post(
+    "/zones",
+    json.object().put("name", name).put("speed_kmh", 36).object("area", area).finish(),
+  )
+}

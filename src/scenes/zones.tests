@@ -1,0 +1,27 @@
+import server/scenarios { kill, start }
+import ./helpers { add_zone, log_in, sign_up, with_server }
+
+with scenarios
+
+test "zones may touch, but can't overlap or share a name, even after a crash" {
+  with_server(() => {
+    root = log_in("root")
+    expect add_zone(root, "town", 0).int_at("max_pickup_seconds") == 600
+    kill()
+    start([])
+    expect add_zone(root, "port", 1).status() == 201
+    expect add_zone(root, "town", 5).text_at("error") == "taken"
+    expect add_zone(root, "hill", 0).text_at("error") == "overlap"
+  })
+}
+
+test "a zone needs a plain name, a real area and a caller who is staff" {
+  with_server(() => {
+    root = log_in("root")
+    expect add_zone(root, "Old Town", 0).status() == 400
+    expect add_zone(root, "town", 180).status() == 400
+    flat = `{"name":"town","area":{"south":1,"west":0,"north":1,"east":1}}`
+    expect root.post("/zones", flat).status() == 400
+    expect add_zone(sign_up("ann"), "town", 0).status() == 403
+  })
+}
