@@ -9,13 +9,29 @@ import ./zone { PickupLimit, Speed, Zone, ZoneName }
 
 const max_zones = 1_000
 
-pub fn add_routes(edit router: http.Router<Text>) { router.write("POST /zones", create) }
+pub fn add_routes(edit router: http.Router<Text>) {
+  router.read("GET /zones", list)
+  router.write("POST /zones", create)
+}
 
 data ZoneBody is Json {
   name: ZoneName,
   area: Area,
   speed_kmh: Speed = 25,
   max_pickup_seconds: PickupLimit = 600,
+}
+
+data ZoneList is Json { zones: List<ZoneBody> }
+
+fn list(_: Staff<Text>, request: Request) -> ZoneList {
+  database.read(request, state => {
+    zones = state.zones.all().to_list().map(((name, zone)) => {
+      Zone { area, speed_kmh, max_pickup_seconds } = zone
+      ZoneBody { name, area, speed_kmh, max_pickup_seconds }
+    })
+
+    ZoneList { zones }
+  })
 }
 
 fn create(caller: Staff<Text>, request: Request, body: ZoneBody) -> Response {

@@ -16,6 +16,16 @@ pub fn log_in(name: Str) -> TestClient {
     .with_login(anonymous().post("/login", "name={name}&password={name}+password", :form))
 }
 
+pub fn set_role(admin: TestClient, name: Str, role: Str) -> Reply {
+  admin.put("/members/{name}/role", json.object().put("role", role).finish())
+}
+
+pub fn sign_up_as(role: Str, name: Str) -> TestClient {
+  client = sign_up(name)
+  expect set_role(log_in("root"), name, role).status() == 200
+  client
+}
+
 // Adds a zone of one degree on each side, just north of the equator. Its drivers go 10 m a second.
 pub fn add_zone(staff: TestClient, name: Str, west: Int) -> Reply {
   area = json.object().put("south", 0).put("west", west).put("north", 1).put("east", west + 1)
