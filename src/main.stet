@@ -11,11 +11,13 @@ import server/saved_state
 import ./access { Role }
 import ./accounts
 import ./state { database }
+import ./trials
 import ./zones
 
 fn add_routes(edit router: http.Router<Text>) {
   accounts.add_routes(edit router)
   zones.add_routes(edit router)
+  trials.add_routes(edit router)
   router.health("/healthz", () => true)
 }
 

@@ -21,3 +21,25 @@ test "a zone is never redrawn" {
   expect is_allowed(before, state => state.zones.remove("town"))
   expect not is_allowed(before, state => state.zones.put("town", Zone { ..town, speed_kmh: 9 }))
 }
+
+test "a trial can be stopped, but its plan never changes" {
+  trial = Trial {
+    zones: ["town"],
+    starts_at: Moment.epoch(),
+    blocks: 2,
+    block_minutes: 10,
+    settling_minutes: 2,
+    batch_seconds: 10,
+    seed: 7,
+  }
+
+  var before = State {}
+  before.trials.put("t", trial)
+  expect is_allowed(before, state => state.trials.put("t", Trial {
+    ..trial,
+    stopped_at: Moment.epoch(),
+  }))
+
+  expect not is_allowed(before, state => state.trials.put("t", Trial { ..trial, seed: 8 }))
+  expect not is_allowed(before, state => state.trials.remove("t"))
+}

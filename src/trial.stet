@@ -34,11 +34,16 @@ pub data Trial {
   settling_minutes: SettlingMinutes,
   batch_seconds: BatchSeconds,
   seed: Int,
+  stopped_at: Moment? = none,
 } where settling_minutes < block_minutes
 
 pub fn Trial.block_start(self, block: Int) -> Moment { @starts_at + 1m * (@block_minutes * block) }
 
-pub fn Trial.ends_at(self) -> Moment { @block_start(@blocks) }
+// A trial that was stopped before it began ends as it starts, and so has no time at all.
+pub fn Trial.ends_at(self) -> Moment {
+  planned = @block_start(@blocks)
+  if @stopped_at is some(stopped) { max(@starts_at, min(planned, stopped)) } else { planned }
+}
 
 // The policy with which each of `zone_count` zones begins a pair of blocks. Schedules aren't saved,
 // so a change to these draws would change the trials that are under way.

@@ -64,3 +64,10 @@ test "trials clash only if they share both a zone and some time" {
   expect not trial.clashes_with(Trial { ..trial, starts_at: start + 6h })
   expect not trial.clashes_with(Trial { ..trial, zones: ["elsewhere"] })
 }
+
+test "a stopped trial has no blocks from then on" {
+  stopped = Trial { ..trial_of(1, 7), stopped_at: start + 45m }
+  expect stopped.block_at(start + 44m) == 1 and stopped.block_at(start + 45m) is none
+  never_begun = Trial { ..trial_of(1, 7), starts_at: start + 1h, stopped_at: start }
+  expect not never_begun.clashes_with(trial_of(1, 7))
+}

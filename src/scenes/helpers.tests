@@ -34,3 +34,14 @@ pub fn add_zone(staff: TestClient, name: Str, west: Int) -> Reply {
     json.object().put("name", name).put("speed_kmh", 36).object("area", area).finish(),
   )
 }
+
+// Starts a trial of four 10-minute blocks now, with 2 settling minutes and 10-second batches.
+pub fn add_trial(staff: TestClient, zone: Str, seed: Int) -> Reply {
+  plan = json.object()
+    .put("zones", [zone])
+    .put("seed", seed)
+    .put("blocks", 4)
+    .put("block_minutes", 10)
+    .put("settling_minutes", 2)
+  staff.post("/trials", plan.finish())
+}
