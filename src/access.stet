@@ -1,6 +1,9 @@
 // Who may do what.
 import error
-import server/http { Staff }
+import server/http { SignedIn, Staff }
+import server/verbs { NoDatabase }
+import ./ride { Ride }
+import ./state { State }
 
 // The position of a role in this list is the number that's saved with a member, so add only at the
 // end. Economists and admins are the staff.
@@ -8,4 +11,24 @@ pub type Role = rider | driver | economist | admin
 
 pub fn require_admin(caller: Staff<Text>) {
   if caller.role != Int(Role.admin) { fail error.forbidden("Only an admin may do that.") }
+}
+
+// The role has to match exactly. Staff can see the policies, so they can't ride.
+pub check Rider { pub readonly caller: SignedIn<Text> }
+
+pub Rider is verbs.Caller<Text> {
+  checks = ["rider"]
+  fn admit(take by: SignedIn<Text>, _given: (), edit _tx: NoDatabase) -> Rider {
+    if by.role != Int(Role.rider) { fail error.forbidden("Only a rider may do that.") }
+    Rider { caller: by }
+  }
+}
+
+// Someone else's ride gets 404, as if it didn't exist.
+pub fn own_ride(state: State, rider: Str, id: Str) -> Ride {
+  claim if succeeds { result.arrival.rider == rider }
+
+  ride = error.found(state.rides.get(id))
+  if ride.arrival.rider != rider { fail error.not_found() }
+  ride
 }

@@ -10,6 +10,8 @@ import server/members
 import server/saved_state
 import ./access { Role }
 import ./accounts
+import ./dispatch
+import ./rides
 import ./state { database }
 import ./trials
 import ./zones
@@ -18,6 +20,8 @@ fn add_routes(edit router: http.Router<Text>) {
   accounts.add_routes(edit router)
   zones.add_routes(edit router)
   trials.add_routes(edit router)
+  rides.add_routes(edit router)
+  dispatch.add_jobs(edit router)
   router.health("/healthz", () => true)
 }
 

@@ -2,17 +2,61 @@
 // synced to a log on disk before its response is sent.
 import server/saved_state { Tx }
 import server/store
+import ./geo { Point }
+import ./ride { Enrollment, Ride }
 import ./trial { Trial }
 import ./zone { Zone }
 
 pub type State {
   pub zones: store.Table<Text, Zone> = store.Table(),
-  pub trials: store.Table<Text, Trial> = store.Table(),
+  pub trials: store.Table<Text, Trial, store.InMemory, TrialIndexes> = store.Table(),
+  // Ids sort in order of arrival.
+  pub rides: store.Table<Text, Ride, store.InMemory, RideIndexes> = store.Table(),
 }
 
 pub State is store.Tables
 
 pub const database = saved_state.Database<State>.new()
+
+pub data TrialIndexes { ends_in_zone: store.Index<(Text, Moment)> }
+
+pub TrialIndexes is store.Indexes<Text, Trial> {
+  fn add_keys(edit self, _id: Text, trial: Trial) {
+    if trial.ends_at() == trial.starts_at { return }
+    for zone in trial.zones { @ends_in_zone.add((zone, trial.ends_at())) }
+  }
+}
+
+pub data RideIndexes {
+  rider: store.Index<Text>,
+  open_for: store.Index<Text>,
+  unaccepted_in: store.Index<Text>,
+  due: store.Due,
+}
+
+pub RideIndexes is store.Indexes<Text, Ride> {
+  fn add_keys(edit self, _id: Text, ride: Ride) {
+    @rider.add(ride.arrival.rider)
+    @due.add(ride.due_at())
+    if ride.is_open() { @open_for.add_unique(ride.arrival.rider) }
+    if ride.status is :waiting { @unaccepted_in.add(ride.arrival.zone) }
+  }
+}
+
+pub fn State.zone_at(self, point: Point) -> Text? {
+  for row in @zones.all() {
+    if row.value().area.contains(point) { return row.key() }
+  }
+
+  none
+}
+
+// A zone's trials don't overlap, so only the next one to end can be running.
+pub fn State.enrollment(self, zone: Str, time: Moment) -> Enrollment? {
+  unfinished = @trials.all_by(it => it.ends_in_zone).under(zone).after((zone, time))
+  [(id, trial)] = unfinished.limit(1).to_list() else return none
+  ride.enroll(id, trial, zone, time)
+}
 
 pub State is saved_state.Stored {
   keeps_members = true
@@ -21,7 +65,7 @@ pub State is saved_state.Stored {
   // saved.
   fn rules(before: State, after: State, edit tx: Tx) {
     // A new table won't compile until it's listed here.
-    State { zones, trials } = after
+    State { zones, trials, rides } = after
 
     zones_are_fixed = zones.all_changes(before.zones, (_, was, now) => was is none or now is none)
     tx.guard_rule("a zone is never redrawn", zones_are_fixed)
@@ -34,5 +78,18 @@ pub State is saved_state.Stored {
     })
 
     tx.guard_rule("a trial can be stopped, but its plan never changes", plans_are_fixed)
+
+    arrivals_are_fixed = rides.all_changes(before.rides, (_, was, now) => {
+      was is none or now is none or now?.arrival == was?.arrival
+    })
+
+    tx.guard_rule("a request keeps the policy under which it arrived", arrivals_are_fixed)
+
+    endings_are_final = rides.all_changes(before.rides, (_, was, now) => match was {
+      none => true
+      some(earlier) => earlier.is_open() == (now is not none)
+    })
+
+    tx.guard_rule("a ride has to end before it's deleted, and then can't change", endings_are_final)
   }
 }

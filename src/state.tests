@@ -1,11 +1,22 @@
 // These tests break each rule in `State.rules` on purpose. The routes never do, so nothing else
 // would notice if a rule were weakened or removed.
 import ./geo { Area }
+import ./ride { Arrival }
 
 const town = Zone {
   area: Area { south: 0.0, west: 0.0, north: 1.0, east: 1.0 },
   speed_kmh: 25,
   max_pickup_seconds: 600,
+}
+
+const short_trial = Trial {
+  zones: ["town"],
+  starts_at: Moment.epoch(),
+  blocks: 2,
+  block_minutes: 10,
+  settling_minutes: 2,
+  batch_seconds: 10,
+  seed: 7,
 }
 
 fn is_allowed(before: State, make_edit: fn(edit State)) -> Bool {
@@ -23,23 +34,66 @@ test "a zone is never redrawn" {
 }
 
 test "a trial can be stopped, but its plan never changes" {
-  trial = Trial {
-    zones: ["town"],
-    starts_at: Moment.epoch(),
-    blocks: 2,
-    block_minutes: 10,
-    settling_minutes: 2,
-    batch_seconds: 10,
-    seed: 7,
-  }
-
   var before = State {}
-  before.trials.put("t", trial)
+  before.trials.put("t", short_trial)
   expect is_allowed(before, state => state.trials.put("t", Trial {
-    ..trial,
+    ..short_trial,
     stopped_at: Moment.epoch(),
   }))
 
-  expect not is_allowed(before, state => state.trials.put("t", Trial { ..trial, seed: 8 }))
+  expect not is_allowed(before, state => state.trials.put("t", Trial { ..short_trial, seed: 8 }))
   expect not is_allowed(before, state => state.trials.remove("t"))
+}
+
+const batched = Enrollment {
+  trial: "t",
+  block: 0,
+  policy: :batched,
+  batch_seconds: 10,
+  is_settling: false,
+}
+
+fn ride_for(rider: Str) -> Ride {
+  pickup = Point { lat: 0.5, lon: 0.5 }
+  Ride(Arrival { rider, zone: "town", pickup, at: Moment.epoch(), enrollment: batched })
+}
+
+fn state_with(ride: Ride) -> State {
+  var state = State {}
+  state.rides.put("r", ride)
+  state
+}
+
+test "a request keeps the policy under which it arrived" {
+  waiting = ride_for("ann")
+  arrival = Arrival { ..waiting.arrival, enrollment: Enrollment { ..batched, policy: :nearest } }
+  expect not is_allowed(state_with(waiting), state => state.rides.put("r", Ride {
+    ..waiting,
+    arrival,
+  }))
+}
+
+test "a ride has to end before it's deleted, and then can't change" {
+  waiting = ride_for("ann")
+  canceled = waiting.with_status(:canceled, Moment.epoch())
+  expect is_allowed(state_with(waiting), state => state.rides.put("r", canceled))
+  expect is_allowed(state_with(canceled), state => state.rides.remove("r"))
+  expect not is_allowed(state_with(waiting), state => state.rides.remove("r"))
+  expect not is_allowed(state_with(canceled), state => state.rides.put("r", waiting))
+}
+
+test "a request joins the trial that's running in its zone, if there is one" {
+  start = Moment.epoch()
+  var state = State {}
+  state.trials.put("first", short_trial)
+  state.trials.put("second", Trial { ..short_trial, starts_at: start + 20m })
+  state.trials.put("called off", Trial { ..short_trial, starts_at: start + 5m, stopped_at: start })
+  state.trials.put("later", Trial { ..short_trial, starts_at: start + 1h })
+
+  expect state.enrollment("town", start)
+    == Enrollment { ..batched, trial: "first", is_settling: true }
+  expect state.enrollment("town", start + 2m) == Enrollment { ..batched, trial: "first" }
+  expect state.enrollment("town", start + 20m - 1ms)?.policy == :nearest
+  expect state.enrollment("town", start + 20m)?.trial == "second"
+  expect state.enrollment("town", start + 40m) is none and state.enrollment("port", start) is none
 }

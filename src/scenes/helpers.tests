@@ -45,3 +45,23 @@ pub fn add_trial(staff: TestClient, zone: Str, seed: Int) -> Reply {
     .put("settling_minutes", 2)
   staff.post("/trials", plan.finish())
 }
+
+// Adds the zone "town", and returns the admin.
+pub fn set_up_town() -> TestClient {
+  root = log_in("root")
+  expect add_zone(root, "town", 0).status() == 201
+  root
+}
+
+// A point in town, on a road that runs north. It takes a driver this many seconds to get there from
+// the road's start.
+pub fn point_at(seconds: Int) -> Text {
+  json.object().put("lat", 0.1 + F64(seconds) * 10.0 / 111_195.0).put("lon", 0.5).finish()
+}
+
+pub fn request_ride(rider: TestClient, at: Int) -> Reply {
+  rider.post("/rides", "\{\"pickup\":{point_at(at)}\}")
+}
+
+// The status of the rider's latest ride.
+pub fn status_of(rider: TestClient) -> Text { rider.get("/rides").text_at("rides.0.status") }

@@ -1,0 +1,74 @@
+// One rider's request, from its arrival to its end.
+import ./geo { Point }
+import ./trial { BatchSeconds, Block, Policy, Trial }
+
+// How long a request looks for a driver before it ends as unserved.
+pub const search_time = 10m
+
+// How long a ride is kept once it has ended.
+pub const retention = 24h * 30
+
+// Where in a trial a request arrived.
+pub data Enrollment {
+  trial: Text,
+  block: Block,
+  policy: Policy,
+  batch_seconds: BatchSeconds,
+  is_settling: Bool,
+}
+
+// Returns none if the trial doesn't cover that zone at that time.
+pub fn enroll(trial_id: Str, trial: Trial, zone_name: Str, time: Moment) -> Enrollment? {
+  claim (result is not none)
+    == (trial.zones.has(zone_name) and trial.starts_at <= time < trial.ends_at())
+  claim if result is some(found) and trial.zones.find(zone_name) is some(zone) {
+    trial.block_start(found.block) <= time < trial.block_start(found.block + 1)
+      and found.policy == trial.policy(zone, found.block)
+      and found.is_settling == (time < trial.settled_at(zone, found.block))
+  }
+
+  zone = try trial.zones.find(zone_name)
+  block = try trial.block_at(time)
+  Enrollment {
+    trial: trial_id,
+    block,
+    policy: trial.policy(zone, block),
+    batch_seconds: trial.batch_seconds,
+    is_settling: time < trial.settled_at(zone, block),
+  }
+}
+
+// All that's decided when a request arrives. None of it changes afterward.
+pub data Arrival { rider: Text, zone: Text, pickup: Point, at: Moment, enrollment: Enrollment? }
+
+pub type Status = waiting | canceled | unserved
+
+pub data Ride {
+  arrival: Arrival,
+  status: Status,
+  since: Moment,  // when it took that status
+  search_ends_at: Moment,
+}
+
+pub fn Ride.new(take arrival: Arrival) -> Ride {
+  Ride { status: :waiting, since: arrival.at, search_ends_at: arrival.at + search_time, arrival }
+}
+
+pub fn Ride.is_open(self) -> Bool {
+  match @status {
+    :waiting => true
+    :canceled | :unserved => false
+  }
+}
+
+// When its status runs out. For a ride that has ended, that's when it's deleted.
+pub fn Ride.due_at(self) -> Moment {
+  match @status {
+    :waiting => @search_ends_at
+    :canceled | :unserved => @since + retention
+  }
+}
+
+pub fn Ride.with_status(self, take status: Status, now: Moment) -> Ride {
+  Ride { ..self, status, since: now }
+}
