@@ -1,5 +1,6 @@
 // The two ways to match riders with drivers. Both work on pickup times alone, and name riders and
 // drivers by their positions.
+part optimality
 
 pub const max_seconds = 3_600
 pub const max_riders = 1_000
@@ -39,10 +40,27 @@ fn gain(seconds: Seconds) -> Int { reward - Int(seconds) }
 // difference, a later rider doesn't take the place of an earlier one.
 pub fn best_batch(times: [Row], driver_count: Size) -> List<Pair> {
   require times.size <= max_riders, times.all(row => row.size == driver_count)
+  claim is_matching(times, result)
+  claim every other: List<Pair> {
+    if is_matching(times, other) { is_no_worse(result, other) }
+  }
 
   var market = Market(times.size, driver_count)
   for rider in 0..times.size { market.add_rider(times, rider) }
-  market.pairs(times)
+  pairs = market.pairs(times)
+  if not is_certified(times, pairs, market.rider_prices, market.driver_prices) {
+    panic("a batch's prices show that it's the best")
+  }
+
+  prove every other: List<Pair> {
+    if is_matching(times, other) { is_no_worse(pairs, other) }
+  } by {
+    if is_matching(times, other) {
+      certified_is_best(times, pairs, other, market.rider_prices, market.driver_prices)
+    }
+  }
+
+  pairs
 }
 
 // The state of the Hungarian algorithm. Each rider and driver has a price that's at least 0, and is

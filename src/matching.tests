@@ -75,3 +75,16 @@ test "a large batch is as good as the graph library's assignment" {
 
   expect score(best_batch(times, drivers)) == (served.size, served.sum())
 }
+
+test "the check refuses a batch that's slower, smaller or impossible" {
+  times: List<Row> = [[10, 20], [15, 300]]
+  (rider_prices, driver_prices) = ([reward - 20, reward - 25], [10, 0])
+  (first, second) =
+    (Pair { rider: 0, driver: 1, seconds: 20 }, Pair { rider: 1, driver: 0, seconds: 15 })
+  expect is_certified(times, [first, second], rider_prices, driver_prices)
+
+  greedy = [Pair { rider: 0, driver: 0, seconds: 10 }, Pair { rider: 1, driver: 1, seconds: 300 }]
+  expect not is_certified(times, greedy, rider_prices, driver_prices)
+  expect not is_certified(times, [first], rider_prices, driver_prices)
+  expect not is_certified(times, [first, Pair { ..second, driver: 1 }], rider_prices, driver_prices)
+}
