@@ -21,3 +21,19 @@ pub fn Area.overlaps(self, other: Area) -> Bool {
 
   @south < other.north and other.south < @north and @west < other.east and other.west < @east
 }
+
+const meters_per_degree = 111_195.0
+
+// Measures straight lines from one point. It takes the map as flat there, which across a city is
+// off by far less than the streets are.
+pub type Ruler { origin: Point, longitude_scale: F64 }
+
+pub fn Ruler.new(origin: Point) -> Ruler {
+  Ruler { origin, longitude_scale: origin.lat.to_radians().cos() }
+}
+
+pub fn Ruler.meters_to(self, point: Point) -> F64 {
+  north = point.lat - @origin.lat
+  east = (point.lon - @origin.lon) * @longitude_scale
+  (north * north + east * east).sqrt() * meters_per_degree
+}

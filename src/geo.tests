@@ -13,3 +13,8 @@ test "areas overlap when one is inside the other or crosses it" {
   other = each(square, inside, across)
   expect square.overlaps(other) and other.overlaps(square)
 }
+
+test "a distance across London is within ten meters of the great circle's 6,463" {
+  ruler = Ruler(Point { lat: 51.5, lon: -0.15 })
+  expect (ruler.meters_to(Point { lat: 51.53, lon: -0.07 }) - 6_463.0).abs() < 10.0
+}

@@ -48,11 +48,15 @@ pub data Ride {
   status: Status,
   since: Moment,  // when it took that status
   search_ends_at: Moment,
+  passed_by: Set<Text> = Set(),  // the drivers who are not to be asked again
 }
 
 pub fn Ride.new(take arrival: Arrival) -> Ride {
   Ride { status: :waiting, since: arrival.at, search_ends_at: arrival.at + search_time, arrival }
 }
+
+// Outside a trial, a zone uses the nearest driver.
+pub fn Ride.policy(self) -> Policy { @arrival.enrollment?.policy else :nearest }
 
 pub fn Ride.is_open(self) -> Bool {
   match @status {
@@ -69,6 +73,6 @@ pub fn Ride.due_at(self) -> Moment {
   }
 }
 
-pub fn Ride.with_status(self, take status: Status, now: Moment) -> Ride {
+pub fn Ride.with_status(take self, take status: Status, now: Moment) -> Ride {
   Ride { ..self, status, since: now }
 }

@@ -5,12 +5,13 @@ import server/http { Created, Reply, Request, Response }
 import server/verbs { Verbs }
 import ./access { Rider }
 import ./geo { Point }
+import ./matching
 import ./paging { Paging }
 import ./ride { Arrival, Ride }
 import ./state { database, State }
 import ./views { RiderView }
 
-const max_open_per_zone = 1_000
+const max_open_per_zone = matching.max_riders
 const max_kept_per_rider = 1_000
 
 pub fn add_routes(edit router: http.Router<Text>) {
