@@ -13,7 +13,7 @@ pub fn require_admin(caller: Staff<Text>) {
   if caller.role != Int(Role.admin) { fail error.forbidden("Only an admin may do that.") }
 }
 
-// The role has to match exactly. Staff can see the policies, so they can't ride.
+// The role has to match exactly. Staff can see the policies, so they can't ride or drive.
 pub check Rider { pub readonly caller: SignedIn<Text> }
 
 pub Rider is verbs.Caller<Text> {
@@ -21,6 +21,16 @@ pub Rider is verbs.Caller<Text> {
   fn admit(take by: SignedIn<Text>, _given: (), edit _tx: NoDatabase) -> Rider {
     if by.role != Int(Role.rider) { fail error.forbidden("Only a rider may do that.") }
     Rider { caller: by }
+  }
+}
+
+pub check Driver { pub readonly caller: SignedIn<Text> }
+
+pub Driver is verbs.Caller<Text> {
+  checks = ["driver"]
+  fn admit(take by: SignedIn<Text>, _given: (), edit _tx: NoDatabase) -> Driver {
+    if by.role != Int(Role.driver) { fail error.forbidden("Only a driver may do that.") }
+    Driver { caller: by }
   }
 }
 

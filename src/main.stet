@@ -11,6 +11,7 @@ import server/saved_state
 import ./access { Role }
 import ./accounts
 import ./dispatch
+import ./drivers
 import ./rides
 import ./state { database }
 import ./trials
@@ -21,6 +22,7 @@ fn add_routes(edit router: http.Router<Text>) {
   zones.add_routes(edit router)
   trials.add_routes(edit router)
   rides.add_routes(edit router)
+  drivers.add_routes(edit router)
   dispatch.add_jobs(edit router)
   router.health("/healthz", () => true)
 }

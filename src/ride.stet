@@ -1,9 +1,13 @@
 // One rider's request, from its arrival to its end.
 import ./geo { Point }
+import ./matching { Seconds }
 import ./trial { BatchSeconds, Block, Policy, Trial }
 
 // How long a request looks for a driver before it ends as unserved.
 pub const search_time = 10m
+
+// How long a driver has to answer an offer.
+pub const answer_time = 15s
 
 // How long a ride is kept once it has ended.
 pub const retention = 24h * 30
@@ -41,7 +45,9 @@ pub fn enroll(trial_id: Str, trial: Trial, zone_name: Str, time: Moment) -> Enro
 // All that's decided when a request arrives. None of it changes afterward.
 pub data Arrival { rider: Text, zone: Text, pickup: Point, at: Moment, enrollment: Enrollment? }
 
-pub type Status = waiting | canceled | unserved
+pub data Offer { id: Text, driver: Text, pickup_seconds: Seconds }
+
+pub type Status = waiting | offered(Offer) | canceled | unserved
 
 pub data Ride {
   arrival: Arrival,
@@ -60,8 +66,16 @@ pub fn Ride.policy(self) -> Policy { @arrival.enrollment?.policy else :nearest }
 
 pub fn Ride.is_open(self) -> Bool {
   match @status {
-    :waiting => true
+    :waiting | :offered(_) => true
     :canceled | :unserved => false
+  }
+}
+
+// The offer that a driver holds for this ride.
+pub fn Ride.offer(self) -> Offer? {
+  match @status {
+    :offered(offer) => offer
+    :waiting | :canceled | :unserved => none
   }
 }
 
@@ -69,10 +83,18 @@ pub fn Ride.is_open(self) -> Bool {
 pub fn Ride.due_at(self) -> Moment {
   match @status {
     :waiting => @search_ends_at
+    :offered(_) => @since + answer_time
     :canceled | :unserved => @since + retention
   }
 }
 
 pub fn Ride.with_status(take self, take status: Status, now: Moment) -> Ride {
   Ride { ..self, status, since: now }
+}
+
+// Puts a ride back in line, at its old place, for a driver other than the one who has it.
+pub fn Ride.released(take self, now: Moment) -> Ride {
+  offer = @offer() else panic("only a ride that a driver holds is released")
+  @passed_by.add(offer.driver)
+  @with_status(:waiting, now)
 }

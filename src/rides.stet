@@ -11,6 +11,7 @@ import ./ride { Arrival, Ride }
 import ./state { database, State }
 import ./views { RiderView }
 
+// Any of them may go back to waiting, and a batch has to have room for them all.
 const max_open_per_zone = matching.max_riders
 const max_kept_per_rider = 1_000
 
@@ -31,7 +32,7 @@ fn create(rider: Rider, request: Request, new: NewRide) -> Response {
     enrollment = state.enrollment(zone, tx.now)
     ride = Ride(Arrival { rider: tx.user_id, zone, pickup: new.pickup, at: tx.now, enrollment })
     id = tx.new_id()
-    state.rides.insert(id, ride)
+    state.save_ride(id, ride, tx.now)
     Created(views.for_rider(id, ride)).respond()
   })
 }
@@ -45,8 +46,8 @@ fn check_room(state: State, rider: Str, zone: Str) {
     fail error.new(429, "You've made too many requests this month.", code: "too_many")
   }
 
-  if state.rides.count_by(it => it.unaccepted_in, zone) >= max_open_per_zone {
-    fail error.new(429, "Too many riders are waiting in this zone.", code: "zone_full")
+  if state.rides.count_by(it => it.open_in, zone) >= max_open_per_zone {
+    fail error.new(429, "This zone has too many rides under way.", code: "zone_full")
   }
 }
 
@@ -69,7 +70,7 @@ fn cancel(rider: Rider, request: Request, id: Str) -> Response {
     var ride = access.own_ride(state, tx.user_id, id)
     if ride.is_open() {
       ride = ride.with_status(:canceled, tx.now)
-      state.rides.put(id, ride)
+      state.save_ride(id, ride, tx.now)
     } else if ride.status is not :canceled {
       fail error.conflict("That ride has already ended.", code: "ended")
     }

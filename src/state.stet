@@ -11,7 +11,10 @@ pub type State {
   pub zones: store.Table<Text, Zone> = store.Table(),
   pub trials: store.Table<Text, Trial, store.InMemory, TrialIndexes> = store.Table(),
   // Ids sort in order of arrival.
-  pub rides: store.Table<Text, Ride, store.InMemory, RideIndexes> = store.Table(),
+  pub readonly rides: store.Table<Text, Ride, store.InMemory, RideIndexes> = store.Table(),
+  pub shifts: store.Table<Text, Shift, store.InMemory, ShiftIndexes> = store.Table(),  // by driver
+  // by zone
+  pub rounds: store.Table<Text, NextRound, store.InMemory, RoundIndexes> = store.Table(),
 }
 
 pub State is store.Tables
@@ -30,7 +33,9 @@ pub TrialIndexes is store.Indexes<Text, Trial> {
 pub data RideIndexes {
   rider: store.Index<Text>,
   open_for: store.Index<Text>,
-  unaccepted_in: store.Index<Text>,
+  open_in: store.Index<Text>,
+  waiting_in: store.Index<Text>,
+  held_by: store.Index<Text>,
   due: store.Due,
 }
 
@@ -38,9 +43,50 @@ pub RideIndexes is store.Indexes<Text, Ride> {
   fn add_keys(edit self, _id: Text, ride: Ride) {
     @rider.add(ride.arrival.rider)
     @due.add(ride.due_at())
-    if ride.is_open() { @open_for.add_unique(ride.arrival.rider) }
-    if ride.status is :waiting { @unaccepted_in.add(ride.arrival.zone) }
+    if ride.status is :waiting { @waiting_in.add(ride.arrival.zone) }
+    if ride.is_open() {
+      @open_for.add_unique(ride.arrival.rider)
+      @open_in.add(ride.arrival.zone)
+    }
+
+    // The store refuses any change that would leave a driver with two offers.
+    if ride.offer() is some(offer) { @held_by.add_unique(offer.driver) }
   }
+}
+
+// A driver who has polled lately, and so can be sent offers.
+pub data Shift { zone: Text, position: Point, ends_at: Moment }
+pub data ShiftIndexes { zone: store.Index<Text>, due: store.Due }
+
+pub ShiftIndexes is store.Indexes<Text, Shift> {
+  fn add_keys(edit self, _driver: Text, shift: Shift) {
+    @zone.add(shift.zone)
+    @due.add(shift.ends_at)
+  }
+}
+
+// When a zone's waiting riders are next looked at.
+pub data NextRound { at: Moment, batch_closes_at: Moment? }
+pub data RoundIndexes { due: store.Due }
+
+pub RoundIndexes is store.Indexes<Text, NextRound> {
+  fn add_keys(edit self, _zone: Text, round: NextRound) { @due.add(round.at) }
+}
+
+// Every ride is saved through this, so that one that's waiting always has a round coming.
+pub fn State.save_ride(edit self, id: Str, take ride: Ride, now: Moment) {
+  if ride.status is :waiting {
+    batch_closes_at = @rounds.get(ride.arrival.zone)?.batch_closes_at
+    @rounds.put(ride.arrival.zone, NextRound { at: now, batch_closes_at })
+  }
+
+  @rides.put(id, ride)
+}
+
+pub fn State.delete_ride(edit self, id: Str) { @rides.remove(id) }
+
+pub fn State.ride_held_by(self, driver: Str) -> (Text, Ride)? {
+  @rides.find(it => it.held_by, driver)
 }
 
 pub fn State.zone_at(self, point: Point) -> Text? {
@@ -65,7 +111,7 @@ pub State is saved_state.Stored {
   // saved.
   fn rules(before: State, after: State, edit tx: Tx) {
     // A new table won't compile until it's listed here.
-    State { zones, trials, rides } = after
+    State { zones, trials, rides, shifts: _, rounds: _ } = after
 
     zones_are_fixed = zones.all_changes(before.zones, (_, was, now) => was is none or now is none)
     tx.guard_rule("a zone is never redrawn", zones_are_fixed)

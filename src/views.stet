@@ -1,7 +1,7 @@
-// All that a rider is told about a ride. Nothing here may depend on its policy.
+// All that a rider or a driver is told about a ride. Nothing here may depend on its policy.
 import json { Json }
 import ./geo { Point }
-import ./ride { Arrival, Enrollment, Ride }
+import ./ride { Arrival, Enrollment, Offer, Ride }
 
 pub type RiderStatus = waiting | canceled | unserved
 
@@ -9,7 +9,8 @@ pub data RiderView is Json { id: Text, status: RiderStatus, pickup: Point, reque
 
 pub fn for_rider(id: Str, ride: Ride) -> RiderView {
   status: RiderStatus = match ride.status {
-    :waiting => :waiting
+    // The wait for a first offer would give the policy away.
+    :waiting | :offered(_) => :waiting
     :canceled => :canceled
     :unserved => :unserved
   }
@@ -17,7 +18,30 @@ pub fn for_rider(id: Str, ride: Ride) -> RiderView {
   RiderView { id, status, pickup: ride.arrival.pickup, requested_at: ride.arrival.at }
 }
 
+pub type OfferStatus = offered
+
+// This leaves out the ride's id and its time of arrival, which would show how long it was held.
+pub data DriverView is Json {
+  id: Text,
+  status: OfferStatus,
+  pickup: Point,
+  pickup_seconds: Int,
+  expires_at: Moment,
+}
+
+pub fn for_driver(ride: Ride) -> DriverView? {
+  Offer { id, pickup_seconds, .. } = try ride.offer()
+  DriverView {
+    id,
+    status: :offered,
+    pickup: ride.arrival.pickup,
+    pickup_seconds,
+    expires_at: ride.due_at(),
+  }
+}
+
 pub proof fn views_ignore_the_policy(id: Str, ride: Ride, enrollment: Enrollment?) {
   spec twin = Ride { ..ride, arrival: Arrival { ..ride.arrival, enrollment } }
   claim identical(for_rider(id, ride), for_rider(id, twin))
+  claim identical(for_driver(ride), for_driver(twin))
 }

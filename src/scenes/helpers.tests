@@ -65,3 +65,11 @@ pub fn request_ride(rider: TestClient, at: Int) -> Reply {
 
 // The status of the rider's latest ride.
 pub fn status_of(rider: TestClient) -> Text { rider.get("/rides").text_at("rides.0.status") }
+
+pub fn poll(driver: TestClient, at: Int) -> Reply { driver.post("/driver/poll", point_at(at)) }
+
+// Polls, and returns the pickup seconds of the driver's offer.
+pub fn offer_to(driver: TestClient, at: Int) -> Int? {
+  reply = poll(driver, at)
+  if reply.json_at("offer") == "null" { none } else { reply.int_at("offer.pickup_seconds") }
+}

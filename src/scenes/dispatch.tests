@@ -1,0 +1,101 @@
+import server/scenarios { TestClient, kill, move_clock, start, wait }
+import ./helpers {
+  add_trial, add_zone, offer_to, request_ride, set_up_town, sign_up, sign_up_as, with_server,
+}
+
+with scenarios
+
+// The blocks of these seeds are nearest, batched, batched, nearest, and the reverse.
+const nearest_first = 2
+const batched_first = 0
+
+fn driver_at(name: Str, place: Int) -> TestClient {
+  driver = sign_up_as("driver", name)
+  expect offer_to(driver, place) is none
+  driver
+}
+
+test "a nearest-driver request is offered at once, in a trial or outside one" {
+  in_trial = each(true, false)
+  with_server(() => {
+    root = set_up_town()
+    if in_trial { _ = add_trial(root, "town", nearest_first) }
+    (dan, di) = (driver_at("dan", 0), driver_at("di", 50))
+    _ = (request_ride(sign_up("ann"), 40), request_ride(sign_up("bo"), 60))
+    wait(50ms)
+    expect offer_to(dan, 0) == 60 and offer_to(di, 50) == 10
+  })
+}
+
+test "batched requests wait for their batch, even through a crash, and get shorter pickups" {
+  with_server(() => {
+    _ = add_trial(set_up_town(), "town", batched_first)
+    (dan, di) = (driver_at("dan", 0), driver_at("di", 50))
+    _ = request_ride(sign_up("ann"), 40)
+    wait(5s)
+    _ = request_ride(sign_up("bo"), 60)
+    kill()
+    start([])
+    wait(4s)
+    expect offer_to(dan, 0) is none and offer_to(di, 50) is none
+    wait(1s)
+    expect offer_to(dan, 0) == 40 and offer_to(di, 50) == 10
+  })
+}
+
+test "a batched request is still batched after the switch, and keeps its place in line" {
+  with_server(() => {
+    _ = add_trial(set_up_town(), "town", batched_first)
+    move_clock(597s)
+    dan = driver_at("dan", 0)
+    _ = request_ride(sign_up("ann"), 40)
+    wait(5s)
+    _ = request_ride(sign_up("bo"), 10)
+    wait(2s)
+    expect offer_to(dan, 0) is none
+    wait(3s)
+    expect offer_to(dan, 0) == 40
+  })
+}
+
+test "a nearest-driver request doesn't wait for a batch after the switch" {
+  with_server(() => {
+    _ = add_trial(set_up_town(), "town", nearest_first)
+    move_clock(597s)
+    _ = request_ride(sign_up("ann"), 40)
+    wait(4s)
+    dan = driver_at("dan", 0)
+    wait(1s)
+    expect offer_to(dan, 0) == 40
+  })
+}
+
+test "an offer that isn't answered goes to the next driver" {
+  with_server(() => {
+    _ = set_up_town()
+    (dan, di) = (driver_at("dan", 0), driver_at("di", 50))
+    _ = request_ride(sign_up("ann"), 10)
+    wait(14s)
+    expect offer_to(dan, 0) == 10 and offer_to(di, 50) is none
+    wait(2s)
+    expect offer_to(dan, 0) is none and offer_to(di, 50) == 40
+  })
+}
+
+test "a driver who has stopped polling, or is in another zone, gets no offer" {
+  with_server(() => {
+    _ = add_zone(set_up_town(), "port", 1)
+    (_, di, dot) = (driver_at("dan", 0), driver_at("di", 50), driver_at("dot", 0))
+    wait(31s)
+    expect offer_to(di, 50) is none
+    across_border = `{"lat":0.1,"lon":1.0001}`
+    _ = dot.post("/driver/poll", across_border)
+    _ = (
+      request_ride(sign_up("ann"), 10),
+      sign_up("bo").post("/rides", `{"pickup":{"lat":0.1,"lon":0.9999}}`),
+    )
+    wait(2s)
+    expect offer_to(di, 50) == 40
+    expect dot.post("/driver/poll", across_border).json_at("offer") == "null"
+  })
+}
