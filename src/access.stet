@@ -2,7 +2,7 @@
 import error
 import server/http { SignedIn, Staff }
 import server/verbs { NoDatabase }
-import ./ride { Ride }
+import ./ride { Offer, Ride }
 import ./state { State }
 
 // The position of a role in this list is the number that's saved with a member, so add only at the
@@ -41,4 +41,12 @@ pub fn own_ride(state: State, rider: Str, id: Str) -> Ride {
   ride = error.found(state.rides.get(id))
   if ride.arrival.rider != rider { fail error.not_found() }
   ride
+}
+
+// Returns the ride's id too. An offer that has run out gets 404, as someone else's does.
+pub fn own_offer(state: State, driver: Str, id: Str, now: Moment) -> (Text, Ride, Offer) {
+  (ride_id, ride) = error.found(state.ride_held_by(driver))
+  offer = ride.offer() else panic("a ride that a driver holds has an offer")
+  if offer.id != id or now >= ride.due_at() { fail error.not_found() }
+  (ride_id, ride, offer)
 }

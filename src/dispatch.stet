@@ -75,12 +75,12 @@ fn free_drivers(state: State, zone: Str, now: Moment) -> List<FreeDriver> {
 fn time_out_ride(edit state: State, edit tx: Tx, id: Str) {
   ride = state.rides.get(id) else panic("a row that's due is there")
   match ride.status {
-    :waiting => state.save_ride(id, ride.with_status(:unserved, tx.now), tx.now)
+    :waiting | :accepted(_) => state.save_ride(id, ride.with_status(:unserved, tx.now), tx.now)
     :offered(offer) => {
       state.shifts.remove(offer.driver)  // They may be gone, so they get no more until they poll.
       state.save_ride(id, ride.released(tx.now), tx.now)
     }
-    :canceled | :unserved => state.delete_ride(id)
+    :picked_up | :canceled | :unserved => state.delete_ride(id)
   }
 }
 

@@ -9,6 +9,9 @@ pub const search_time = 10m
 // How long a driver has to answer an offer.
 pub const answer_time = 15s
 
+// How late a driver may be for a pickup before the ride ends as unserved.
+pub const max_lateness = 30m
+
 // How long a ride is kept once it has ended.
 pub const retention = 24h * 30
 
@@ -47,7 +50,7 @@ pub data Arrival { rider: Text, zone: Text, pickup: Point, at: Moment, enrollmen
 
 pub data Offer { id: Text, driver: Text, pickup_seconds: Seconds }
 
-pub type Status = waiting | offered(Offer) | canceled | unserved
+pub type Status = waiting | offered(Offer) | accepted(Offer) | picked_up | canceled | unserved
 
 pub data Ride {
   arrival: Arrival,
@@ -66,16 +69,16 @@ pub fn Ride.policy(self) -> Policy { @arrival.enrollment?.policy else :nearest }
 
 pub fn Ride.is_open(self) -> Bool {
   match @status {
-    :waiting | :offered(_) => true
-    :canceled | :unserved => false
+    :waiting | :offered(_) | :accepted(_) => true
+    :picked_up | :canceled | :unserved => false
   }
 }
 
-// The offer that a driver holds for this ride.
+// The offer that a driver holds for this ride, whether or not they've accepted it yet.
 pub fn Ride.offer(self) -> Offer? {
   match @status {
-    :offered(offer) => offer
-    :waiting | :canceled | :unserved => none
+    :offered(offer) | :accepted(offer) => offer
+    :waiting | :picked_up | :canceled | :unserved => none
   }
 }
 
@@ -84,7 +87,8 @@ pub fn Ride.due_at(self) -> Moment {
   match @status {
     :waiting => @search_ends_at
     :offered(_) => @since + answer_time
-    :canceled | :unserved => @since + retention
+    :accepted(offer) => @since + 1s * Int(offer.pickup_seconds) + max_lateness
+    :picked_up | :canceled | :unserved => @since + retention
   }
 }
 
@@ -92,9 +96,11 @@ pub fn Ride.with_status(take self, take status: Status, now: Moment) -> Ride {
   Ride { ..self, status, since: now }
 }
 
-// Puts a ride back in line, at its old place, for a driver other than the one who has it.
+// Puts a ride back in line, at its old place, for a driver other than the one who has it. If that
+// one had accepted, the search starts over, since it may have run out while they drove.
 pub fn Ride.released(take self, now: Moment) -> Ride {
   offer = @offer() else panic("only a ride that a driver holds is released")
   @passed_by.add(offer.driver)
+  if @status is :accepted(_) { @search_ends_at = now + search_time }
   @with_status(:waiting, now)
 }

@@ -3,22 +3,42 @@ import json { Json }
 import ./geo { Point }
 import ./ride { Arrival, Enrollment, Offer, Ride }
 
-pub type RiderStatus = waiting | canceled | unserved
+pub type RiderStatus = waiting | accepted | picked_up | canceled | unserved
 
-pub data RiderView is Json { id: Text, status: RiderStatus, pickup: Point, requested_at: Moment }
+pub data RiderView is Json {
+  id: Text,
+  status: RiderStatus,
+  pickup: Point,
+  requested_at: Moment,
+  driver_due_at: Moment?,
+}
 
 pub fn for_rider(id: Str, ride: Ride) -> RiderView {
   status: RiderStatus = match ride.status {
     // The wait for a first offer would give the policy away.
     :waiting | :offered(_) => :waiting
+    :accepted(_) => :accepted
+    :picked_up => :picked_up
     :canceled => :canceled
     :unserved => :unserved
   }
 
-  RiderView { id, status, pickup: ride.arrival.pickup, requested_at: ride.arrival.at }
+  driver_due_at = if ride.status is :accepted(offer) {
+    some(ride.since + 1s * Int(offer.pickup_seconds))
+  } else {
+    none
+  }
+
+  RiderView {
+    id,
+    status,
+    pickup: ride.arrival.pickup,
+    requested_at: ride.arrival.at,
+    driver_due_at,
+  }
 }
 
-pub type OfferStatus = offered
+pub type OfferStatus = offered | accepted
 
 // This leaves out the ride's id and its time of arrival, which would show how long it was held.
 pub data DriverView is Json {
@@ -33,7 +53,7 @@ pub fn for_driver(ride: Ride) -> DriverView? {
   Offer { id, pickup_seconds, .. } = try ride.offer()
   DriverView {
     id,
-    status: :offered,
+    status: if ride.status is :accepted(_) { :accepted } else { :offered },
     pickup: ride.arrival.pickup,
     pickup_seconds,
     expires_at: ride.due_at(),

@@ -1,19 +1,10 @@
-import server/scenarios { TestClient, kill, move_clock, start, wait }
+import server/scenarios { kill, move_clock, start, wait }
 import ./helpers {
-  add_trial, add_zone, offer_to, request_ride, set_up_town, sign_up, sign_up_as, with_server,
+  add_trial, add_zone, batched_first, driver_at, nearest_first, offer_to, request_ride, set_up_town,
+  sign_up, with_server,
 }
 
 with scenarios
-
-// The blocks of these seeds are nearest, batched, batched, nearest, and the reverse.
-const nearest_first = 2
-const batched_first = 0
-
-fn driver_at(name: Str, place: Int) -> TestClient {
-  driver = sign_up_as("driver", name)
-  expect offer_to(driver, place) is none
-  driver
-}
 
 test "a nearest-driver request is offered at once, in a trial or outside one" {
   in_trial = each(true, false)

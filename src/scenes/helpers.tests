@@ -1,6 +1,6 @@
 // What the scenes share. They run the real server on a simulated network, disk and clock.
 import json
-import server/scenarios { Reply, TestClient, anonymous, as_user }
+import server/scenarios { Reply, TestClient, anonymous, as_user, becomes_true }
 import ../main
 
 pub fn with_server(scene: fn()) {
@@ -72,4 +72,24 @@ pub fn poll(driver: TestClient, at: Int) -> Reply { driver.post("/driver/poll", 
 pub fn offer_to(driver: TestClient, at: Int) -> Int? {
   reply = poll(driver, at)
   if reply.json_at("offer") == "null" { none } else { reply.int_at("offer.pickup_seconds") }
+}
+
+// The blocks of these seeds are nearest, batched, batched, nearest, and the reverse.
+pub const nearest_first = 2
+pub const batched_first = 0
+
+pub fn driver_at(name: Str, place: Int) -> TestClient {
+  driver = sign_up_as("driver", name)
+  expect offer_to(driver, place) is none
+  driver
+}
+
+// Waits for a round, and returns the id of the offer that it gave the driver.
+pub fn next_offer(driver: TestClient, at: Int) -> Text {
+  expect becomes_true(12s, () => offer_to(driver, at) is not none)
+  poll(driver, at).text_at("offer.id")
+}
+
+pub fn answer(driver: TestClient, offer: Str, action: Str) -> Reply {
+  driver.post("/offers/{offer}/{action}", "")
 }

@@ -1,0 +1,96 @@
+import server/scenarios { move_clock, wait }
+import ./helpers {
+  answer, driver_at, next_offer, offer_to, poll, request_ride, set_up_town, sign_up, status_of,
+  with_server,
+}
+
+with scenarios
+
+test "a driver accepts and picks up, and gets no other offer until they poll after that" {
+  with_server(() => {
+    _ = set_up_town()
+    (dan, di, ann) = (driver_at("dan", 0), driver_at("di", 5_000), sign_up("ann"))
+    _ = (request_ride(ann, 40), request_ride(sign_up("bo"), 10))
+    offer = next_offer(dan, 0)
+    expect status_of(ann) == "waiting"
+    expect answer(di, offer, "accept").status() == 404
+    expect answer(dan, offer, "pickup").text_at("error") == "not_accepted"
+
+    for _ in 0..2 {
+      expect answer(dan, offer, "accept").text_at("status") == "accepted"
+    }
+
+    expect status_of(ann) == "accepted"
+    expect ann.get("/rides").is_time_near("rides.0.driver_due_at", 40s)
+    wait(20s)
+    expect poll(dan, 20).text_at("offer.id") == offer
+
+    expect answer(dan, offer, "pickup").status() == 204 and status_of(ann) == "picked_up"
+    wait(5s)
+    expect offer_to(dan, 40) is none
+    wait(1s)
+    expect offer_to(dan, 40) == 30
+  })
+}
+
+test "a declined ride goes to the next driver, and never back to the first" {
+  with_server(() => {
+    _ = set_up_town()
+    (dan, di, ann) = (driver_at("dan", 0), driver_at("di", 50), sign_up("ann"))
+    _ = request_ride(ann, 10)
+    offer = next_offer(dan, 0)
+    expect answer(dan, offer, "decline").status() == 204
+    expect answer(dan, offer, "accept").status() == 404
+    expect answer(di, next_offer(di, 50), "decline").status() == 204
+    wait(5s)
+    expect offer_to(dan, 0) is none and offer_to(di, 50) is none and status_of(ann) == "waiting"
+  })
+}
+
+test "a cancellation takes the offer back, and frees the driver" {
+  is_accepted = each(false, true)
+  with_server(() => {
+    _ = set_up_town()
+    (dan, ann) = (driver_at("dan", 0), sign_up("ann"))
+    id = request_ride(ann, 40).text_at("id")
+    _ = request_ride(sign_up("bo"), 10)
+    offer = next_offer(dan, 0)
+    if is_accepted { _ = answer(dan, offer, "accept") }
+    expect ann.post("/rides/{id}/cancel", "").status() == 200
+    expect answer(dan, offer, "accept").status() == 404
+    wait(1s)
+    expect offer_to(dan, 0) == 10
+  })
+}
+
+test "an offer can't be accepted late, even before it has been taken back" {
+  with_server(() => {
+    _ = set_up_town()
+    dan = driver_at("dan", 0)
+    _ = request_ride(sign_up("ann"), 40)
+    offer = next_offer(dan, 0)
+    move_clock(15s)
+    expect answer(dan, offer, "accept").status() == 404
+  })
+}
+
+test "a rider whose driver backs out gets a new search, and one who's stood up is unserved" {
+  with_server(() => {
+    _ = set_up_town()
+    (dan, ann) = (driver_at("dan", 0), sign_up("ann"))
+    _ = request_ride(ann, 40)
+    offer = next_offer(dan, 0)
+    _ = answer(dan, offer, "accept")
+    move_clock(20m)
+    expect answer(dan, offer, "decline").status() == 204
+    wait(1m)
+
+    di = driver_at("di", 0)
+    _ = answer(di, next_offer(di, 0), "accept")
+    move_clock(30m)
+    wait(35s)
+    expect status_of(ann) == "accepted"
+    wait(10s)
+    expect status_of(ann) == "unserved" and offer_to(di, 0) is none
+  })
+}
