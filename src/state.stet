@@ -4,6 +4,7 @@ import server/saved_state { Tx }
 import server/store
 import ./geo { Point }
 import ./ride { Enrollment, Ride }
+import ./tally { Tally }
 import ./trial { Trial }
 import ./zone { Zone }
 
@@ -12,6 +13,8 @@ pub type State {
   pub trials: store.Table<Text, Trial, store.InMemory, TrialIndexes> = store.Table(),
   // Ids sort in order of arrival.
   pub readonly rides: store.Table<Text, Ride, store.InMemory, RideIndexes> = store.Table(),
+  // By trial, zone and block.
+  pub readonly tallies: store.Table<(Text, Text, Int), Tally> = store.Table(),
   pub shifts: store.Table<Text, Shift, store.InMemory, ShiftIndexes> = store.Table(),  // by driver
   // by zone
   pub rounds: store.Table<Text, NextRound, store.InMemory, RoundIndexes> = store.Table(),
@@ -73,8 +76,16 @@ pub RoundIndexes is store.Indexes<Text, NextRound> {
   fn add_keys(edit self, _zone: Text, round: NextRound) { @due.add(round.at) }
 }
 
-// Every ride is saved through this, so that one that's waiting always has a round coming.
+// Every ride is saved through this, so that the tallies miss nothing, and so that a ride that's
+// waiting always has a round coming.
 pub fn State.save_ride(edit self, id: Str, take ride: Ride, now: Moment) {
+  if ride.arrival.enrollment is some(enrollment) {
+    key = (enrollment.trial, ride.arrival.zone, Int(enrollment.block))
+    var tally = @tallies.get(key) else Tally {}
+    tally.record(@rides.get(id), ride, enrollment.is_settling)
+    @tallies.put(key, tally)
+  }
+
   if ride.status is :waiting {
     batch_closes_at = @rounds.get(ride.arrival.zone)?.batch_closes_at
     @rounds.put(ride.arrival.zone, NextRound { at: now, batch_closes_at })
@@ -111,7 +122,7 @@ pub State is saved_state.Stored {
   // saved.
   fn rules(before: State, after: State, edit tx: Tx) {
     // A new table won't compile until it's listed here.
-    State { zones, trials, rides, shifts: _, rounds: _ } = after
+    State { zones, trials, rides, tallies: _, shifts: _, rounds: _ } = after
 
     zones_are_fixed = zones.all_changes(before.zones, (_, was, now) => was is none or now is none)
     tx.guard_rule("a zone is never redrawn", zones_are_fixed)

@@ -97,3 +97,13 @@ test "a request joins the trial that's running in its zone, if there is one" {
   expect state.enrollment("town", start + 20m)?.trial == "second"
   expect state.enrollment("town", start + 40m) is none and state.enrollment("port", start) is none
 }
+
+test "a ride is tallied in the block where it arrived, and stays there once it's deleted" {
+  var state = State {}
+  waiting = ride_for("ann")
+  state.save_ride("r", waiting, Moment.epoch())
+  later = Moment.epoch() + 15m
+  state.save_ride("r", waiting.with_status(:canceled, later), later)
+  state.delete_ride("r")
+  expect state.tallies.all().to_list() == [(("t", "town", 0), Tally { canceled: 1 })]
+}

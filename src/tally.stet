@@ -1,0 +1,48 @@
+// What became of the requests that arrived in one zone during one block. A tally names nobody, and
+// outlasts its rides.
+import ./ride { Ride }
+
+pub data Tally {
+  // the requests that arrived in the settling minutes, which nothing else counts
+  left_out: Int = 0,
+  open: Int = 0,
+  picked_up: Int = 0,
+  canceled: Int = 0,
+  unserved: Int = 0,
+  wait_ms: Int = 0,    // from request to pickup, added up over those who were picked up
+  pickup_ms: Int = 0,  // the same, from the driver's acceptance
+}
+
+pub fn Tally.requests(self) -> Int { @open + @picked_up + @canceled + @unserved }
+
+// Records that a ride which was `before` is now `after`. `before` is none for a new request.
+pub fn Tally.record(edit self, before: Ride?, after: Ride, is_settling: Bool) {
+  // A request is counted as it arrives, and never again.
+  claim @left_out + @requests()
+    == old @left_out + old @requests() + if before is none { 1 } else { 0 }
+  claim if is_settling {
+    self == Tally { ..old self, left_out: @left_out }
+  } else {
+    @left_out == old @left_out
+  }
+
+  if is_settling {
+    if before is none { @left_out += 1 }
+    return
+  }
+
+  if before is none { @open += 1 }
+  earlier = before else return
+  if not earlier.is_open() or after.is_open() { return }
+  @open -= 1
+  match after.status {
+    :picked_up => {
+      @picked_up += 1
+      @wait_ms += after.since.ms() - after.arrival.at.ms()
+      @pickup_ms += after.since.ms() - earlier.since.ms()
+    }
+    :canceled => @canceled += 1
+    :unserved => @unserved += 1
+    :waiting | :offered(_) | :accepted(_) => panic("the ride has ended")
+  }
+}
