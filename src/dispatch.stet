@@ -29,7 +29,8 @@ fn run_round(edit state: State, edit tx: Tx, zone_name: Str) {
   rides = waiting.map(((_, ride)) => ride)
   drivers = free_drivers(state, zone_name, tx.now)
 
-  closes_at = batch_closing(rides, state.rounds.get(zone_name)?.batch_closes_at, tx.now)
+  last_batch_at = state.rounds.get(zone_name)?.last_batch_at
+  closes_at = batch_closing(rides, last_batch_at, tx.now)
   closes_batch = closes_at is some(time) and time <= tx.now
   for pair in round.plan(zone, rides, drivers, closes_batch) {
     (id, ride) = waiting[pair.rider]
@@ -44,25 +45,24 @@ fn run_round(edit state: State, edit tx: Tx, zone_name: Str) {
     state.save_ride(id, ride.with_status(:offered(offer), tx.now), tx.now)
   }
 
-  still_waiting = state.rides.all_with_key(it => it.waiting_in, zone_name).values()
-  batch_closes_at = if closes_batch {
-    batch_closing(still_waiting, none, tx.now)
-  } else {
-    closes_at
-  }
-
-  at = min(tx.now + round_interval, batch_closes_at else tx.now + round_interval)
-  state.rounds.put(zone_name, NextRound { at, batch_closes_at })
+  usual = tx.now + round_interval
+  state.rounds.put(
+    zone_name,
+    if closes_batch {
+      NextRound { at: usual, last_batch_at: tx.now }
+    } else {
+      NextRound { at: min(usual, closes_at else usual), last_batch_at }
+    },
+  )
 }
 
-// A batch opens when a rider starts to wait for one. If batches closed at fixed times instead,
-// drivers could read the policy from their offers' deadlines.
-fn batch_closing(waiting: [Ride], planned: Moment?, now: Moment) -> Moment? {
-  first = try waiting.first_where(ride => ride.policy() is :batched)
-  window = 1s * (first.arrival.enrollment?.batch_seconds else panic("only a trial batches"))
-
-  // It's further off than that if the clock was set back.
-  min(planned else now + window, now + window)
+// A batch opens when a rider starts to wait for one, or is left over from the last. If batches
+// closed at fixed times instead, drivers could read the policy from their offers' deadlines.
+fn batch_closing(waiting: [Ride], last_batch_at: Moment?, now: Moment) -> Moment? {
+  first = try waiting.filter(ride => ride.policy() is :batched).min_by(ride => ride.since)
+  opened = max(first.since, last_batch_at else first.since)
+  if opened > now { return now }  // The clock was set back, which mustn't hold riders up.
+  opened + 1s * (first.arrival.enrollment?.batch_seconds else panic("only a trial batches"))
 }
 
 fn free_drivers(state: State, zone: Str, now: Moment) -> List<FreeDriver> {

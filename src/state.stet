@@ -69,7 +69,7 @@ pub ShiftIndexes is store.Indexes<Text, Shift> {
 }
 
 // When a zone's waiting riders are next looked at.
-pub data NextRound { at: Moment, batch_closes_at: Moment? }
+pub data NextRound { at: Moment, last_batch_at: Moment? }
 pub data RoundIndexes { due: store.Due }
 
 pub RoundIndexes is store.Indexes<Text, NextRound> {
@@ -87,8 +87,8 @@ pub fn State.save_ride(edit self, id: Str, take ride: Ride, now: Moment) {
   }
 
   if ride.status is :waiting {
-    batch_closes_at = @rounds.get(ride.arrival.zone)?.batch_closes_at
-    @rounds.put(ride.arrival.zone, NextRound { at: now, batch_closes_at })
+    last_batch_at = @rounds.get(ride.arrival.zone)?.last_batch_at
+    @rounds.put(ride.arrival.zone, NextRound { at: now, last_batch_at })
   }
 
   @rides.put(id, ride)

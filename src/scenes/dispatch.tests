@@ -90,3 +90,30 @@ test "a driver who has stopped polling, or is in another zone, gets no offer" {
     expect dot.post("/driver/poll", across_border).json_at("offer") == "null"
   })
 }
+
+test "a rider doesn't inherit the closing time of a batch that everyone has left" {
+  with_server(() => {
+    _ = add_trial(set_up_town(), "town", batched_first)
+    (dan, ann, bo) = (driver_at("dan", 0), sign_up("ann"), sign_up("bo"))
+    id = request_ride(ann, 40).text_at("id")
+    wait(9_500ms)
+    _ = (ann.post("/rides/{id}/cancel", ""), request_ride(bo, 10))
+    wait(9s)
+    expect offer_to(dan, 0) is none
+    wait(1_100ms)
+    expect offer_to(dan, 0) == 10
+  })
+}
+
+test "a rider who is left over waits for the next batch" {
+  with_server(() => {
+    _ = add_trial(set_up_town(), "town", batched_first)
+    _ = request_ride(sign_up("ann"), 40)
+    wait(11s)
+    dan = driver_at("dan", 0)
+    wait(8s)
+    expect offer_to(dan, 0) is none
+    wait(2s)
+    expect offer_to(dan, 0) == 40
+  })
+}
