@@ -12,6 +12,7 @@ import ./access { Role }
 import ./accounts
 import ./dispatch
 import ./drivers
+import ./results
 import ./rides
 import ./state { database }
 import ./trials
@@ -21,6 +22,7 @@ fn add_routes(edit router: http.Router<Text>) {
   accounts.add_routes(edit router)
   zones.add_routes(edit router)
   trials.add_routes(edit router)
+  results.add_routes(edit router)
   rides.add_routes(edit router)
   drivers.add_routes(edit router)
   dispatch.add_jobs(edit router)
