@@ -37,9 +37,10 @@ data Appointment is Json { role: Role }
 // so only an admin gives out those roles.
 fn appoint(caller: Staff<Text>, request: Request, name: Str, body: Appointment) -> Response {
   access.require_admin(caller)
-  database.write(request, caller, (_, tx) => {
+  database.write(request, caller, (state, tx) => {
     member = error.found(tx.members.by_name(name))
     members.set_role(edit tx, member.id, Int(body.role), members.as_staff(caller), database)
+    if member.role != Int(body.role) { state.withdraw(member.id, tx.now) }
     http.json_of(200, body)
   })
 }

@@ -15,6 +15,7 @@ const max_per_zone = 2_000
 
 pub fn add_routes(edit router: http.Router<Text>) {
   router.write("POST /driver/poll", poll)
+  router.write("DELETE /driver/shift", leave)
   router.write("POST /offers/:id/accept", accept)
   router.write("POST /offers/:id/decline", decline)
   router.write("POST /offers/:id/pickup", pick_up)
@@ -37,6 +38,13 @@ fn poll(driver: Driver, request: Request, position: Point) -> Response {
 
     offer = if held is some((_, ride)) { views.for_driver(ride) } else { none }
     http.json_of(200, Polled { offer })
+  })
+}
+
+fn leave(driver: Driver, request: Request) -> Response {
+  database.write(request, driver.caller, (state, tx) => {
+    state.withdraw(tx.user_id, tx.now)
+    http.empty(204)
   })
 }
 

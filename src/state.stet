@@ -100,6 +100,16 @@ pub fn State.ride_held_by(self, driver: Str) -> (Text, Ride)? {
   @rides.find(it => it.held_by, driver)
 }
 
+// Takes someone out of dispatch. A ride that they were to serve goes back in line, and one that
+// they asked for is canceled.
+pub fn State.withdraw(edit self, member: Str, now: Moment) {
+  @shifts.remove(member)
+  if @ride_held_by(member) is some((id, held)) { @save_ride(id, held.released(now), now) }
+  if @rides.find(it => it.open_for, member) is some((id, own)) {
+    @save_ride(id, own.with_status(:canceled, now), now)
+  }
+}
+
 pub fn State.zone_at(self, point: Point) -> Text? {
   for row in @zones.all() {
     if row.value().area.contains(point) { return row.key() }

@@ -12,6 +12,7 @@ const max_zones = 1_000
 pub fn add_routes(edit router: http.Router<Text>) {
   router.read("GET /zones", list)
   router.write("POST /zones", create)
+  router.write("DELETE /zones/:name", delete)
 }
 
 data ZoneBody is Json {
@@ -48,5 +49,25 @@ fn create(caller: Staff<Text>, request: Request, body: ZoneBody) -> Response {
 
     state.zones.insert(name, Zone { area, speed_kmh, max_pickup_seconds })
     Created(body).respond()
+  })
+}
+
+// To redraw a zone, delete it and add it again. Its past trials keep their results.
+fn delete(caller: Staff<Text>, request: Request, name: Str) -> Response {
+  database.write(request, caller, (state, tx) => {
+    if not state.zones.has(name) { fail error.not_found() }
+    unfinished_trials =
+      state.trials.all_by(it => it.ends_in_zone).under(name).after((name, tx.now)).count()
+    if unfinished_trials > 0 or state.rides.count_by(it => it.open_in, name) > 0 {
+      fail error.conflict("That zone has a trial or a ride that hasn't ended.", code: "in_use")
+    }
+
+    for driver in state.shifts.all_with_key(it => it.zone, name).keys() {
+      state.shifts.remove(driver)
+    }
+
+    state.rounds.remove(name)
+    state.zones.remove(name)
+    http.empty(204)
   })
 }

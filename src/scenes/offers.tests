@@ -1,7 +1,7 @@
 import server/scenarios { move_clock, wait }
 import ./helpers {
-  answer, driver_at, next_offer, offer_to, poll, request_ride, set_up_town, sign_up, status_of,
-  with_server,
+  answer, driver_at, next_offer, offer_to, poll, request_ride, set_role, set_up_town, sign_up,
+  status_of, with_server,
 }
 
 with scenarios
@@ -92,5 +92,30 @@ test "a rider whose driver backs out gets a new search, and one who's stood up i
     expect status_of(ann) == "accepted"
     wait(10s)
     expect status_of(ann) == "unserved" and offer_to(di, 0) is none
+  })
+}
+
+test "a driver who goes off shift or loses their role hands their ride on at once" {
+  is_dismissed = each(false, true)
+  with_server(() => {
+    root = set_up_town()
+    (dan, di) = (driver_at("dan", 0), driver_at("di", 50))
+    _ = request_ride(sign_up("ann"), 10)
+    _ = answer(dan, next_offer(dan, 0), "accept")
+    _ = if is_dismissed { set_role(root, "dan", "rider") } else { dan.delete("/driver/shift") }
+    wait(50ms)
+    expect offer_to(di, 50) == 40
+  })
+}
+
+test "a rider who gets another role has their ride canceled" {
+  with_server(() => {
+    root = set_up_town()
+    dan = driver_at("dan", 0)
+    _ = request_ride(sign_up("ann"), 10)
+    _ = (next_offer(dan, 0), set_role(root, "ann", "rider"))
+    expect offer_to(dan, 0) == 10
+    _ = set_role(root, "ann", "economist")
+    expect offer_to(dan, 0) is none
   })
 }

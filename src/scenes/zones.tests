@@ -1,5 +1,5 @@
 import server/scenarios { kill, start }
-import ./helpers { add_zone, log_in, sign_up, with_server }
+import ./helpers { add_trial, add_zone, log_in, request_ride, set_up_town, sign_up, with_server }
 
 with scenarios
 
@@ -23,5 +23,21 @@ test "a zone needs a plain name, a real area and a caller who is staff" {
     flat = `{"name":"town","area":{"south":1,"west":0,"north":1,"east":1}}`
     expect root.post("/zones", flat).status() == 400
     expect add_zone(sign_up("ann"), "town", 0).status() == 403
+  })
+}
+
+test "a zone can be deleted once its trials and rides have ended" {
+  with_server(() => {
+    (root, ann) = (set_up_town(), sign_up("ann"))
+    trial = add_trial(root, "town", 7).text_at("id")
+    expect root.delete("/zones/town").text_at("error") == "in_use"
+    ride = request_ride(ann, 0).text_at("id")
+    _ = root.post("/trials/{trial}/stop", "")
+    expect root.delete("/zones/town").text_at("error") == "in_use"
+    _ = ann.post("/rides/{ride}/cancel", "")
+
+    expect root.delete("/zones/town").status() == 204 and root.delete("/zones/town").status() == 404
+    expect request_ride(ann, 0).text_at("error") == "no_service"
+    expect root.get("/trials/{trial}/results/town").int_at("blocks.0.left_out") == 1
   })
 }
