@@ -8,6 +8,7 @@ import ./comparison { BlockPair, Comparison, Measures }
 import ./state { database, State }
 import ./tally { Tally }
 import ./trial { Policy, Trial }
+import ./zone { ZoneName }
 
 pub fn add_routes(edit router: http.Router<Text>) {
   router.read("GET /trials/:id/results", for_trial)
@@ -61,7 +62,7 @@ data BlockResult is Json {
 
 data ZoneResults is Json { summary: format.Flat<Comparison>, blocks: List<BlockResult> }
 
-fn for_zone(_: Staff<Text>, request: Request, id: Str, zone: Str) -> ZoneResults {
+fn for_zone(_: Staff<Text>, request: Request, id: Str, zone: ZoneName) -> ZoneResults {
   now = Clock.now()
   database.read(request, state => {
     trial = error.found(state.trials.get(id))
