@@ -61,7 +61,9 @@ test "results count requests in their block of arrival, apart from the minutes a
     expect overall.json_at("batched_minus_nearest") == town.json_at("batched_minus_nearest")
     expect overall.json_at("batched_minus_nearest.cancel_rate.mean") == "0.5"
     expect overall.int_at("batched.requests") == 3 and overall.int_at("nearest.requests") == 1
-    for zone in ["port", "Not_A_Name"] { expect root.get("/trials/{id}/results/{zone}").status() == 404 }
+    for zone in ["port", "Not_A_Name"] {
+      expect root.get("/trials/{id}/results/{zone}").status() == 404
+    }
   })
 }
 

@@ -1,0 +1,66 @@
+// These tests find each route by themselves, including any that's added later.
+import server/access_test { Customer }
+import server/request_search
+import server/scenarios { TestClient, wait }
+import server/two_worlds
+import ./helpers {
+  add_trial, add_zone, answer, batched_first, driver_at, log_in, nearest_first, next_offer,
+  point_at, poll, request_ride, set_up_town, sign_up, sign_up_as, with_server,
+}
+
+with scenarios
+
+fn with_trial(scene: fn()) {
+  with_server(() => {
+    expect add_trial(set_up_town(), "town", nearest_first).status() == 201
+    scene()
+  })
+}
+
+// A customer is a rider and the driver who serves them. They pass through each status of a ride.
+// Each is out of the others' reach, since any driver nearby may rightly be offered a ride.
+fn set_up_customer(name: Str) -> Customer {
+  place = 2_000 * (access_test.names.find(name) else panic("it's one of the test's names"))
+  (rider, driver) = (sign_up(name), driver_at("{name}-driver", place))
+  _ = request_ride(rider, place)
+  served = next_offer(driver, place)
+  _ = (answer(driver, served, "accept"), answer(driver, served, "pickup"))
+  _ = (poll(driver, place), request_ride(rider, place))
+  _ = answer(driver, next_offer(driver, place), "decline")
+  _ = rider.post("/rides/{rider.get("/rides").text_at("rides.0.id")}/cancel", "")
+  _ = request_ride(rider, place)
+  _ = answer(driver, next_offer(driver, place), "accept")
+
+  spare = log_in(name)
+  Customer {
+    people: [rider, driver],
+    staff: [log_in("root"), sign_up_as("economist", "{name}-economist")],
+    staff_only: ["/zones/*", "/trials/*", "/members/*"],
+    refused: [(rider, "/driver/*"), (rider, "/offers/*"), (driver, "/rides/*")],
+    leavers: [(spare, spare.new_request("POST", "/logout", ""))],
+  }
+}
+
+test "each route keeps customers apart, and keeps them from the staff's routes" {
+  set_time_limit(5m)
+  access_test.run(with_trial, set_up_customer)
+}
+
+test "no sequence of requests breaks a rule" (seed: request_search.Seed) {
+  request_search.run(with_trial, seed, set_up_customer)
+}
+
+test "a rider and a driver are sent the same under either policy" {
+  set_time_limit(5m)
+  two_worlds.run(with_server, worlds => {
+    (root, ann, dan) = (set_up_town(), sign_up("ann"), sign_up_as("driver", "dan"))
+    _ = worlds.secretly_either(
+      owner: root,
+      outsiders: [ann, dan],
+      () => add_trial(root, "town", nearest_first),
+      () => add_trial(root, "town", batched_first),
+    )
+
+    _ = request_ride(ann, 40)
+  })
+}
