@@ -12,7 +12,9 @@ with scenarios
 
 fn with_trial(scene: fn()) {
   with_server(() => {
-    expect add_trial(set_up_town(), "town", nearest_first).status() == 201
+    root = set_up_town()
+    expect add_trial(root, "town", nearest_first).status() == 201
+    _ = (add_zone(root, "port", 1), add_zone(root, "hill", 2))
     scene()
   })
 }
@@ -31,10 +33,12 @@ fn set_up_customer(name: Str) -> Customer {
   _ = request_ride(rider, place)
   _ = answer(driver, next_offer(driver, place), "accept")
 
-  spare = log_in(name)
+  (spare, economist) = (log_in(name), sign_up_as("economist", "{name}-economist"))
+  plan = `{"zones":["port","hill"],"seed":1,"blocks":2,"block_minutes":1,"settling_minutes":0}`
+  _ = economist.post("/trials/{economist.post("/trials", plan).text_at("id")}/stop", "")
   Customer {
     people: [rider, driver],
-    staff: [log_in("root"), sign_up_as("economist", "{name}-economist")],
+    staff: [log_in("root"), economist],
     staff_only: ["/zones/*", "/trials/*", "/members/*"],
     refused: [(rider, "/driver/*"), (rider, "/offers/*"), (driver, "/rides/*")],
     leavers: [(spare, spare.new_request("POST", "/logout", ""))],
@@ -47,6 +51,7 @@ test "each route keeps customers apart, and keeps them from the staff's routes" 
 }
 
 test "no sequence of requests breaks a rule" (seed: request_search.Seed) {
+  set_time_limit(5m)
   request_search.run(with_trial, seed, set_up_customer)
 }
 

@@ -1,0 +1,79 @@
+// Callers who act at the same time, and crashes and disk faults in the middle of their calls.
+import tasks
+import server/scenarios { Reply, TestClient, becomes_true, move_clock }
+import ./helpers {
+  add_trial, answer, batched_first, driver_at, nearest_first, next_offer, offer_to, poll,
+  request_ride, set_up_town, sign_up, status_of, with_server,
+}
+
+with scenarios
+
+test "riders and drivers who all call at once are paired off one to one" {
+  seed = each(nearest_first, batched_first)
+  with_server(() => {
+    _ = add_trial(set_up_town(), "town", seed)
+    riders = ["ann", "bo", "cy"].map(name => sign_up(name))
+    drivers = ["dan", "di"].map(name => driver_at(name, 0))
+    statuses = simulate(only: [], () => tasks.map_index(8, i => {
+      reply = if i < 6 { request_ride(riders[i % 3], 10 + i % 3) } else { poll(drivers[i - 6], 0) }
+      reply.status()
+    }))
+
+    expect statuses.sorted() == [200, 200, 201, 201, 201, 409, 409, 409]
+    offers = drivers.map(driver => next_offer(driver, 0))
+    expect offer_to(drivers[0], 0) != offer_to(drivers[1], 0)
+    _ = tasks.map_index(2, i => answer(drivers[i], offers[i], "accept"))
+    expect riders.map(rider => status_of(rider)).sorted() == ["accepted", "accepted", "waiting"]
+  })
+}
+
+test "of a pickup and a cancellation that race, one happens and is counted" {
+  with_server(() => {
+    (root, ann) = (set_up_town(), sign_up("ann"))
+    trial = add_trial(root, "town", nearest_first).text_at("id")
+    move_clock(3m)
+    dan = driver_at("dan", 0)
+    ride = request_ride(ann, 40).text_at("id")
+    offer = next_offer(dan, 0)
+    _ = answer(dan, offer, "accept")
+    statuses = simulate(only: [], () => tasks.map_index(2, i => {
+      reply = if i == 0 {
+        answer(dan, offer, "pickup")
+      } else {
+        ann.post("/rides/{ride}/cancel", "")
+      }
+
+      reply.status()
+    }))
+
+    ending = status_of(ann)
+    expect statuses == if ending == "picked_up" { [204, 409] } else { [404, 200] }
+    results = root.get("/trials/{trial}/results")
+    expect results.int_at("nearest.requests") == 1 and results.int_at("nearest.{ending}") == 1
+  })
+}
+
+fn request_once(rider: TestClient) -> Reply {
+  request_ride(rider.with_header("idempotency-key", "k"), 40)
+}
+
+test "whatever fails, an acknowledged request is kept, counted once and offered" {
+  set_time_limit(5m)
+  with_server(() => {
+    root = set_up_town()
+    trial = add_trial(root, "town", nearest_first).text_at("id")
+    move_clock(3m)
+    (riders, dan) = ([sign_up("ann"), sign_up("bo")], driver_at("dan", 0))
+    replies = simulate(() => tasks.map_index(2, i => request_once(riders[i])))
+
+    // A client that got no reply can't tell if its request was saved, so it tries again.
+    for i, reply in replies {
+      if reply.end is :status(201) { expect riders[i].get("/rides").contains(reply.text_at("id")) }
+      expect request_once(riders[i]).status() == 201
+      expect riders[i].get("/rides").int_at("rides.size") == 1
+    }
+
+    expect root.get("/trials/{trial}/results").int_at("nearest.requests") == 2
+    expect becomes_true(2m, () => offer_to(dan, 0) == 40)
+  })
+}

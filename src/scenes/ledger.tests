@@ -1,0 +1,102 @@
+// Plays generated actions through a whole trial, and checks the results against what the riders
+// themselves were told. The ledger is worked out from the spec, with none of the server's code.
+import json
+import time
+import server/scenarios { TestClient, kill, move_clock, start, wait }
+import ./helpers {
+  add_trial, answer, batched_first, driver_at, poll, request_ride, set_up_town, sign_up,
+  with_server,
+}
+
+with scenarios
+
+type Who = Int where 0 <= it <= 2
+type Minutes = Int where 1 <= it <= 6
+
+type Action =
+  | request(Who)
+  | cancel(Who)
+  | accept(Who)
+  | decline(Who)
+  | serve(Who)
+  | pause
+  | skip(Minutes)
+  | crash
+
+type Actions = List<Action> where it.size <= 30
+
+fn reply_to_offer(driver: TestClient, actions: [Str]) {
+  polled = poll(driver, 0)
+  if polled.json_at("offer") == "null" { return }
+  for action in actions { _ = answer(driver, polled.text_at("offer.id"), action) }
+}
+
+fn play(action: Action, riders: [TestClient], drivers: [TestClient]) {
+  match action {
+    :request(who) => expect [201, 409].has(request_ride(riders[who], 10 + who).status())
+    :cancel(who) => {
+      own = riders[who].get("/rides")
+      if own.int_at("rides.size") > 0 {
+        _ = riders[who].post("/rides/{own.text_at("rides.0.id")}/cancel", "")
+      }
+    }
+    :accept(who) => reply_to_offer(drivers[who], ["accept"])
+    :decline(who) => reply_to_offer(drivers[who], ["decline"])
+    :serve(who) => reply_to_offer(drivers[who], ["accept", "pickup"])
+    :pause => wait(11s)
+    :skip(minutes) => move_clock(1m * minutes)
+    :crash => {
+      kill()
+      start([])
+    }
+  }
+}
+
+fn moment(text: Str) -> Moment { time.parse(text) else panic("it's a time") }
+
+// Each request's block, and the count that it belongs in.
+fn ledger(riders: [TestClient], trial_start: Moment) -> List<(Int, Text)> {
+  var entries = List<(Int, Text)>()
+  for rider in riders {
+    own = json.parse(rider.get("/rides").body)
+    for ride in own.at("rides").items() {
+      minute = (moment(ride.at("requested_at").text()) - trial_start).seconds() / 60
+
+      // The blocks are batched, nearest, nearest, batched, so no switch comes at minute 20.
+      is_settling = [0, 1, 10, 11, 30, 31].has(minute)
+      entries.push((minute / 10, if is_settling { "left_out" } else { ride.at("status").text() }))
+    }
+  }
+
+  entries
+}
+
+test "the results agree with what riders saw, and no two drivers hold one ride" (actions: Actions) {
+  with_server(() => {
+    root = set_up_town()
+    trial = add_trial(root, "town", batched_first)
+    riders = ["ann", "bo", "cy"].map(name => sign_up(name))
+    move_clock(1m * (actions.size % 12))
+    drivers = ["dan", "di", "dot"].map(name => driver_at(name, 0))
+    for action in actions {
+      play(action, riders, drivers)
+
+      // Each rider has a pickup point of their own.
+      polls =
+        drivers.map(driver => poll(driver, 0)).filter(reply => reply.json_at("offer") != "null")
+      expect Set.of(polls.map(reply => reply.json_at("offer.pickup"))).size == polls.size
+    }
+
+    move_clock(1h)
+    wait(5s)
+    entries = ledger(riders, moment(trial.text_at("starts_at")))
+    results = root.get("/trials/{trial.text_at("id")}/results/town")
+    for block in 0..4 {
+      expect results.int_at("blocks.{block}.open") == 0
+      for count in ["left_out", "picked_up", "canceled", "unserved"] {
+        expect results.int_at("blocks.{block}.{count}")
+          == entries.count(entry => entry.0 == block and entry.1 == count)
+      }
+    }
+  })
+}
