@@ -34,7 +34,10 @@ pub fn nearest(row: [Seconds?]) -> (Size, Seconds)? {
 // greatest gain serves the most riders, and takes the fewest seconds among those that do.
 const reward = max_seconds * max_riders + 1
 
-fn gain(seconds: Seconds) -> Int { reward - Int(seconds) }
+// A pair that gains nothing is never better than leaving its rider out.
+fn gain(time: Seconds?) -> Amount {
+  if time is some(seconds) { reward - i32(seconds) } else { 0 }
+}
 
 // Serves as many riders as possible, with the least total pickup seconds. Where it makes no
 // difference, a later rider doesn't take the place of an earlier one.
@@ -45,10 +48,14 @@ pub fn best_batch(times: [Row], driver_count: Size) -> List<Pair> {
     if is_matching(times, other) { is_no_worse(result, other) }
   }
 
+  gains = times.map(row => row.map(time => gain(time)))
   var market = Market(times.size, driver_count)
-  for rider in 0..times.size { market.add_rider(times, rider) }
+  for rider in 0..times.size { market.add_rider(gains, rider) }
+
   pairs = market.pairs(times)
-  if not is_certified(times, pairs, market.rider_prices, market.driver_prices) {
+  rider_prices = market.rider_prices.map(price => Int(price))
+  driver_prices = market.driver_prices.map(price => Int(price))
+  if not is_certified(times, pairs, rider_prices, driver_prices) {
     panic("a batch's prices show that it's the best")
   }
 
@@ -56,19 +63,22 @@ pub fn best_batch(times: [Row], driver_count: Size) -> List<Pair> {
     if is_matching(times, other) { is_no_worse(pairs, other) }
   } by {
     if is_matching(times, other) {
-      certified_is_best(times, pairs, other, market.rider_prices, market.driver_prices)
+      certified_is_best(times, pairs, other, rider_prices, driver_prices)
     }
   }
 
   pairs
 }
 
-// The state of the Hungarian algorithm. Each rider and driver has a price that's at least 0, and is
-// 0 if they're unmatched. A rider's and a driver's prices add up to at least their gain together,
-// and to exactly that if they're matched.
+// The search's numbers have narrow types, so that its inner loops run on vectors with no guards.
+type Amount = i32 where 0 <= it <= reward
+
+// The state of the Hungarian algorithm. Each rider and driver has a price, which is 0 if they're
+// unmatched. A rider's and a driver's prices add up to at least their gain together, and to exactly
+// that if they're matched.
 type Market {
-  rider_prices: List<Int>,
-  driver_prices: List<Int>,
+  rider_prices: List<Amount>,
+  driver_prices: List<Amount>,
   driver_of: List<Size?>,
   rider_of: List<Size?>,
 }
@@ -89,60 +99,78 @@ type ChainEnd = free_driver(Size) | left_out(Size)
 // The cheapest chain, along with what the search learned about the drivers on the way.
 data Chain {
   end: ChainEnd,
-  cost: Int,
-  visited: List<(Size, Int)>,  // each driver, and the cost of reaching them
-  reached_from: List<Size>,    // by driver, the rider who'd take them
+  cost: Amount,
+  visited: List<(Size, Amount)>,  // each driver, and the cost of reaching them
+  reached_from: List<u16>,        // by driver, the rider who'd take them
 }
 
-const unreached = Int.max_value()
+// Marks a visited driver among the search's costs. No real cost is lower, so it's never replaced,
+// and as an unsigned number none is higher, so it's never the least.
+const visited_mark: i32 = -1
+
+// Lowers the cost of each driver who is cheaper to reach from this rider, and returns the least
+// cost of any that hasn't been visited.
+fn relax(
+  edit costs: [i32],
+  edit reached_from: [u16],
+  rider: u16,
+  base: i32,
+  gains: [Amount],
+  prices: [Amount],
+) -> u32 {
+  require reached_from.size == costs.size, gains.size == costs.size, prices.size == costs.size
+  require 0 <= base <= 2 * reward
+
+  var least = u32.max_value()
+  for driver in 0..costs.size {
+    (known, cost) = (costs[driver], base + prices[driver] - gains[driver])
+    reached_from[driver] = if cost < known { rider } else { reached_from[driver] }
+    costs[driver] = min(cost, known)
+    least = min(least, u32.wrap(min(cost, known)))
+  }
+
+  least
+}
 
 // This is Dijkstra's search, in which a step costs the amount that two prices exceed their gain by.
-fn Market.cheapest_chain(self, times: [Row], newcomer: Size) -> Chain {
-  driver_count = @rider_of.size
+fn Market.cheapest_chain(self, gains: [List<Amount>], newcomer: Size) -> Chain {
   var chain = Chain {
     end: :left_out(newcomer),
     cost: @rider_prices[newcomer],
     visited: [],
-    reached_from: List.filled(driver_count, newcomer),
+    reached_from: List.filled(@rider_of.size, u16(newcomer)),
   }
 
-  var costs = List.filled(driver_count, unreached)
-  var unvisited = List.filled_by(driver_count, at => at)
-  var rider = newcomer, cost_so_far = 0
+  var costs = List.filled(@rider_of.size, i32.max_value())
+  var rider = newcomer
+  var cost_so_far: Amount = 0
   loop {
-    cost_to_leave = cost_so_far + @rider_prices[rider]
+    cost_to_leave: i32 = cost_so_far + @rider_prices[rider]
     if cost_to_leave < chain.cost {
       chain.end = :left_out(rider)
       chain.cost = cost_to_leave
     }
 
-    row = times[rider]
-    var closest = 0, least = unreached
-    for at, driver in unvisited {
-      if row[driver] is some(seconds) {
-        cost = cost_to_leave + @driver_prices[driver] - gain(seconds)
-        if cost < costs[driver] {
-          costs[driver] = cost
-          chain.reached_from[driver] = rider
-        }
-      }
-
-      if costs[driver] < least {
-        closest = at
-        least = costs[driver]
-      }
-    }
-
-    if least >= chain.cost { return chain }
-    next = unvisited.swap_remove(closest)
-    rider = @rider_of[next] else return Chain { ..chain, end: :free_driver(next), cost: least }
-    chain.visited.push((next, least))
-    cost_so_far = least
+    least = relax(
+      edit costs,
+      edit chain.reached_from,
+      u16(rider),
+      cost_to_leave,
+      gains[rider],
+      @driver_prices,
+    )
+    if least >= u32(chain.cost) { return chain }
+    cost_so_far = i32(least)
+    next = costs.find(cost_so_far) else panic("some driver has the least cost")
+    rider = @rider_of[next]
+      else return Chain { ..chain, end: :free_driver(next), cost: cost_so_far }
+    chain.visited.push((next, cost_so_far))
+    costs[next] = visited_mark
   }
 }
 
-fn Market.add_rider(edit self, times: [Row], newcomer: Size) {
-  chain = @cheapest_chain(times, newcomer)
+fn Market.add_rider(edit self, gains: [List<Amount>], newcomer: Size) {
+  chain = @cheapest_chain(gains, newcomer)
   @rider_prices[newcomer] -= chain.cost
   for (driver, cost) in chain.visited {
     @driver_prices[driver] += chain.cost - cost
@@ -155,7 +183,7 @@ fn Market.add_rider(edit self, times: [Row], newcomer: Size) {
   }
 
   while freed is some(driver) {
-    rider = chain.reached_from[driver]
+    rider = Int(chain.reached_from[driver])
     @rider_of[driver] = rider
     freed = replace(edit @driver_of[rider], driver)
   }
