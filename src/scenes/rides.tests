@@ -51,3 +51,16 @@ test "a request is unserved after ten minutes, and is deleted 30 days later" {
     expect log_in("ann").get("/rides/{id}").status() == 404
   })
 }
+
+test "a rider can make 1,000 requests in 30 days" {
+  set_time_limit(2m)
+  with_server(() => {
+    _ = set_up_town()
+    ann = sign_up("ann")
+    for _ in 0..1_000 {
+      _ = ann.post("/rides/{request_ride(ann, 0).text_at("id")}/cancel", "")
+    }
+
+    expect request_ride(ann, 0).status() == 429
+  })
+}
