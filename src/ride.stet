@@ -2,6 +2,7 @@
 import ./geo { Point }
 import ./matching { Seconds }
 import ./trial { BatchSeconds, Block, Policy, Trial }
+import ./zone { ZoneName }
 
 // How long a request looks for a driver before it ends as unserved.
 pub const search_time = 10m
@@ -25,7 +26,7 @@ pub data Enrollment {
 }
 
 // Returns none if the trial doesn't cover that zone at that time.
-pub fn enroll(trial_id: Str, trial: Trial, zone_name: Str, time: Moment) -> Enrollment? {
+pub fn enroll(trial_id: Str, trial: Trial, zone_name: ZoneName, time: Moment) -> Enrollment? {
   claim (result is not none)
     == (trial.zones.has(zone_name) and trial.starts_at <= time < trial.ends_at())
   claim if result is some(found) and trial.zones.find(zone_name) is some(zone) {

@@ -32,6 +32,7 @@ fn create(rider: Rider, request: Request, new: NewRide) -> Response {
     enrollment = state.enrollment(zone, tx.now)
     ride = Ride(Arrival { rider: tx.user_id, zone, pickup: new.pickup, at: tx.now, enrollment })
     id = tx.new_id()
+    if state.rides.has(id) { panic("a new id isn't in use") }
     state.save_ride(id, ride, tx.now)
     Created(views.for_rider(id, ride)).respond()
   })

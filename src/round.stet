@@ -7,11 +7,22 @@ import ./zone { Zone }
 pub data FreeDriver { id: Text, position: Point }
 
 fn pickup_times(zone: Zone, ride: Ride, drivers: [FreeDriver], is_taken: [Bool]) -> Row {
+  claim result.size == drivers.size
+  claim every at in 0..drivers.size {
+    if result[at] is not none { not is_taken[at] }
+  }
+
   ruler = Ruler(ride.arrival.pickup)
   List.filled_by(drivers.size, at => {
     if is_taken[at] or ride.passed_by.has(drivers[at].id) { return none }
     zone.pickup_seconds(ruler.meters_to(drivers[at].position))
   })
+}
+
+spec fn has_no_driver_twice(offers: [Pair]) -> Bool {
+  every j in 0..offers.size {
+    every i in 0..j { offers[i].driver != offers[j].driver }
+  }
 }
 
 // Returns the offers to make now. `rides` are those that are waiting, in order of arrival.
@@ -22,9 +33,17 @@ fn pickup_times(zone: Zone, ride: Ride, drivers: [FreeDriver], is_taken: [Bool])
 pub fn plan(zone: Zone, rides: [Ride], drivers: [FreeDriver], closes_batch: Bool) -> List<Pair> {
   require rides.size <= matching.max_riders
 
+  claim has_no_driver_twice(result)
+  claim every offer in result {
+    offer.rider < rides.size and (closes_batch or rides[offer.rider].policy() is :nearest)
+  }
+
   var offers = List<Pair>(), is_taken = List.filled(drivers.size, false)
   batch = List.filled_by(rides.size, at => at).filter(at => rides[at].policy() is :batched)
   for rider, ride in rides {
+    invariant has_no_driver_twice(offers) and is_taken.size == drivers.size
+    invariant every offer in offers { offer.driver < drivers.size and is_taken[offer.driver] }
+
     if ride.policy() is :nearest {
       (driver, seconds) =
         matching.nearest(pickup_times(zone, ride, drivers, is_taken)) else continue
@@ -34,7 +53,12 @@ pub fn plan(zone: Zone, rides: [Ride], drivers: [FreeDriver], closes_batch: Bool
       has_rivals = rides[rider..].any(later => later.policy() is :nearest)
       if not closes_batch and not has_rivals { break }
       times = batch.map(at => pickup_times(zone, rides[at], drivers, is_taken))
-      for pair in matching.best_batch(times, drivers.size) {
+      pairs = matching.best_batch(times, drivers.size)
+      for done, pair in pairs {
+        invariant has_no_driver_twice(offers) and is_taken.size == drivers.size
+        invariant every offer in offers { offer.driver < drivers.size and is_taken[offer.driver] }
+        invariant every at in done..pairs.size { not is_taken[pairs[at].driver] }
+
         is_taken[pair.driver] = true
         if closes_batch { offers.push(Pair { ..pair, rider: batch[pair.rider] }) }
       }

@@ -6,7 +6,7 @@ import ./geo { Point }
 import ./ride { Enrollment, Ride }
 import ./tally { Tally }
 import ./trial { Trial }
-import ./zone { Zone }
+import ./zone { Zone, ZoneName }
 
 pub type State {
   pub zones: store.Table<Text, Zone> = store.Table(),
@@ -122,7 +122,7 @@ pub fn State.zone_at(self, point: Point) -> Text? {
 pub fn State.enrollment(self, zone: Str, time: Moment) -> Enrollment? {
   unfinished = @trials.all_by(it => it.ends_in_zone).under(zone).after((zone, time))
   [(id, trial)] = unfinished.limit(1).to_list() else return none
-  ride.enroll(id, trial, zone, time)
+  ride.enroll(id, trial, ZoneName(zone), time)
 }
 
 pub State is saved_state.Stored {
@@ -135,7 +135,8 @@ pub State is saved_state.Stored {
     State { zones, trials, rides, tallies: _, shifts: _, rounds: _ } = after
 
     zones_are_fixed = zones.all_changes(before.zones, (_, was, now) => was is none or now is none)
-    tx.guard_rule("a zone is never redrawn", zones_are_fixed)
+    kept_zones_are_fixed = tx.keeps_rule("a zone is never redrawn", zones_are_fixed)
+    proved require kept_zones_are_fixed
 
     plans_are_fixed = trials.all_changes(before.trials, (_, was, now) => match (was, now) {
       (none, _) => true
@@ -144,19 +145,27 @@ pub State is saved_state.Stored {
       (some(_), none) => false
     })
 
-    tx.guard_rule("a trial can be stopped, but its plan never changes", plans_are_fixed)
+    kept_plans_are_fixed =
+      tx.keeps_rule("a trial can be stopped, but its plan never changes", plans_are_fixed)
+    proved require kept_plans_are_fixed
 
     arrivals_are_fixed = rides.all_changes(before.rides, (_, was, now) => {
       was is none or now is none or now?.arrival == was?.arrival
     })
 
-    tx.guard_rule("a request keeps the policy under which it arrived", arrivals_are_fixed)
+    kept_arrivals_are_fixed =
+      tx.keeps_rule("a request keeps the policy under which it arrived", arrivals_are_fixed)
+    proved require kept_arrivals_are_fixed
 
     endings_are_final = rides.all_changes(before.rides, (_, was, now) => match was {
       none => true
       some(earlier) => earlier.is_open() == (now is not none)
     })
 
-    tx.guard_rule("a ride has to end before it's deleted, and then can't change", endings_are_final)
+    kept_endings_are_final = tx.keeps_rule(
+      "a ride has to end before it's deleted, and then can't change",
+      endings_are_final,
+    )
+    proved require kept_endings_are_final
   }
 }

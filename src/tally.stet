@@ -26,6 +26,14 @@ pub fn Tally.record(edit self, before: Ride?, after: Ride, is_settling: Bool) {
     @left_out == old @left_out
   }
 
+  spec ends = not is_settling and before is some(was) and was.is_open() and not after.is_open()
+  spec is_pickup = ends and after.status is :picked_up
+  claim @picked_up == old @picked_up + if is_pickup { 1 } else { 0 }
+  claim @canceled == old @canceled + if ends and after.status is :canceled { 1 } else { 0 }
+  claim @unserved == old @unserved + if ends and after.status is :unserved { 1 } else { 0 }
+  claim @wait_ms
+    == old @wait_ms + if is_pickup { after.since.ms() - after.arrival.at.ms() } else { 0 }
+
   if is_settling {
     if before is none { @left_out += 1 }
     return
