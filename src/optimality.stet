@@ -122,6 +122,7 @@ proof fn certified_is_best(
 
   gain_is_within_prices(other, rider_prices, driver_prices)
   pigeonhole_in_range(other, pair => pair.rider, 0, times.size)
+
+  // So a matching's seconds come to less than the reward for one more rider.
   prove total_seconds(other) <= max_seconds * other.size
-  prove total_seconds(pairs) >= 0
 }

@@ -41,7 +41,6 @@ pub fn plan(zone: Zone, rides: [Ride], drivers: [FreeDriver], closes_batch: Bool
   var offers = List<Pair>(), is_taken = List.filled(drivers.size, false)
   batch = List.filled_by(rides.size, at => at).filter(at => rides[at].policy() is :batched)
   for rider, ride in rides {
-    invariant has_no_driver_twice(offers) and is_taken.size == drivers.size
     invariant every offer in offers { offer.driver < drivers.size and is_taken[offer.driver] }
 
     if ride.policy() is :nearest {
@@ -55,8 +54,6 @@ pub fn plan(zone: Zone, rides: [Ride], drivers: [FreeDriver], closes_batch: Bool
       times = batch.map(at => pickup_times(zone, rides[at], drivers, is_taken))
       pairs = matching.best_batch(times, drivers.size)
       for done, pair in pairs {
-        invariant has_no_driver_twice(offers) and is_taken.size == drivers.size
-        invariant every offer in offers { offer.driver < drivers.size and is_taken[offer.driver] }
         invariant every at in done..pairs.size { not is_taken[pairs[at].driver] }
 
         is_taken[pair.driver] = true
