@@ -22,3 +22,42 @@
 6. The results count each request once, in the block where it arrived, unless it arrived in the
    settling minutes after a switch.
 7. A ride that has ended stays as it ended, and nothing that was acknowledged is lost in a crash.
+
+## Other rules
+**People**
+- A member has one role. Economists and admins can't ride or drive, since they can see the schedule.
+- A change of role cancels the member's open ride, and gives up any offer that they hold.
+
+**Zones and trials**
+- Zones don't overlap or cross the 180th meridian. One has its south and west edges, but not the
+  other two.
+- A zone can't be edited. It can be deleted when it has no open ride and no unfinished trial.
+- A zone is in one trial at a time. Outside a trial it uses the nearest driver, and nothing's counted.
+- A trial starts within the coming year, and never in the past. Once it's stopped, new requests are
+  outside it, and the earlier ones carry on and are counted.
+- A schedule depends on the seed and on the set of zones, but not on the order they're listed in.
+
+**Dispatch**
+- A request outside every zone gets 422, and a rider's second open request gets 409.
+- Nearest-driver requests choose in order of arrival. While any wait, they're tried every second.
+- A batch closes `batch_seconds` after the first of its remaining riders began to wait. Those who
+  are left over go into the next one.
+- While both policies have riders waiting, a batch has its earliest rider's place in line, and the
+  drivers it would use aren't offered to later nearest-driver requests.
+- Nobody is offered a pickup that would take longer than the zone's `max_pickup_seconds`.
+- A poll makes a driver available for 30 seconds. A pickup ends that, so a driver's app shouldn't
+  poll again until the passenger has been dropped off.
+- An offer lasts 15 seconds. A driver who lets it lapse gets no more until they next poll.
+- A driver holds an accepted offer until the pickup, and may still decline it. An offer that has
+  lapsed, or whose rider has canceled, gets 404.
+- A ride that's declined or lapses keeps its place in line, and isn't offered to that driver again.
+- A rider sees `waiting` until a driver accepts, and is never told about offers.
+- A request is `unserved` if nobody has taken it in 10 minutes, which start over when a driver backs
+  out after accepting. So is one whose driver is 30 minutes late.
+- A ride is deleted 30 days after it ends. The results keep their counts.
+
+**Limits**
+- A zone has up to 1,000 open rides and 2,000 available drivers, and a rider has up to 1,000 rides
+  that haven't been deleted yet. One more gets 429.
+- There are up to 1,000 zones and 10,000 trials. A trial has up to 100 zones, and 2,000 blocks of up
+  to a week each. A batch waits up to 60 seconds, and a zone's longest pickup is up to an hour.
