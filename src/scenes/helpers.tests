@@ -53,11 +53,15 @@ pub fn set_up_town() -> TestClient {
   root
 }
 
-// A point in town, on a road that runs north. It takes a driver this many seconds to get there from
-// the road's start.
-pub fn point_at(seconds: Int) -> Text {
-  json.object().put("lat", 0.1 + F64(seconds) * 10.0 / 111_195.0).put("lon", 0.5).finish()
+// A point in the zone that has this west edge, on a road that runs north. It takes a driver this
+// many seconds to get there from the road's start.
+pub fn point_in(west: Int, seconds: Int) -> Text {
+  lat = 0.1 + F64(seconds) * 10.0 / 111_195.0
+  json.object().put("lat", lat).put("lon", F64(west) + 0.5).finish()
 }
+
+// The same, in town.
+pub fn point_at(seconds: Int) -> Text { point_in(0, seconds) }
 
 pub fn request_ride(rider: TestClient, at: Int) -> Reply {
   rider.post("/rides", "\{\"pickup\":{point_at(at)}\}")
