@@ -59,6 +59,23 @@ fn run_round(edit state: State, edit tx: Tx, zone_name: Str) {
 // A batch opens when a rider starts to wait for one, or is left over from the last. If batches
 // closed at fixed times instead, drivers could read the policy from their offers' deadlines.
 fn batch_closing(waiting: [Ride], last_batch_at: Moment?, now: Moment) -> Moment? {
+  claim (result is none) == waiting.all(ride => ride.policy() is :nearest)
+
+  // It stays open for the `batch_seconds` of the batched rider who has waited longest.
+  claim if result is some(closes_at) {
+    any first in waiting {
+      first.arrival.enrollment is some(enrollment)
+        and enrollment.policy is :batched
+        and (every ride in waiting { ride.policy() is :nearest or first.since <= ride.since })
+        and if first.since <= now and (last_batch_at else now) <= now {
+          closes_at
+            == max(first.since, last_batch_at else first.since) + 1s * enrollment.batch_seconds
+        } else {
+          closes_at == now
+        }
+    }
+  }
+
   first = try waiting.filter(ride => ride.policy() is :batched).min_by(ride => ride.since)
   opened = max(first.since, last_batch_at else first.since)
   if opened > now { return now }  // The clock was set back, which mustn't hold riders up.

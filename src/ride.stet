@@ -35,6 +35,10 @@ pub fn enroll(trial_id: Str, trial: Trial, zone_name: ZoneName, time: Moment) ->
       and found.is_settling == (time < trial.settled_at(zone, found.block))
   }
 
+  claim if result is some(found) {
+    found.trial == trial_id and found.batch_seconds == trial.batch_seconds
+  }
+
   zone = try trial.zones.find(zone_name)
   block = try trial.block_at(time)
   Enrollment {

@@ -1,7 +1,8 @@
-import server/scenarios { kill, move_clock, start, wait }
+import json
+import server/scenarios { TestClient, checkpoint, kill, move_clock, start, wait }
 import ./helpers {
-  add_trial, add_zone, batched_first, driver_at, nearest_first, offer_to, request_ride, set_up_town,
-  sign_up, with_server,
+  add_trial, add_zone, batched_first, driver_at, nearest_first, offer_to, point_in, request_ride,
+  set_up_town, sign_up, sign_up_as, with_server,
 }
 
 with scenarios
@@ -116,4 +117,48 @@ test "a rider who is left over waits for the next batch" {
     wait(2s)
     expect offer_to(dan, 0) == 40
   })
+}
+
+test "each zone follows its own schedule, and a batch waits for its trial's batch_seconds" {
+  batch_seconds = each(1, 4, 25, 60)
+  with_server(() => {
+    root = set_up_town()
+    _ = add_zone(root, "port", 1)
+    (ann, dan) = (sign_up("ann"), sign_up_as("driver", "dan"))
+    plan = json.object()
+      .put("zones", ["town", "port"])
+      .put("seed", 7)
+      .put("blocks", 2)
+      .put("block_minutes", 10)
+      .put("settling_minutes", 2)
+      .put("batch_seconds", batch_seconds)
+    id = root.post("/trials", plan.finish()).text_at("id")
+    schedule = root.get("/trials/{id}/schedule")
+    for block in 0..2 {
+      for at in 0..2 {
+        west = if schedule.text_at("zones.{at}.zone") == "town" { 0 } else { 1 }
+        is_batched = schedule.text_at("zones.{at}.policies.{block}") == "batched"
+        due = if is_batched { 1s * batch_seconds } else { 0s }
+        expect due - 100ms <= time_to_offer(ann, dan, west) <= due + 200ms
+      }
+
+      move_clock(10m)
+    }
+  })
+}
+
+// Returns how long a request goes without an offer, beside a driver who polls all the while.
+fn time_to_offer(rider: TestClient, driver: TestClient, west: Int) -> Duration {
+  here = point_in(west, 0)
+  _ = driver.post("/driver/poll", here)
+  id = rider.post("/rides", "\{\"pickup\":{here}\}").text_at("id")
+  began = checkpoint().at
+  for _ in 0..700 {
+    if driver.post("/driver/poll", here).json_at("offer") != "null" { break }
+    wait(100ms)
+  }
+
+  waited = Duration.from_ms(checkpoint().at - began)
+  expect rider.post("/rides/{id}/cancel", "").status() == 200
+  waited
 }
