@@ -1,29 +1,13 @@
 // Decides who is offered to whom in one zone, at one moment.
+part fairness
+
 import ./geo { Point, Ruler }
 import ./matching { Pair, Row, Seconds }
 import ./ride { Ride }
+import ./trial { Policy }
 import ./zone { Zone }
 
 pub data FreeDriver { id: Text, position: Point }
-
-fn pickup_times(zone: Zone, ride: Ride, drivers: [FreeDriver], is_taken: [Bool]) -> Row {
-  claim result.size == drivers.size
-  claim every at in 0..drivers.size {
-    if result[at] is not none { not is_taken[at] }
-  }
-
-  ruler = Ruler(ride.arrival.pickup)
-  List.filled_by(drivers.size, at => {
-    if is_taken[at] or ride.passed_by.has(drivers[at].id) { return none }
-    zone.pickup_seconds(ruler.meters_to(drivers[at].position))
-  })
-}
-
-spec fn has_no_driver_twice(offers: [Pair]) -> Bool {
-  every j in 0..offers.size {
-    every i in 0..j { offers[i].driver != offers[j].driver }
-  }
-}
 
 // Returns the offers to make now. `rides` are those that are waiting, in order of arrival.
 //
@@ -33,34 +17,154 @@ spec fn has_no_driver_twice(offers: [Pair]) -> Bool {
 pub fn plan(zone: Zone, rides: [Ride], drivers: [FreeDriver], closes_batch: Bool) -> List<Pair> {
   require rides.size <= matching.max_riders
 
-  claim has_no_driver_twice(result)
+  claim is_possible(zone, rides, drivers, result)
+  claim every offer in result { closes_batch or rides[offer.rider].policy() is :nearest }
+
+  // `open_batch_keeps_its_drivers` covers the rounds that don't close the batch.
+  claim if closes_batch { serves_nearest(zone, rides, drivers, result) }
+  claim if closes_batch { serves_best_batch(zone, rides, drivers, result) }
+
+  first_batched = rides.find_where(ride => ride.policy() is :batched) else rides.size
+  earlier = nearest_offers(zone, rides, drivers, 0, first_batched, [])
+  prove earlier.filter(offer => offer.rider < batch_place(rides)) == earlier
+  prove under(:batched, rides, earlier).is_empty()
+  if first_batched == rides.size { return earlier }
+  has_rivals = rides[first_batched..].any(ride => ride.policy() is :nearest)
+  if not closes_batch and not has_rivals { return earlier }
+
+  batch = batch_offers(zone, rides, drivers, earlier)
+  later = nearest_offers(zone, rides, drivers, first_batched, rides.size, earlier + batch)
+  prove under(:batched, rides, later).is_empty()
+  prove under(:batched, rides, batch) == batch
+  prove under(:batched, rides, earlier + batch + later) == batch
+  prove batch.filter(offer => offer.rider < batch_place(rides)).is_empty()
+  prove later.filter(offer => offer.rider < batch_place(rides)).is_empty()
+  prove (earlier + batch + later).filter(offer => offer.rider < batch_place(rides)) == earlier
+  if closes_batch { earlier + batch + later } else { earlier + later }
+}
+
+// Lets the nearest-driver riders in `start..end` choose in turn, from the drivers who have none of
+// the offers that are `ahead`.
+fn nearest_offers(
+  zone: Zone,
+  rides: [Ride],
+  drivers: [FreeDriver],
+  start: Size,
+  end: Size,
+  ahead: [Pair],
+) -> List<Pair> {
+  require start <= end <= rides.size
+
+  claim is_possible(zone, rides, drivers, result)
   claim every offer in result {
-    offer.rider < rides.size and (closes_batch or rides[offer.rider].policy() is :nearest)
+    start <= offer.rider < end
+      and rides[offer.rider].policy() is :nearest
+      and not has_driver(ahead, offer.driver)
   }
 
-  var offers = List<Pair>(), is_taken = List.filled(drivers.size, false)
-  batch = List.filled_by(rides.size, at => at).filter(at => rides[at].policy() is :batched)
-  for rider, ride in rides {
-    invariant every offer in offers { offer.driver < drivers.size and is_taken[offer.driver] }
-
-    if ride.policy() is :nearest {
-      (driver, seconds) =
-        matching.nearest(pickup_times(zone, ride, drivers, is_taken)) else continue
-      is_taken[driver] = true
-      offers.push(Pair { rider, driver, seconds })
-    } else if rider == batch[0] {
-      has_rivals = rides[rider..].any(later => later.policy() is :nearest)
-      if not closes_batch and not has_rivals { break }
-      times = batch.map(at => pickup_times(zone, rides[at], drivers, is_taken))
-      pairs = matching.best_batch(times, drivers.size)
-      for done, pair in pairs {
-        invariant every at in done..pairs.size { not is_taken[pairs[at].driver] }
-
-        is_taken[pair.driver] = true
-        if closes_batch { offers.push(Pair { ..pair, rider: batch[pair.rider] }) }
-      }
+  claim every rider in start..end {
+    if rides[rider].policy() is :nearest {
+      chose_nearest(zone, rides[rider], drivers, rider, ahead, result)
     }
   }
 
+  var offers = List<Pair>(), is_taken = mark_taken(drivers.size, ahead)
+  for rider in start..end {
+    invariant is_taken.size == drivers.size
+    invariant every driver in 0..drivers.size {
+      is_taken[driver] == (has_driver(ahead, driver) or has_driver(offers, driver))
+    }
+
+    invariant is_possible(zone, rides, drivers, offers)
+    invariant every offer in offers {
+      start <= offer.rider < rider
+        and rides[offer.rider].policy() is :nearest
+        and not has_driver(ahead, offer.driver)
+    }
+
+    invariant every done in start..rider {
+      if rides[done].policy() is :nearest {
+        chose_nearest(zone, rides[done], drivers, done, ahead, offers)
+      }
+    }
+
+    if rides[rider].policy() is :batched { continue }
+    times = pickup_times(zone, rides[rider], drivers, is_taken)
+    (driver, seconds) = matching.nearest(times) else continue
+    is_taken[driver] = true
+    offers.push(Pair { rider, driver, seconds })
+  }
+
   offers
+}
+
+// Matches all of the batched riders, with the drivers who have none of the offers that are `ahead`.
+fn batch_offers(zone: Zone, rides: [Ride], drivers: [FreeDriver], ahead: [Pair]) -> List<Pair> {
+  require rides.size <= matching.max_riders
+
+  claim is_batch(zone, rides, drivers, ahead, result)
+  claim every other: List<Pair> {
+    if is_batch(zone, rides, drivers, ahead, other) { matching.is_no_worse(result, other) }
+  }
+
+  is_taken = mark_taken(drivers.size, ahead)
+  everyone = List.filled_by(rides.size, at => at)
+  batch = everyone.filter(at => rides[at].policy() is :batched)
+  prove every at in 0..rides.size {
+    if rides[at].policy() is :batched { batch.has(everyone[at]) }
+  }
+
+  times = batch.map(at => pickup_times(zone, rides[at], drivers, is_taken))
+  pairs = matching.best_batch(times, drivers.size)
+  offers = pairs.map(pair => Pair { ..pair, rider: batch[pair.rider] })
+
+  // Any other batch is also a matching of `times`, once its riders are numbered as the rows are.
+  prove every other: List<Pair> {
+    if is_batch(zone, rides, drivers, ahead, other) { matching.is_no_worse(offers, other) }
+  } by {
+    spec renumbered = other.map(pair => Pair { ..pair, rider: batch.find(pair.rider) else 0 })
+    prove every pair in other { batch.has(pair.rider) }
+    prove every j in 0..other.size {
+      renumbered[j].rider < batch.size
+        and batch[renumbered[j].rider] == other[j].rider
+        and renumbered[j].driver == other[j].driver
+        and renumbered[j].seconds == other[j].seconds
+    }
+
+    prove every j in 0..other.size {
+      other[j].driver < drivers.size and not is_taken[other[j].driver]
+    }
+
+    prove every j in 0..other.size {
+      times[renumbered[j].rider].size == drivers.size
+        and times[renumbered[j].rider][other[j].driver] == other[j].seconds
+    }
+
+    prove matching.is_matching(times, renumbered)
+    prove matching.is_no_worse(pairs, renumbered)
+  }
+
+  offers
+}
+
+fn mark_taken(driver_count: Size, offers: [Pair]) -> List<Bool> {
+  claim result.size == driver_count
+  claim every driver in 0..driver_count { result[driver] == has_driver(offers, driver) }
+
+  var is_taken = List.filled(driver_count, false)
+  for offer in offers { is_taken[offer.driver] = true }
+  is_taken
+}
+
+fn pickup_times(zone: Zone, ride: Ride, drivers: [FreeDriver], is_taken: [Bool]) -> Row {
+  claim result.size == drivers.size
+  claim every at in 0..drivers.size {
+    result[at] == if is_taken[at] { none } else { time_to(zone, ride, drivers[at]) }
+  }
+
+  ruler = Ruler(ride.arrival.pickup)
+  List.filled_by(drivers.size, at => {
+    if is_taken[at] or ride.passed_by.has(drivers[at].id) { return none }
+    zone.pickup_seconds(ruler.meters_to(drivers[at].position))
+  })
 }

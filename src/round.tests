@@ -1,6 +1,5 @@
 import ./geo { Area }
 import ./ride { Arrival, Enrollment }
-import ./trial { Policy }
 
 const town = Zone {
   area: Area { south: 0.0, west: 0.0, north: 1.0, east: 1.0 },
@@ -72,5 +71,28 @@ test "nobody gets two offers, and after a batch no waiting rider has a free driv
     for driver, place in places {
       expect served.has(rider) or busy.has(driver) or (pickup - place).abs() > 100
     }
+  }
+}
+
+test "a batch that's spread along the line gives each of its riders their own driver" {
+  rides = [
+    ride_at(1_000, :nearest),
+    ride_at(40, :batched),
+    ride_at(45, :nearest),
+    ride_at(60, :batched),
+  ]
+
+  expect offers(rides, [140, 50, 1_010, 0], true) == [(0, 2), (1, 3), (3, 1), (2, 0)]
+  expect offers(rides, [140, 50, 1_010, 0], false) == [(0, 2), (2, 0)]
+}
+
+// The claims share the code's way of working out a pickup time, so this checks it on the road.
+test "an offer's seconds are the time from its driver to its rider" (
+  riders: List<(Place, Policy)>,
+  places: List<Place>,
+) {
+  rides = riders.map(((place, policy)) => ride_at(place, policy))
+  for offer in plan(town, rides, drivers_at(places.map(place => place)), true) {
+    expect offer.seconds == (riders[offer.rider].0 - places[offer.driver]).abs()
   }
 }
