@@ -4,6 +4,7 @@ import codec
 import server/http
 import server/jobs
 import server/saved_state { Tx }
+import ./matching { Pair }
 import ./ride { Offer, Ride }
 import ./round { FreeDriver }
 import ./state { database, NextRound, State }
@@ -18,13 +19,19 @@ pub fn add_jobs(edit router: http.Router<Text>) {
 }
 
 fn run_round(edit state: State, edit tx: Tx, zone_name: Str) {
-  zone = state.zones.get(zone_name) else panic("a zone outlasts its rounds")
+  // It saves the offers that are planned for the zone's waiting riders and free drivers, and closes
+  // the batch when its time has come.
+  claim if (old state).zones.row(zone_name) is some(market) {
+    riders = waiting_rides(old state, zone_name, tx.now)
+    free = free_drivers(old state, zone_name, tx.now)
+    line = riders.map(((_, ride)) => ride)
+    closing = batch_closing(line, (old state).rounds.row(zone_name)?.last_batch_at, tx.now)
+    planned = round.plan(market, line, free, closing is some(time) and time <= tx.now)
+    are_offered(old state, state, riders, free, planned)
+  }
 
-  // Time-outs can run late, as after a restart, so rides and shifts are checked here too.
-  waiting = state.rides
-    .all_with_key(it => it.waiting_in, zone_name)
-    .to_list()
-    .filter(((_, ride)) => tx.now < ride.due_at())
+  zone = state.zones.get(zone_name) else panic("a zone outlasts its rounds")
+  waiting = waiting_rides(state, zone_name, tx.now)
   if waiting.is_empty() { return state.rounds.remove(zone_name) }
   rides = waiting.map(((_, ride)) => ride)
   drivers = free_drivers(state, zone_name, tx.now)
@@ -32,7 +39,11 @@ fn run_round(edit state: State, edit tx: Tx, zone_name: Str) {
   last_batch_at = state.rounds.get(zone_name)?.last_batch_at
   closes_at = batch_closing(rides, last_batch_at, tx.now)
   closes_batch = closes_at is some(time) and time <= tx.now
-  for pair in round.plan(zone, rides, drivers, closes_batch) {
+  pairs = round.plan(zone, rides, drivers, closes_batch)
+  spec before = state
+  for done, pair in pairs {
+    invariant are_offered(before, state, waiting, drivers, pairs[..done])
+
     (id, ride) = waiting[pair.rider]
 
     // Ids from `tx.new_id()` count up, and would show that a batch's offers were made together.
@@ -54,6 +65,27 @@ fn run_round(edit state: State, edit tx: Tx, zone_name: Str) {
       NextRound { at: min(usual, closes_at else usual), last_batch_at }
     },
   )
+}
+
+// Each pair's ride is now offered to that pair's driver, and no other ride has changed.
+spec fn are_offered(
+  before: State,
+  after: State,
+  waiting: [(Text, Ride)],
+  drivers: [FreeDriver],
+  pairs: [Pair],
+) -> Bool {
+  (every pair in pairs {
+    waiting.get(pair.rider) is some((id, _))
+      and after.rides.row(id)?.status is some(:offered(offer))
+      and drivers.get(pair.driver)?.id == offer.driver
+      and offer.pickup_seconds == pair.seconds
+  })
+    and every id: Text {
+      identical(after.rides.row(id), before.rides.row(id)) or any pair in pairs {
+        waiting.get(pair.rider) is some((offered, _)) and offered == id
+      }
+    }
 }
 
 // A batch opens when a rider starts to wait for one, or is left over from the last. If batches
@@ -82,7 +114,45 @@ fn batch_closing(waiting: [Ride], last_batch_at: Moment?, now: Moment) -> Moment
   opened + 1s * (first.arrival.enrollment?.batch_seconds else panic("only a trial batches"))
 }
 
+// Time-outs can run late, as after a restart, so this and `free_drivers` check the deadlines too.
+fn waiting_rides(state: State, zone: Str, now: Moment) -> List<(Text, Ride)> {
+  claim every entry in result { identical(state.rides.row(entry.0), some(entry.1)) }
+  claim every id: Text {
+    result.any(entry => entry.0 == id)
+      == (state.rides.row(id) is some(ride)
+        and ride.status is :waiting
+        and ride.arrival.zone == zone
+        and now < ride.search_ends_at)
+  }
+
+  // Ids sort in order of arrival.
+  claim every j in 0..result.size {
+    every i in 0..j { result[i].0 < result[j].0 }
+  }
+
+  state.rides
+    .all_with_key(it => it.waiting_in, zone)
+    .to_list()
+    .filter(((_, ride)) => now < ride.due_at())
+}
+
 fn free_drivers(state: State, zone: Str, now: Moment) -> List<FreeDriver> {
+  claim every driver in result {
+    identical(state.shifts.row(driver.id)?.position, some(driver.position))
+  }
+
+  claim every id: Text {
+    result.any(driver => driver.id == id)
+      == (state.shifts.row(id) is some(shift)
+        and shift.zone == zone
+        and now < shift.ends_at
+        and state.rides.rows_with(it => it.held_by, id).size() == 0)
+  }
+
+  claim every j in 0..result.size {
+    every i in 0..j { result[i].id != result[j].id }
+  }
+
   state.shifts.all_with_key(it => it.zone, zone).to_list().filter_map(((id, shift)) => {
     is_free = now < shift.ends_at and state.rides.count_by(it => it.held_by, id) == 0
     if is_free { FreeDriver { id, position: shift.position } } else { none }
