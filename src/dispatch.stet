@@ -43,6 +43,9 @@ fn run_round(edit state: State, edit tx: Tx, zone_name: Str) {
   spec before = state
   for done, pair in pairs {
     invariant are_offered(before, state, waiting, drivers, pairs[..done])
+    invariant every at in done..pairs.size {
+      identical(state.rides.row(waiting[pairs[at].rider].0), some(waiting[pairs[at].rider].1))
+    }
 
     (id, ride) = waiting[pair.rider]
 

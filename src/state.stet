@@ -1,5 +1,7 @@
 // The stored data, and the rules that it follows. Rows are kept in memory, and each change is
 // synced to a log on disk before its response is sent.
+part tally_rules
+
 import server/saved_state { Tx }
 import server/store
 import ./geo { Point }
@@ -167,5 +169,13 @@ pub State is saved_state.Stored {
       endings_are_final,
     )
     proved require kept_endings_are_final
+
+    kept_tallies_add_up =
+      tx.keeps_rule("the tallies add up the rides", tallies_follow_rides(before, after))
+    proved require kept_tallies_add_up
+
+    kept_pickups_are_timed =
+      tx.keeps_rule("a pickup is timed from its acceptance", pickups_are_timed(before, after))
+    proved require kept_pickups_are_timed
   }
 }

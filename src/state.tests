@@ -1,7 +1,7 @@
 // These tests break each rule in `State.rules` on purpose. The routes never do, so nothing else
 // would notice if a rule were weakened or removed.
 import ./geo { Area }
-import ./ride { Arrival }
+import ./ride { Arrival, Offer }
 
 const town = Zone {
   area: Area { south: 0.0, west: 0.0, north: 1.0, east: 1.0 },
@@ -19,11 +19,16 @@ const short_trial = Trial {
   seed: 7,
 }
 
-fn is_allowed(before: State, make_edit: fn(edit State)) -> Bool {
+// The name of the first rule that the edit breaks.
+fn refusal(before: State, make_edit: fn(edit State)) -> Text? {
   var after = copy before, tx = saved_state.fake_tx("ann", Moment.epoch())
   make_edit(edit after)
   saved_state.run_rules(before, after, edit tx)
-  tx.broken_rule is none
+  tx.broken_rule.map(rule => "{rule.text()}")
+}
+
+fn is_allowed(before: State, make_edit: fn(edit State)) -> Bool {
+  refusal(before, make_edit) is none
 }
 
 test "a zone is never redrawn" {
@@ -58,28 +63,83 @@ fn ride_for(rider: Str) -> Ride {
   Ride(Arrival { rider, zone: "town", pickup, at: Moment.epoch(), enrollment: batched })
 }
 
+fn State.save(edit self, ride: Ride) { @save_ride("r", ride, Moment.epoch()) }
+
 fn state_with(ride: Ride) -> State {
   var state = State {}
-  state.rides.put("r", ride)
+  state.save(ride)
   state
 }
 
 test "a request keeps the policy under which it arrived" {
   waiting = ride_for("ann")
   arrival = Arrival { ..waiting.arrival, enrollment: Enrollment { ..batched, policy: :nearest } }
-  expect not is_allowed(state_with(waiting), state => state.rides.put("r", Ride {
-    ..waiting,
-    arrival,
-  }))
+  expect refusal(state_with(waiting), state => state.save(Ride { ..waiting, arrival }))
+    == "a request keeps the policy under which it arrived"
 }
 
 test "a ride has to end before it's deleted, and then can't change" {
+  rule = "a ride has to end before it's deleted, and then can't change"
   waiting = ride_for("ann")
   canceled = waiting.with_status(:canceled, Moment.epoch())
-  expect is_allowed(state_with(waiting), state => state.rides.put("r", canceled))
+  expect is_allowed(state_with(waiting), state => state.save(canceled))
   expect is_allowed(state_with(canceled), state => state.rides.remove("r"))
-  expect not is_allowed(state_with(waiting), state => state.rides.remove("r"))
-  expect not is_allowed(state_with(canceled), state => state.rides.put("r", waiting))
+  expect refusal(state_with(waiting), state => state.rides.remove("r")) == rule
+  expect refusal(state_with(canceled), state => state.save(waiting)) == rule
+}
+
+const first_block: (Text, Text, Int) = ("t", "town", 0)
+const dans_offer = Offer { id: "o", driver: "dan", pickup_seconds: 40 }
+
+test "a ride can't go untallied, or be tallied in another trial, zone or block" {
+  rule = "the tallies add up the rides"
+  (before, canceled) =
+    (state_with(ride_for("ann")), ride_for("ann").with_status(:canceled, Moment.epoch()))
+  expect refusal(before, state => state.rides.put("r", canceled)) == rule
+
+  elsewhere: (Text, Text, Int) = each(("u", "town", 0), ("t", "port", 0), ("t", "town", 1))
+  expect refusal(before, state => {
+    state.rides.put("r", canceled)
+    state.tallies.put(first_block, Tally {})
+    state.tallies.put(elsewhere, Tally { canceled: 1 })
+  }) == rule
+}
+
+test "a tally can't be edited by itself, or lose a ride that's deleted" {
+  rule = "the tallies add up the rides"
+  var before = state_with(ride_for("ann"))
+  before.save(ride_for("ann").with_status(:canceled, Moment.epoch()))
+  right = Tally { canceled: 1 }
+  wrong = each(
+    Tally { ..right, left_out: 1 },
+    Tally { ..right, open: 1 },
+    Tally { ..right, picked_up: 1 },
+    Tally { ..right, canceled: 0 },
+    Tally { ..right, unserved: 1 },
+    Tally { ..right, wait_ms: 1 },
+  )
+
+  expect refusal(before, state => state.tallies.put(first_block, wrong)) == rule
+  expect refusal(before, state => state.tallies.remove(first_block)) == rule
+  expect refusal(before, state => {
+    state.delete_ride("r")
+    state.tallies.put(first_block, wrong)
+  }) == rule
+}
+
+test "a pickup is timed from its acceptance" {
+  rule = "a pickup is timed from its acceptance"
+  accepted = ride_for("ann").with_status(:accepted(dans_offer), Moment.epoch() + 5s)
+  picked_up = accepted.with_status(:picked_up, Moment.epoch() + 45s)
+  before = state_with(accepted)
+  expect is_allowed(before, state => state.save(picked_up))
+  expect refusal(state_with(ride_for("ann")), state => state.save(picked_up)) == rule
+  expect refusal(before, state => state.tallies.put(first_block, Tally { open: 1, pickup_ms: 1 }))
+    == rule
+  expect refusal(before, state => {
+    state.save(picked_up)
+    state.tallies.put(first_block, Tally { picked_up: 1, wait_ms: 45_000, pickup_ms: 45_000 })
+  }) == rule
 }
 
 test "a request joins the trial that's running in its zone, if there is one" {

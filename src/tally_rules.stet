@@ -1,0 +1,71 @@
+// The rules that keep the stored tallies in step with the rides. They say what each ride is worth
+// to a tally without using `Tally.record`, so that a mistake there can't be in both.
+part of state
+
+// A ride outside a trial adds nothing, so its key doesn't matter.
+fn tally_key(ride: Ride) -> (Text, Text, Int) {
+  enrollment = ride.arrival.enrollment else return ("", "", 0)
+  (enrollment.trial, ride.arrival.zone, Int(enrollment.block))
+}
+
+// What one ride adds to its block's tally. This has no `pickup_ms`, since a ride that has ended no
+// longer says when it was accepted.
+fn share_of(ride: Ride) -> Tally {
+  enrollment = ride.arrival.enrollment else return Tally {}
+  if enrollment.is_settling { return Tally { left_out: 1 } }
+  match ride.status {
+    :waiting | :offered(_) | :accepted(_) => Tally { open: 1 }
+    :picked_up => Tally { picked_up: 1, wait_ms: ride.since.ms() - ride.arrival.at.ms() }
+    :canceled => Tally { canceled: 1 }
+    :unserved => Tally { unserved: 1 }
+  }
+}
+
+inline fn adds_up(before: State, after: State, field: readonly fn(Tally) -> Int) -> Bool {
+  after.rides.totals_match(
+    before.rides,
+    key: ride => tally_key(ride),
+    amount: ride => field(share_of(ride)),
+    totals: after.tallies,
+    totals_before: before.tallies,
+    total: tally => field(tally),
+  )
+}
+
+// Each tally moves by as much as its rides' shares. But a ride that's deleted leaves its share
+// behind, so a change that deletes one can't do anything else to the rides or the tallies.
+inline fn tallies_follow_rides(before: State, after: State) -> Bool {
+  if after.rides.all_changes(before.rides, (_, _, now) => now is not none) {
+    return adds_up(before, after, it => it.left_out)
+      and adds_up(before, after, it => it.open)
+      and adds_up(before, after, it => it.picked_up)
+      and adds_up(before, after, it => it.canceled)
+      and adds_up(before, after, it => it.unserved)
+      and adds_up(before, after, it => it.wait_ms)
+  }
+
+  after.rides.all_changes(before.rides, (_, _, now) => now is none)
+    and after.tallies.all_changes(
+      before.tallies,
+      (_, was, now) => (now else Tally {}) == (was else Tally {}),
+    )
+}
+
+// A tally's `pickup_ms` moves only with a pickup, and by the time since that ride was accepted.
+inline fn pickups_are_timed(before: State, after: State) -> Bool {
+  moves_with_pickups = after.tallies.all_changes(before.tallies, (_, was, now) => {
+    (earlier, later) = (was else Tally {}, now else Tally {})
+    later.pickup_ms == earlier.pickup_ms or later.picked_up != earlier.picked_up
+  })
+
+  moves_with_pickups and after.rides.all_changes(before.rides, (_, was, now) => {
+    ride = now else return true
+    if share_of(ride).picked_up == 0 { return true }
+    accepted = was else return false
+    earlier = before.tallies.get(tally_key(ride)) else Tally {}
+    later = after.tallies.get(tally_key(ride)) else Tally {}
+    accepted.status is :accepted(_)
+      and later.picked_up == earlier.picked_up + 1
+      and later.pickup_ms == earlier.pickup_ms + ride.since.ms() - accepted.since.ms()
+  })
+}
