@@ -1,11 +1,11 @@
 // The stored data, and the rules that it follows. Rows are kept in memory, and each change is
 // synced to a log on disk before its response is sent.
-part tally_rules
+part schedule_rules, tally_rules
 
 import server/saved_state { Tx }
 import server/store
 import ./geo { Point }
-import ./ride { Enrollment, Ride }
+import ./ride { Arrival, Enrollment, Ride }
 import ./tally { Tally }
 import ./trial { Trial }
 import ./zone { Zone, ZoneName }
@@ -120,8 +120,26 @@ pub fn State.zone_at(self, point: Point) -> Text? {
   none
 }
 
+pub fn State.has_clash_with(self, trial: Trial) -> Bool {
+  claim result or every (_, other) in @trials.entries() {
+    not other.clashes_with(trial) and not trial.clashes_with(other)
+  }
+
+  @trials.all().values().any(other => other.clashes_with(trial))
+}
+
 // A zone's trials don't overlap, so only the next one to end can be running.
 pub fn State.enrollment(self, zone: Str, time: Moment) -> Enrollment? {
+  claim if result is some(found) { is_scheduled(@trials.row(found.trial), zone, time, found) }
+
+  // A proof can't follow this walk, since a trial has many keys in the index. One that it could
+  // follow would read all of the zone's past trials for every request.
+  tested claim if result is none and @has_no_clash() {
+    every (_, trial) in @trials.entries() {
+      trial.block_at(time) is none or not trial.zones.any(name => name == zone)
+    }
+  }
+
   unfinished = @trials.all_by(it => it.ends_in_zone).under(zone).after((zone, time))
   [(id, trial)] = unfinished.limit(1).to_list() else return none
   ride.enroll(id, trial, ZoneName(zone), time)
@@ -150,6 +168,20 @@ pub State is saved_state.Stored {
     kept_plans_are_fixed =
       tx.keeps_rule("a trial can be stopped, but its plan never changes", plans_are_fixed)
     proved require kept_plans_are_fixed
+
+    // This is only proved, since testing it would read every trial.
+    if not tx.skips_proof {
+      proved require if before.has_no_clash() { after.has_no_clash() }
+    }
+
+    arrivals_are_scheduled = rides.all_changes(before.rides, (_, was, now) => match (was, now) {
+      (none, some(new)) => before.is_placed_right(new.arrival, tx.now)
+      else => true
+    })
+
+    kept_arrivals_are_scheduled =
+      tx.keeps_rule("a request arrives under its zone's schedule", arrivals_are_scheduled)
+    proved require kept_arrivals_are_scheduled
 
     arrivals_are_fixed = rides.all_changes(before.rides, (_, was, now) => {
       was is none or now is none or now?.arrival == was?.arrival

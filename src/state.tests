@@ -1,7 +1,8 @@
 // These tests break each rule in `State.rules` on purpose. The routes never do, so nothing else
 // would notice if a rule were weakened or removed.
 import ./geo { Area }
-import ./ride { Arrival, Offer }
+import ./ride { Offer }
+import ./trial { TrialZones }
 
 const town = Zone {
   area: Area { south: 0.0, west: 0.0, north: 1.0, east: 1.0 },
@@ -69,6 +70,34 @@ fn state_with(ride: Ride) -> State {
   var state = State {}
   state.save(ride)
   state
+}
+
+test "a request arrives under its zone's schedule" {
+  var before = State {}
+  before.zones.put("town", town)
+  before.zones.put("port", Zone { ..town, area: Area { ..town.area, west: 1.0, east: 2.0 } })
+  before.trials.put("t", short_trial)
+  enrollment = Enrollment { ..batched, is_settling: true }
+  right = Arrival { ..ride_for("ann").arrival, enrollment }
+  expect is_allowed(before, state => state.save(Ride(right)))
+
+  in_port = Arrival { ..right, zone: "port", pickup: Point { lat: 0.5, lon: 1.5 } }
+  expect is_allowed(before, state => state.save(Ride(Arrival { ..in_port, enrollment: none })))
+
+  wrong = each(
+    in_port,
+    Arrival { ..right, zone: "port", enrollment: none },
+    Arrival { ..right, at: right.at + 1ms },
+    Arrival { ..right, enrollment: none },
+    Arrival { ..right, enrollment: Enrollment { ..enrollment, trial: "u" } },
+    Arrival { ..right, enrollment: Enrollment { ..enrollment, policy: :nearest } },
+    Arrival { ..right, enrollment: Enrollment { ..enrollment, block: 1, policy: :nearest } },
+    Arrival { ..right, enrollment: Enrollment { ..enrollment, is_settling: false } },
+    Arrival { ..right, enrollment: Enrollment { ..enrollment, batch_seconds: 9 } },
+  )
+
+  expect refusal(before, state => state.save(Ride(wrong)))
+    == "a request arrives under its zone's schedule"
 }
 
 test "a request keeps the policy under which it arrived" {
@@ -156,6 +185,41 @@ test "a request joins the trial that's running in its zone, if there is one" {
   expect state.enrollment("town", start + 20m - 1ms)?.policy == :nearest
   expect state.enrollment("town", start + 20m)?.trial == "second"
   expect state.enrollment("town", start + 40m) is none and state.enrollment("port", start) is none
+}
+
+type Minute = Int where 0 <= it <= 12
+type ZoneChoice = Int where 0 <= it <= 3
+type Plans = List<(ZoneChoice, Minute, Minute?)> where it.size <= 8
+
+test "the index finds the same trial as a search of them all" (plans: Plans) {
+  choices: List<TrialZones> = [["town"], ["town-2"], ["port", "town"], ["port", "town", "town-2"]]
+  var state = State {}, kept = List<(Text, Trial)>()
+  for at, (choice, start, stop) in plans {
+    trial = Trial {
+      ..short_trial,
+      zones: choices[choice],
+      starts_at: Moment.epoch() + 1m * start,
+      block_minutes: 2,
+      settling_minutes: 1,
+      stopped_at: stop.map(minute => Moment.epoch() + 1m * minute),
+    }
+
+    if state.has_clash_with(trial) { continue }
+    state.trials.put("t{at}", trial)
+    kept.push(("t{at}", trial))
+  }
+
+  for zone in ["port", "town", "town-2"] {
+    for minute in 0..=17 {
+      for time in [Moment.epoch() + 1m * minute - 1ms, Moment.epoch() + 1m * minute] {
+        running = kept.filter(((_, trial)) => {
+          trial.zones.any(name => name == zone) and trial.starts_at <= time < trial.ends_at()
+        })
+
+        expect running.size <= 1 and state.enrollment(zone, time)?.trial == running.first()?.0
+      }
+    }
+  }
 }
 
 test "a ride is tallied in the block where it arrived, and stays there once it's deleted" {

@@ -75,7 +75,7 @@ fn create(caller: Staff<Text>, request: Request, new: NewTrial) -> Response {
       "A trial has to start within the coming year.",
     )
     error.check(trial.zones.all(zone => state.zones.has(zone)), "One of those zones doesn't exist.")
-    if state.trials.all().values().any(other => other.clashes_with(trial)) {
+    if state.has_clash_with(trial) {
       fail error.conflict("Another trial has one of those zones at that time.", code: "overlap")
     }
 
