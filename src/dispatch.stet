@@ -59,6 +59,8 @@ fn run_round(edit state: State, edit tx: Tx, zone_name: Str) {
     state.save_ride(id, ride.with_status(:offered(offer), tx.now), tx.now)
   }
 
+  prove if before.has_one_offer_each() { state.has_one_offer_each() }
+
   usual = tx.now + round_interval
   state.rounds.put(
     zone_name,
@@ -149,15 +151,20 @@ fn free_drivers(state: State, zone: Str, now: Moment) -> List<FreeDriver> {
       == (state.shifts.row(id) is some(shift)
         and shift.zone == zone
         and now < shift.ends_at
-        and state.rides.rows_with(it => it.held_by, id).size() == 0)
+        and every ride_id: Text { state.holder_of(ride_id) != id })
   }
 
   claim every j in 0..result.size {
     every i in 0..j { result[i].id != result[j].id }
   }
 
-  state.shifts.all_with_key(it => it.zone, zone).to_list().filter_map(((id, shift)) => {
-    is_free = now < shift.ends_at and state.rides.count_by(it => it.held_by, id) == 0
+  shifts = state.shifts.all_with_key(it => it.zone, zone).to_list()
+  prove every j in 0..shifts.size {
+    every i in 0..j { shifts[i].0 != shifts[j].0 }
+  }
+
+  shifts.filter_map(((id, shift)) => {
+    is_free = now < shift.ends_at and not state.holds_offer(id)
     if is_free { FreeDriver { id, position: shift.position } } else { none }
   })
 }

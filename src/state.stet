@@ -102,6 +102,25 @@ pub fn State.ride_held_by(self, driver: Str) -> (Text, Ride)? {
   @rides.find(it => it.held_by, driver)
 }
 
+pub spec fn State.holder_of(self, id: Str) -> Text? { @rides.row(id)?.offer()?.driver }
+
+pub fn State.holds_offer(self, driver: Str) -> Bool {
+  claim result == any id: Text { @holder_of(id) is some(holder) and holder == driver }
+
+  @rides.count_by(it => it.held_by, driver) > 0
+}
+
+// No driver holds two offers at once.
+pub spec fn State.has_one_offer_each(self) -> Bool {
+  every id: Text {
+    every other: Text {
+      id == other or @holder_of(id) is none or @holder_of(id) != @holder_of(other)
+    }
+  }
+}
+
+pub proof fn new_state_has_one_offer_each() { claim State {}.has_one_offer_each() }
+
 // Takes someone out of dispatch. A ride that they were to serve goes back in line, and one that
 // they asked for is canceled.
 pub fn State.withdraw(edit self, member: Str, now: Moment) {
@@ -169,9 +188,10 @@ pub State is saved_state.Stored {
       tx.keeps_rule("a trial can be stopped, but its plan never changes", plans_are_fixed)
     proved require kept_plans_are_fixed
 
-    // This is only proved, since testing it would read every trial.
+    // These are about all of the rows, so they're proved, and don't run.
     if not tx.skips_proof {
       proved require if before.has_no_clash() { after.has_no_clash() }
+      proved require if before.has_one_offer_each() { after.has_one_offer_each() }
     }
 
     arrivals_are_scheduled = rides.all_changes(before.rides, (_, was, now) => match (was, now) {

@@ -1,7 +1,7 @@
 // These tests break each rule in `State.rules` on purpose. The routes never do, so nothing else
 // would notice if a rule were weakened or removed.
 import ./geo { Area }
-import ./ride { Offer }
+import ./ride { Offer, Status }
 import ./trial { TrialZones }
 
 const town = Zone {
@@ -154,6 +154,14 @@ test "a tally can't be edited by itself, or lose a ride that's deleted" {
     state.delete_ride("r")
     state.tallies.put(first_block, wrong)
   }) == rule
+}
+
+test "the store has no room for a driver's second offer, or a rider's second open ride" {
+  (held, another) = (each(Status.offered(dans_offer), :accepted(dans_offer)), ride_for("bo"))
+  state = state_with(ride_for("ann").with_status(held, Moment.epoch()))
+  expect not state.rides.has_conflict("s", another)
+  expect state.rides.has_conflict("s", another.with_status(:offered(dans_offer), Moment.epoch()))
+  expect state.rides.has_conflict("s", ride_for("ann"))
 }
 
 test "a pickup is timed from its acceptance" {
