@@ -12,6 +12,7 @@ import ./access { Role }
 import ./accounts
 import ./dispatch
 import ./drivers
+import ./privacy
 import ./results
 import ./rides
 import ./state { database }

@@ -1,4 +1,5 @@
-// The riders' routes.
+// The riders' routes. Each handler only passes on what a function of the State returns, since
+// that's what privacy.stet can make claims about.
 import error
 import json { Json }
 import server/http { Created, Reply, Request, Response }
@@ -26,16 +27,42 @@ data NewRide is Json { pickup: Point }
 
 fn create(rider: Rider, request: Request, new: NewRide) -> Response {
   database.write(request, rider.caller, (state, tx) => {
-    zone = state.zone_at(new.pickup)
-      else fail error.new(422, "That pickup isn't in any zone.", code: "no_service")
-    check_room(state, tx.user_id, zone)
-    enrollment = state.enrollment(zone, tx.now)
-    ride = Ride(Arrival { rider: tx.user_id, zone, pickup: new.pickup, at: tx.now, enrollment })
     id = tx.new_id()
-    if state.rides.has(id) { panic("a new id isn't in use") }
-    state.save_ride(id, ride, tx.now)
-    Created(views.for_rider(id, ride)).respond()
+    request_ride(edit state, tx.user_id, id, new.pickup, tx.now)
   })
+}
+
+fn list(rider: Rider, request: Request, paging: Paging) -> RideList {
+  database.read(request, state => list_rides(state, rider.caller.id, paging))
+}
+
+fn show(rider: Rider, request: Request, id: Str) -> RiderView {
+  database.read(request, state => show_ride(state, rider.caller.id, id))
+}
+
+fn cancel(rider: Rider, request: Request, id: Str) -> Response {
+  database.write(
+    request,
+    rider.caller,
+    (state, tx) => cancel_ride(edit state, tx.user_id, id, tx.now),
+  )
+}
+
+pub fn request_ride(
+  edit state: State,
+  rider: Str,
+  id: Str,
+  pickup: Point,
+  now: Moment,
+) -> Response {
+  zone = state.zone_at(pickup)
+    else fail error.new(422, "That pickup isn't in any zone.", code: "no_service")
+  check_room(state, rider, zone)
+  enrollment = state.enrollment(zone, now)
+  ride = Ride(Arrival { rider, zone, pickup, at: now, enrollment })
+  if state.rides.has(id) { panic("a new id isn't in use") }
+  state.save_ride(id, ride, now)
+  Created(views.for_rider(id, ride)).respond()
 }
 
 fn check_room(state: State, rider: Str, zone: Str) {
@@ -52,30 +79,35 @@ fn check_room(state: State, rider: Str, zone: Str) {
   }
 }
 
-data RideList is Json { rides: List<RiderView>, next: Text? }
+pub data RideList is Json { rides: List<RiderView>, next: Text? }
 
-fn list(rider: Rider, request: Request, paging: Paging) -> RideList {
-  database.read(request, state => {
-    own = state.rides.all_with_key(it => it.rider, rider.caller.id).reversed()
-    page = own.page(paging.from, paging.limit, (id, ride) => views.for_rider(id, ride))
-    RideList { rides: page.items, next: page.next }
-  })
-}
-
-fn show(rider: Rider, request: Request, id: Str) -> RiderView {
-  database.read(request, state => views.for_rider(id, access.own_ride(state, rider.caller.id, id)))
-}
-
-fn cancel(rider: Rider, request: Request, id: Str) -> Response {
-  database.write(request, rider.caller, (state, tx) => {
-    var ride = access.own_ride(state, tx.user_id, id)
-    if ride.is_open() {
-      ride = ride.with_status(:canceled, tx.now)
-      state.save_ride(id, ride, tx.now)
-    } else if ride.status is not :canceled {
-      fail error.conflict("That ride has already ended.", code: "ended")
+pub fn list_rides(state: State, rider: Str, paging: Paging) -> RideList {
+  // A proof can't tell which rows are on a page, so privacy.stet leaves this one out.
+  claim every view in result.rides {
+    any id: Text {
+      state.rides.row(id) is some(ride)
+        and ride.arrival.rider == rider
+        and identical(view, views.for_rider(id, ride))
     }
+  }
 
-    http.json_of(200, views.for_rider(id, ride))
-  })
+  own = state.rides.all_with_key(it => it.rider, rider).reversed()
+  page = own.page(paging.from, paging.limit, (id, ride) => views.for_rider(id, ride))
+  RideList { rides: page.items, next: page.next }
+}
+
+pub fn show_ride(state: State, rider: Str, id: Str) -> RiderView {
+  views.for_rider(id, access.own_ride(state, rider, id))
+}
+
+pub fn cancel_ride(edit state: State, rider: Str, id: Str, now: Moment) -> Response {
+  var ride = access.own_ride(state, rider, id)
+  if ride.is_open() {
+    ride = ride.with_status(:canceled, now)
+    state.save_ride(id, ride, now)
+  } else if ride.status is not :canceled {
+    fail error.conflict("That ride has already ended.", code: "ended")
+  }
+
+  http.json_of(200, views.for_rider(id, ride))
 }

@@ -121,9 +121,28 @@ pub spec fn State.has_one_offer_each(self) -> Bool {
 
 pub proof fn new_state_has_one_offer_each() { claim State {}.has_one_offer_each() }
 
+spec fn is_withdrawn(was: Ride, ride: Ride, member: Str, now: Moment) -> Bool {
+  freed = if was.offer() is some(offer) and offer.driver == member {
+    was.released(now)
+  } else {
+    was
+  }
+
+  is_theirs = was.is_open() and was.arrival.rider == member
+  identical(ride, if is_theirs { freed.with_status(:canceled, now) } else { freed })
+}
+
 // Takes someone out of dispatch. A ride that they were to serve goes back in line, and one that
 // they asked for is canceled.
 pub fn State.withdraw(edit self, member: Str, now: Moment) {
+  claim every id: Text {
+    if (old self).rides.row(id) is some(was) {
+      @rides.row(id) is some(ride) and is_withdrawn(was, ride, member, now)
+    } else {
+      @rides.row(id) is none
+    }
+  }
+
   @shifts.remove(member)
   if @ride_held_by(member) is some((id, held)) { @save_ride(id, held.released(now), now) }
   if @rides.find(it => it.open_for, member) is some((id, own)) {

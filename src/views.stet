@@ -65,3 +65,13 @@ pub proof fn views_ignore_the_policy(id: Str, ride: Ride, enrollment: Enrollment
   claim identical(for_rider(id, ride), for_rider(id, twin))
   claim identical(for_driver(ride), for_driver(twin))
 }
+
+pub proof fn riders_never_see_offers(id: Str, ride: Ride, offer: Offer, now: Moment) {
+  require ride.status is :waiting
+
+  spec offered = ride.with_status(:offered(offer), now)
+  claim identical(for_rider(id, offered), for_rider(id, ride))
+  claim if offered.released(now) returns declined {
+    identical(for_rider(id, declined), for_rider(id, ride))
+  }
+}
