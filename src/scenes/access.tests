@@ -1,7 +1,7 @@
 // These tests find each route by themselves, including any that's added later.
 import server/access_test { Customer }
 import server/request_search
-import server/scenarios { TestClient, wait }
+import server/scenarios { TestClient, move_clock, wait }
 import server/two_worlds
 import ./helpers {
   add_trial, add_zone, answer, batched_first, driver_at, log_in, nearest_first, next_offer,
@@ -67,5 +67,57 @@ test "a rider and a driver are sent the same under either policy" {
     )
 
     _ = request_ride(ann, 40)
+  })
+}
+
+// Lets a round pass with the date moved on by a batch's wait. It's then the same round that makes
+// the offers under either policy, so that the replies can be compared to the millisecond.
+fn skip_to_offer(driver: TestClient) -> Text {
+  wait(100ms)
+  _ = poll(driver, 0)
+  move_clock(11s)
+  wait(2s)
+  poll(driver, 0).text_at("offer.id")
+}
+
+type Ending = offered | accepted | picked_up | declined | lapsed | canceled | went_off_shift
+
+test "from an offer to the end of a ride, both are still sent the same under either policy" {
+  set_time_limit(5m)
+  ending = each(Ending.all)
+
+  // A login that's being slowed down spans many rounds, which draw on the simulation's random
+  // numbers, so its token would differ by chance. The test above covers that route.
+  two_worlds.run(with_server, except: ["POST /login"], worlds => {
+    (root, ann, dan) = (set_up_town(), sign_up("ann"), sign_up_as("driver", "dan"))
+    _ = worlds.secretly_either(
+      owner: root,
+      outsiders: [ann, dan],
+      () => add_trial(root, "town", nearest_first),
+      () => add_trial(root, "town", batched_first),
+    )
+
+    // An earlier ride gives her list a second page.
+    _ = ann.post("/rides/{request_ride(ann, 10).text_at("id")}/cancel", "")
+    ride = request_ride(ann, 40).text_at("id")
+    offer = skip_to_offer(dan)
+    expect request_ride(ann, 40).status() == 409 and answer(dan, offer, "pickup").status() == 409
+    if ending is not :offered and ending is not :lapsed {
+      expect answer(dan, offer, "accept").status() == 200
+    }
+
+    match ending {
+      :offered | :accepted => {}
+      :picked_up => expect answer(dan, offer, "pickup").status() == 204
+      :declined => expect answer(dan, offer, "decline").status() == 204
+      :lapsed => wait(16s)
+      :canceled => expect ann.post("/rides/{ride}/cancel", "").status() == 200
+      :went_off_shift => expect dan.delete("/driver/shift").status() == 204
+    }
+
+    _ = (poll(dan, 0), ann.get("/rides?from={ann.get("/rides?limit=1").text_at("next")}"))
+    for outsider in [ann, dan] { expect outsider.delete("/zones/town").status() == 403 }
+    if ending is not :offered { _ = answer(dan, offer, "accept") }
+    if ending is :picked_up { expect ann.post("/rides/{ride}/cancel", "").status() == 409 }
   })
 }
