@@ -15,10 +15,37 @@ pub fn add_routes(edit router: http.Router<Text>) {
   router.read("GET /trials/:id/results/:zone", for_zone)
 }
 
+spec fn stored_tally(state: State, id: Str, zone: Str, block: Int) -> Tally {
+  state.tallies.row((id, zone, block)) else Tally {}
+}
+
+spec fn side(pair: BlockPair, policy: Policy) -> Tally {
+  match policy {
+    :nearest => pair.nearest
+    :batched => pair.batched
+  }
+}
+
 // One zone's tally for each block, including those that have had no requests.
 fn tallies(state: State, id: Str, trial: Trial, zone: Size) -> List<Tally> {
+  require zone < trial.zones.size
+  claim result.size == trial.blocks
+  claim every block in 0..trial.blocks {
+    result[block] == stored_tally(state, id, trial.zones[zone], block)
+  }
+
   var by_block = List.filled(trial.blocks, Tally {})
   for row in state.tallies.all().under((id, trial.zones[zone])) {
+    invariant by_block.size == trial.blocks
+    invariant every block in 0..trial.blocks {
+      by_block[block]
+        == if _rest.rows_left().has((id, trial.zones[zone], block)) {
+          Tally {}
+        } else {
+          stored_tally(state, id, trial.zones[zone], block)
+        }
+    }
+
     by_block[row.key().2] = row.value()
   }
 
@@ -26,6 +53,12 @@ fn tallies(state: State, id: Str, trial: Trial, zone: Size) -> List<Tally> {
 }
 
 fn pair_up(trial: Trial, zone: Size, by_block: [Tally], now: Moment) -> List<BlockPair> {
+  require zone < trial.zones.size, by_block.size == trial.blocks
+  claim result.size == trial.blocks / 2
+  claim every block in 0..trial.blocks {
+    side(result[block / 2], trial.policy(zone, block)) == by_block[block]
+  }
+
   List.filled_by(trial.blocks / 2, pair => {
     (first, second) = (2 * pair, 2 * pair + 1)
     (nearest, batched) = if trial.policy(zone, first) is :nearest {
@@ -39,16 +72,34 @@ fn pair_up(trial: Trial, zone: Size, by_block: [Tally], now: Moment) -> List<Blo
   })
 }
 
+fn all_pairs(state: State, id: Str, trial: Trial, now: Moment) -> List<BlockPair> {
+  // Each block of each zone is there once, under the policy that it had in that zone.
+  claim result.size == trial.zones.size * (trial.blocks / 2)
+  claim every zone in 0..trial.zones.size { has_zone(result, state, id, trial, zone) }
+
+  var pairs = List<BlockPair>()
+  for zone in 0..trial.zones.size {
+    invariant pairs.size == zone * (trial.blocks / 2)
+    invariant every done in 0..zone { has_zone(pairs, state, id, trial, done) }
+
+    pairs += pair_up(trial, zone, tallies(state, id, trial, zone), now)
+  }
+
+  pairs
+}
+
+spec fn has_zone(pairs: [BlockPair], state: State, id: Str, trial: Trial, zone: Size) -> Bool {
+  zone < trial.zones.size and every block in 0..trial.blocks {
+    pairs.get(zone * (trial.blocks / 2) + block / 2) is some(pair)
+      and side(pair, trial.policy(zone, block)) == stored_tally(state, id, trial.zones[zone], block)
+  }
+}
+
 fn for_trial(_: Staff<Text>, request: Request, id: Str) -> Comparison {
   now = Clock.now()
   database.read(request, state => {
     trial = error.found(state.trials.get(id))
-    var pairs = List<BlockPair>()
-    for zone in 0..trial.zones.size {
-      pairs += pair_up(trial, zone, tallies(state, id, trial, zone), now)
-    }
-
-    comparison.compare(pairs)
+    comparison.compare(all_pairs(state, id, trial, now))
   })
 }
 
