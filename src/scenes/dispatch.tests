@@ -1,8 +1,8 @@
 import json
 import server/scenarios { TestClient, checkpoint, kill, move_clock, start, wait }
 import ./helpers {
-  add_trial, add_zone, batched_first, driver_at, nearest_first, offer_to, point_in, request_ride,
-  set_up_town, sign_up, sign_up_as, with_server,
+  add_trial, add_zone, batched_first, driver_at, log_in, nearest_first, offer_to, point_in,
+  request_ride, set_up_town, sign_up, sign_up_as, with_server,
 }
 
 with scenarios
@@ -161,4 +161,42 @@ fn time_to_offer(rider: TestClient, driver: TestClient, west: Int) -> Duration {
   waited = Duration.from_ms(checkpoint().at - began)
   expect rider.post("/rides/{id}/cancel", "").status() == 200
   waited
+}
+
+test "a newcomer joins the batch of a rider who was left over, and doesn't close it early" {
+  with_server(() => {
+    _ = add_trial(set_up_town(), "town", batched_first)
+    (dan, bo) = (sign_up_as("driver", "dan"), sign_up("bo"))
+    _ = request_ride(sign_up("ann"), 40)
+    wait(12s)
+    _ = (offer_to(dan, 0), request_ride(bo, 10))
+    wait(7s)
+    expect offer_to(dan, 0) is none
+    wait(2s)
+    expect offer_to(dan, 0) == 10
+  })
+}
+
+test "a poll makes a driver available for 30 seconds" {
+  silence = each(29s, 31s)
+  with_server(() => {
+    _ = set_up_town()
+    (ann, dan) = (sign_up("ann"), driver_at("dan", 0))
+    wait(silence)
+    _ = request_ride(ann, 40)
+    wait(50ms)
+    expect (offer_to(dan, 0) is none) == (silence > 30s)
+  })
+}
+
+test "a zone's own speed and longest pickup decide its offers" {
+  with_server(() => {
+    area = `"area":{"south":0,"west":0,"north":1,"east":1}`
+    zone = `{"name":"town","speed_kmh":72,"max_pickup_seconds":50,` + area + "}"
+    expect log_in("root").post("/zones", zone).status() == 201
+    dan = driver_at("dan", 0)
+    _ = (request_ride(sign_up("ann"), 102), request_ride(sign_up("bo"), 100))
+    wait(50ms)
+    expect offer_to(dan, 0) == 50
+  })
 }

@@ -1,7 +1,7 @@
 import server/scenarios { move_clock, wait }
 import ./helpers {
-  answer, driver_at, next_offer, offer_to, poll, request_ride, set_role, set_up_town, sign_up,
-  status_of, with_server,
+  add_zone, answer, driver_at, next_offer, offer_to, poll, request_ride, set_role, set_up_town,
+  sign_up, sign_up_as, status_of, with_server,
 }
 
 with scenarios
@@ -117,5 +117,45 @@ test "a rider who gets another role has their ride canceled" {
     expect offer_to(dan, 0) == 10
     _ = set_role(root, "ann", "economist")
     expect offer_to(dan, 0) is none
+  })
+}
+
+type Absence = off_shift | dismissed | let_lapse | zone_redrawn
+
+test "a driver who is no longer available doesn't hold up the next request" {
+  absence = each(Absence.all)
+  with_server(() => {
+    (root, ann) = (set_up_town(), sign_up("ann"))
+    (dan, di) = (driver_at("dan", 0), sign_up_as("driver", "di"))
+    match absence {
+      :off_shift => expect dan.delete("/driver/shift").status() == 204
+      :dismissed => expect set_role(root, "dan", "economist").status() == 200
+      :let_lapse => {
+        id = request_ride(ann, 10).text_at("id")
+        wait(16s)
+        expect ann.post("/rides/{id}/cancel", "").status() == 200
+      }
+      :zone_redrawn => {
+        expect root.delete("/zones/town").status() == 204
+        expect add_zone(root, "town", 0).status() == 201
+      }
+    }
+
+    _ = (poll(di, 50), request_ride(ann, 10))
+    wait(50ms)
+    expect offer_to(di, 50) == 40
+  })
+}
+
+test "declining an offer doesn't start a rider's ten minutes over" {
+  with_server(() => {
+    _ = set_up_town()
+    ann = sign_up("ann")
+    _ = request_ride(ann, 40)
+    move_clock(9m)
+    dan = driver_at("dan", 0)
+    expect answer(dan, next_offer(dan, 0), "decline").status() == 204
+    wait(62s)
+    expect status_of(ann) == "unserved"
   })
 }

@@ -1,5 +1,8 @@
-import server/scenarios { wait }
-import ./helpers { add_trial, add_zone, log_in, with_server }
+import server/scenarios { move_clock, wait }
+import ./helpers {
+  add_trial, add_zone, answer, batched_first, driver_at, log_in, next_offer, offer_to, request_ride,
+  set_up_town, sign_up, with_server,
+}
 
 with scenarios
 
@@ -58,5 +61,32 @@ test "a plan that can't be run fairly is refused" {
     for body in plans { expect root.post("/trials", body).status() == 400 }
     later = plan(`["town"]`, usual + `,"starts_at":"2027-03-02T08:00:00Z"`)
     expect root.post("/trials", later).text_at("ends_at") == "2027-03-02T08:40:00.000Z"
+  })
+}
+
+test "stopping a trial that has run its course changes nothing" {
+  with_server(() => {
+    root = set_up_town()
+    planned = add_trial(root, "town", 7)
+    move_clock(41m)
+    expect root.post("/trials/{planned.text_at("id")}/stop", "").body == planned.body
+  })
+}
+
+test "a stop leaves an earlier request batched and counted, and a later one neither" {
+  with_server(() => {
+    (root, ann, bo) = (set_up_town(), sign_up("ann"), sign_up("bo"))
+    id = add_trial(root, "town", batched_first).text_at("id")
+    move_clock(3m)
+    (dan, di) = (driver_at("dan", 0), driver_at("di", 5_000))
+    _ = (request_ride(ann, 40), root.post("/trials/{id}/stop", ""), request_ride(bo, 5_010))
+    wait(5s)
+    expect offer_to(dan, 0) is none and offer_to(di, 5_000) == 10
+
+    offer = next_offer(dan, 0)
+    _ = (answer(dan, offer, "accept"), answer(dan, offer, "pickup"))
+    results = root.get("/trials/{id}/results")
+    expect results.int_at("batched.picked_up") == 1
+    expect results.int_at("batched.requests") == 1 and results.int_at("nearest.requests") == 0
   })
 }
