@@ -1,6 +1,7 @@
 // Who may do what.
 import error
 import server/http { SignedIn, Staff }
+import server/saved_state { Tx }
 import server/verbs { NoDatabase }
 import ./ride { Offer, Ride }
 import ./state { State }
@@ -31,6 +32,15 @@ pub Driver is verbs.Caller<Text> {
   fn admit(take by: SignedIn<Text>, _given: (), edit _tx: NoDatabase) -> Driver {
     if by.role != Int(Role.driver) { fail error.forbidden("Only a driver may do that.") }
     Driver { caller: by }
+  }
+}
+
+// A caller is admitted before their change has its turn, and the library only stops the change if
+// their role was lowered in between. So one that puts them into dispatch has to ask again, or it
+// could undo `State.withdraw`.
+pub fn confirm_role(tx: Tx, role: Role) {
+  if tx.members.get(tx.user_id)?.role != Int(role) {
+    fail error.forbidden("Your role has just changed.")
   }
 }
 

@@ -23,11 +23,10 @@ pub fn add_routes(edit router: http.Router<Text>) {
 }
 
 fn poll(driver: Driver, request: Request, position: Point) -> Response {
-  database.write(
-    request,
-    driver.caller,
-    (state, tx) => report_position(edit state, tx.user_id, position, tx.now),
-  )
+  database.write(request, driver.caller, (state, tx) => {
+    access.confirm_role(tx, :driver)
+    report_position(edit state, tx.user_id, position, tx.now)
+  })
 }
 
 fn leave(driver: Driver, request: Request) -> Response {

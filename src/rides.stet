@@ -27,6 +27,7 @@ data NewRide is Json { pickup: Point }
 
 fn create(rider: Rider, request: Request, new: NewRide) -> Response {
   database.write(request, rider.caller, (state, tx) => {
+    access.confirm_role(tx, :rider)
     id = tx.new_id()
     request_ride(edit state, tx.user_id, id, new.pickup, tx.now)
   })

@@ -1,9 +1,9 @@
 // Callers who act at the same time, and crashes and disk faults in the middle of their calls.
 import tasks
-import server/scenarios { Reply, TestClient, becomes_true, move_clock }
+import server/scenarios { Reply, TestClient, becomes_true, move_clock, wait }
 import ./helpers {
   add_trial, answer, batched_first, driver_at, nearest_first, next_offer, offer_to, poll,
-  request_ride, set_up_town, sign_up, status_of, with_server,
+  request_ride, set_role, set_up_town, sign_up, sign_up_as, status_of, with_server,
 }
 
 with scenarios
@@ -75,5 +75,28 @@ test "whatever fails, an acknowledged request is kept, counted once and offered"
 
     expect root.get("/trials/{trial}/results").int_at("nearest.requests") == 2
     expect becomes_true(2m, () => offer_to(dan, 0) == 40)
+  })
+}
+
+test "someone who becomes an economist as they call is left with no ride and no shift" {
+  with_server(() => {
+    (root, ann, bo) = (set_up_town(), sign_up("ann"), sign_up("bo"))
+    (dan, di) = (sign_up_as("driver", "dan"), sign_up_as("driver", "di"))
+    statuses = simulate(only: [], () => tasks.map_index(4, i => {
+      reply = match i {
+        0 => set_role(root, "ann", "economist")
+        1 => request_ride(ann, 50)
+        2 => set_role(root, "dan", "economist")
+        else => poll(dan, 10)
+      }
+
+      reply.status()
+    }))
+
+    expect statuses[0] == 200 and statuses[2] == 200
+    expect [201, 403].has(statuses[1]) and [200, 403].has(statuses[3])
+    _ = (poll(di, 50), request_ride(bo, 10))
+    wait(2s)
+    expect offer_to(di, 50) == 40
   })
 }
