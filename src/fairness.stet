@@ -99,7 +99,6 @@ pub proof fn open_batch_keeps_its_drivers(zone: Zone, rides: [Ride], drivers: [F
       prove under(:nearest, rides, batch).is_empty()
       prove under(:nearest, rides, later) == later
       prove under(:nearest, rides, earlier + batch + later) == earlier + later
-      prove if not rides[place..].any(ride => ride.policy() is :nearest) { later.is_empty() }
     }
   }
 }

@@ -80,6 +80,8 @@ fn all_pairs(state: State, id: Str, trial: Trial, now: Moment) -> List<BlockPair
   var pairs = List<BlockPair>()
   for zone in 0..trial.zones.size {
     invariant pairs.size == zone * (trial.blocks / 2)
+
+    // Adding a zone's pairs at the end leaves the earlier zones' where they were.
     invariant every done in 0..zone { has_zone(pairs, state, id, trial, done) }
 
     pairs += pair_up(trial, zone, tallies(state, id, trial, zone), now)

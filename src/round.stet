@@ -70,12 +70,10 @@ fn nearest_offers(
 
   var offers = List<Pair>(), is_taken = mark_taken(drivers.size, ahead)
   for rider in start..end {
-    invariant is_taken.size == drivers.size
     invariant every driver in 0..drivers.size {
       is_taken[driver] == (has_driver(ahead, driver) or has_driver(offers, driver))
     }
 
-    invariant is_possible(zone, rides, drivers, offers)
     invariant every offer in offers {
       start <= offer.rider < rider
         and rides[offer.rider].policy() is :nearest
@@ -123,7 +121,6 @@ fn batch_offers(zone: Zone, rides: [Ride], drivers: [FreeDriver], ahead: [Pair])
     if is_batch(zone, rides, drivers, ahead, other) { matching.is_no_worse(offers, other) }
   } by {
     spec renumbered = other.map(pair => Pair { ..pair, rider: batch.find(pair.rider) else 0 })
-    prove every pair in other { batch.has(pair.rider) }
     prove every j in 0..other.size {
       renumbered[j].rider < batch.size
         and batch[renumbered[j].rider] == other[j].rider
@@ -131,16 +128,6 @@ fn batch_offers(zone: Zone, rides: [Ride], drivers: [FreeDriver], ahead: [Pair])
         and renumbered[j].seconds == other[j].seconds
     }
 
-    prove every j in 0..other.size {
-      other[j].driver < drivers.size and not is_taken[other[j].driver]
-    }
-
-    prove every j in 0..other.size {
-      times[renumbered[j].rider].size == drivers.size
-        and times[renumbered[j].rider][other[j].driver] == other[j].seconds
-    }
-
-    prove matching.is_matching(times, renumbered)
     prove matching.is_no_worse(pairs, renumbered)
   }
 
