@@ -14,7 +14,7 @@
 
 ## Rules that must always hold
 1. No driver holds two offers at once, and no request is offered to two drivers at once.
-2. A request keeps the policy under which it arrived.
+2. A request gets the policy that its zone's schedule gives when it arrives, and keeps it.
 3. Neither riders nor drivers can see a request's policy, the schedule or the results.
 4. A batch serves as many riders as possible, with the least total pickup seconds.
 5. Each zone gets as many blocks of one policy as of the other, and the same seed always gives the
@@ -26,7 +26,8 @@
 ## Other rules
 **People**
 - A member has one role. Economists and admins can't ride or drive, since they can see the schedule.
-- A change of role cancels the member's open ride, and gives up any offer that they hold.
+- A change of role cancels the member's open ride, and gives up any offer that they hold. A
+  request or a poll of theirs that it overtakes gets 403.
 
 **Zones and trials**
 - Zones don't overlap or cross the 180th meridian. One has its south and west edges, but not the

@@ -73,28 +73,65 @@ from the seed, and at any moment the zones are split as evenly as they can be be
 
 ## What's proved, checked and tested
 
-**Proved**
-- No route or job changes a request's policy, block or time of arrival, edits a ride that has
-  ended, or changes a trial's plan other than by stopping it.
+The proofs take the store's library at its word, and cover calls that don't panic.
+
+**Proved of every route and job**
+- No driver holds two offers, and no zone is in two trials at once. These hold of a new server, and
+  every change keeps them true.
+- A new request is saved in the zone that has its pickup. If it's saved in a trial, it has the
+  block, the policy, the settling flag and the batch time that the trial gives that zone at that
+  moment. It's saved outside a trial only if the search for a running one finds none. That the
+  search misses none, and which blocks have settling minutes, are only tested.
+- Nothing changes a request's policy, block or time of arrival, edits a ride that has ended, or
+  changes a trial's plan other than by stopping it.
+- The stored tallies move only with the rides. Each request in a trial is counted once, in its own
+  trial, zone and block: as left out if it arrived in the settling minutes, and otherwise under its
+  status, with its wait and pickup time. Deleting a ride leaves its tally as it was. This is proved
+  of each change, so it doesn't vouch for tallies that an earlier release saved.
+
+**Proved of dispatch**
+- A round takes all of its zone's waiting riders, in order of their ids, and all of its free
+  drivers. It saves each offer that it plans on that rider's request, for that driver, and changes
+  no other ride. That rounds come when they should is only tested.
+- Each offer is for a driver who is in reach and hasn't passed that ride up, and nobody is in two.
+  The pickup time between two points is only tested.
+- A nearest-driver rider gets a nearest driver of those whom nobody ahead in line took or is
+  keeping, if there's one in reach. An open batch keeps just the drivers that it would use if it
+  closed.
+- A round closes a batch only when its longest-waiting rider's `batch_seconds` have passed, or the
+  clock was set back, and the first round after that does close it. No batched rider is offered to
+  anyone sooner. Remembering when the last batch closed is only tested.
 - Each pair of a zone's blocks has one of each policy.
-- Given its trial, a request gets the block that has its time, and that block's policy. Finding the
-  trial, and which blocks have settling minutes, are only tested.
-- The record that a rider or a driver is sent about a ride is the same whatever policy is stored
-  with it. That their routes send nothing else is only tested, and timing isn't covered.
-- Of the drivers that it's given, nearest-driver matching picks one with the least pickup time.
-- A round of offers names no driver twice, and has no batched rider unless it closes their batch.
-- Recording a ride's change in a tally counts a new request once, and an ending under the right
-  outcome, with its wait. A request from the settling minutes changes only `left_out`. Choosing the
-  tally, and working out the results from tallies, are only tested.
+
+**Proved of what's sent**
+- A rider's or a driver's reply or refusal is the same whatever the trials, the tallies and a
+  request's policy are, and none of their calls leaves a policy where a later one could show it.
+  This is proved of the function behind each route, in src/privacy.stet. That the handlers add
+  nothing is only tested. It doesn't cover timing, or which offers are made, since a policy decides
+  those.
+- For `GET /rides`, it's only proved that each item is the caller's own ride, shown without regard
+  to its policy. Which ones are on a page is only tested.
+- A rider's view of a ride doesn't change when it's offered, or when that offer is declined.
+- The pairs that a trial's results compare have each zone's stored tally for each block, under the
+  policy that the zone had then. Which pairs are finished, the means, rates and differences, and the
+  list of a zone's blocks are only tested.
 
 **Checked on every call**
-- No driver holds two offers, and no rider has two open rides. The store refuses any such change.
-- A batch serves as many riders as possible, with the least total pickup seconds. The search isn't
-  proved, but its answer is checked before any offer is made, and it's proved that no matching beats
-  one that passes. Gathering its riders, drivers and pickup times is only tested.
+- A batch serves as many riders as possible, with the least total pickup seconds, from the drivers
+  that riders ahead of it in line didn't take. The search isn't proved, but its answer is checked
+  before any offer is made. It's proved that no batch beats one that passes, and that the round's
+  offers are that batch.
+- No rider has two open rides. The store refuses any such change, as it would a driver's second
+  offer.
 
 **Only tested**
-- Batches against brute force, the balance across zones, deadlines, roles and quotas.
-- The results against a ledger of what riders saw, callers who race, and crashes and disk faults.
+- Batches against brute force, the balance across zones, deadlines, roles and most quotas. Nothing
+  tests the limits of 1,000 zones and 10,000 trials.
+- Every figure in the results, against a diary of trips in three zones and three trials, and their
+  counts against a ledger of what riders saw.
+- That a rider and a driver are sent the same bytes under either policy, from the request through an
+  offer to a pickup, a decline, a lapse or a cancellation. The scene has both offers made at one
+  time.
+- Callers who race, and crashes and disk faults.
 - The built server, by test/run.stet. slow/full_size.stet runs the largest batch, of 1,000 riders
-  and 2,000 drivers, which held up other writes for about 0.3 s on four cores.
+  and 2,000 drivers, which held up other writes for 0.1 to 0.3 s on four cores.

@@ -51,7 +51,8 @@ inline fn tallies_follow_rides(before: State, after: State) -> Bool {
     )
 }
 
-// A tally's `pickup_ms` moves only with a pickup, and by the time since that ride was accepted.
+// A tally's `pickup_ms` moves only with a pickup, and by the time since that ride was accepted. So
+// a change can record only one pickup in each tally.
 inline fn pickups_are_timed(before: State, after: State) -> Bool {
   moves_with_pickups = after.tallies.all_changes(before.tallies, (_, was, now) => {
     (earlier, later) = (was else Tally {}, now else Tally {})
