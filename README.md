@@ -98,9 +98,9 @@ The proofs take the store's library at its word, and cover calls that don't pani
 - A nearest-driver rider gets a nearest driver of those whom nobody ahead in line took or is
   keeping, if there's one in reach. An open batch keeps just the drivers that it would use if it
   closed.
-- A round closes a batch only when its longest-waiting rider's `batch_seconds` have passed, or the
-  clock was set back, and the first round after that does close it. No batched rider is offered to
-  anyone sooner. Remembering when the last batch closed is only tested.
+- A batched rider is offered only by a round that closes the batch. A round does that once
+  `batch_seconds` have passed since the batch's longest wait began, and since the last batch closed,
+  or if the clock was set back. Remembering when the last one closed is only tested.
 - Each pair of a zone's blocks has one of each policy.
 
 **Proved of what's sent**
