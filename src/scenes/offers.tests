@@ -1,4 +1,6 @@
-import server/scenarios { move_clock, wait }
+import sim
+import time
+import server/scenarios { Reply, checkpoint, move_clock, wait }
 import ./helpers {
   add_zone, answer, driver_at, next_offer, offer_to, poll, request_ride, set_role, set_up_town,
   sign_up, sign_up_as, status_of, with_server,
@@ -157,5 +159,38 @@ test "declining an offer doesn't start a rider's ten minutes over" {
     expect answer(dan, next_offer(dan, 0), "decline").status() == 204
     wait(62s)
     expect status_of(ann) == "unserved"
+  })
+}
+
+fn time_at(reply: Reply, path: Str) -> Moment {
+  time.parse(reply.text_at(path)) else panic("it's a time")
+}
+
+test "a request ends even if its last offer lapses just as its search does" {
+  with_server(() => {
+    _ = set_up_town()
+    (ann, dan, di) = (sign_up("ann"), sign_up_as("driver", "dan"), sign_up_as("driver", "di"))
+    sim.set_max_delay(0ms)
+
+    // A refusal takes a few milliseconds to become the next offer, so each try corrects the last.
+    var lead = 0ms
+    for _ in 0..20 {
+      search_ends_at = time_at(request_ride(ann, 40), "requested_at") + 10m
+      move_clock(578s)
+      offer = next_offer(dan, 0)
+      _ = poll(di, 0)
+      move_clock(search_ends_at - 15s - lead - Moment.from_ms(checkpoint().at))
+      _ = answer(dan, offer, "decline")
+      wait(1s)
+      lapses_at = time_at(poll(di, 0), "offer.expires_at")
+
+      wait(15s)
+      expect status_of(ann) == "unserved" and offer_to(di, 0) is none
+      if lapses_at == search_ends_at { return }
+      lead += lapses_at - search_ends_at
+      move_clock(1m)  // Both go off shift.
+    }
+
+    panic("no try had the two deadlines meet")
   })
 }
