@@ -12,6 +12,8 @@ import ./state { database, NextRound, State }
 // A zone has a round as soon as a rider starts to wait, and then this often while any do.
 const round_interval = 1s
 
+// `when_due` throws away a step that leaves its row's time as it was, and the row is then stuck. So
+// each step claims that its row is gone, or isn't due until later.
 pub fn add_jobs(edit router: http.Router<Text>) {
   router.background(() => jobs.when_due(database, s => s.rounds.times(it => it.due), run_round))
   router.background(() => jobs.when_due(database, s => s.rides.times(it => it.due), time_out_ride))
@@ -29,6 +31,8 @@ fn run_round(edit state: State, edit tx: Tx, zone_name: Str) {
     planned = round.plan(market, line, free, closing is some(time) and time <= tx.now)
     are_offered(old state, state, riders, free, planned)
   }
+
+  claim if state.rounds.row(zone_name) is some(next) { tx.now < next.at <= tx.now + round_interval }
 
   zone = state.zones.get(zone_name) else panic("a zone outlasts its rounds")
   waiting = waiting_rides(state, zone_name, tx.now)
@@ -170,6 +174,8 @@ fn free_drivers(state: State, zone: Str, now: Moment) -> List<FreeDriver> {
 }
 
 fn time_out_ride(edit state: State, edit tx: Tx, id: Str) {
+  claim if state.rides.row(id) is some(after) { tx.now < after.due_at() }
+
   ride = state.rides.get(id) else panic("a row that's due is there")
   match ride.status {
     :waiting | :accepted(_) => state.save_ride(id, ride.with_status(:unserved, tx.now), tx.now)
@@ -181,4 +187,8 @@ fn time_out_ride(edit state: State, edit tx: Tx, id: Str) {
   }
 }
 
-fn end_shift(edit state: State, edit _tx: Tx, driver: Str) { state.shifts.remove(driver) }
+fn end_shift(edit state: State, edit _tx: Tx, driver: Str) {
+  claim state.shifts.row(driver) is none
+
+  state.shifts.remove(driver)
+}
