@@ -102,6 +102,8 @@ The proofs take the store's library at its word, and cover calls that don't pani
   `batch_seconds` have passed since the batch's longest wait began, and since the last batch closed,
   or if the clock was set back. Remembering when the last one closed is only tested.
 - Each pair of a zone's blocks has one of each policy.
+- A time-out never leaves its ride or shift overdue, and a round leaves the zone's next one, if it
+  has one, within a second. What a ride becomes when it times out is only tested.
 
 **Proved of what's sent**
 - A rider's or a driver's reply or refusal is the same whatever the trials, the tallies and a

@@ -181,7 +181,11 @@ fn time_out_ride(edit state: State, edit tx: Tx, id: Str) {
     :waiting | :accepted(_) => state.save_ride(id, ride.with_status(:unserved, tx.now), tx.now)
     :offered(offer) => {
       state.shifts.remove(offer.driver)  // They may be gone, so they get no more until they poll.
-      state.save_ride(id, ride.released(tx.now), tx.now)
+      if tx.now < ride.search_ends_at {
+        state.save_ride(id, ride.released(tx.now), tx.now)
+      } else {
+        state.save_ride(id, ride.with_status(:unserved, tx.now), tx.now)
+      }
     }
     :picked_up | :canceled | :unserved => state.delete_ride(id)
   }
