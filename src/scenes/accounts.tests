@@ -16,3 +16,12 @@ test "only an admin appoints, and an economist sees zones for as long as they're
     expect eve.get("/zones").status() == 403
   })
 }
+
+test "an admin who was appointed by mistake can be dismissed" {
+  with_server(() => {
+    (root, amy) = (log_in("root"), sign_up_as("admin", "amy"))
+    expect amy.get("/trials").status() == 200
+    expect set_role(root, "amy", "driver").status() == 200
+    expect amy.get("/trials").status() == 403
+  })
+}
