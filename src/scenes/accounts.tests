@@ -1,5 +1,7 @@
-import server/scenarios
-import ./helpers { add_zone, log_in, set_role, sign_up, sign_up_as, with_server }
+import tasks
+import server/scenarios { TestClient }
+import ../access { Role }
+import ./helpers { add_zone, log_in, poll, set_role, sign_up, sign_up_as, with_server }
 
 with scenarios
 
@@ -23,5 +25,44 @@ test "an admin who was appointed by mistake can be dismissed" {
     expect amy.get("/trials").status() == 200
     expect set_role(root, "amy", "driver").status() == 200
     expect amy.get("/trials").status() == 403
+  })
+}
+
+// Whether they may ride, drive, see the trials and appoint.
+fn powers(member: TestClient) -> List<Bool> {
+  replies = [
+    member.get("/rides"),
+    poll(member, 0),
+    member.get("/trials"),
+    set_role(member, "nobody", "rider"),
+  ]
+
+  expect replies.all(reply => [200, 403, 404].has(reply.status()))
+  replies.map(reply => reply.status() != 403)
+}
+
+test "any role can be changed to any other, and leaves just the new one's powers" {
+  (was, role) = (each(Role.all), each(Role.all))
+  with_server(() => {
+    amy = sign_up_as(was.name, "amy")
+    expect set_role(log_in("root"), "amy", role.name).status() == 200
+    expect powers(amy) == match role {
+      :rider => [true, false, false, false]
+      :driver => [false, true, false, false]
+      :economist => [false, false, true, false]
+      :admin => [false, false, true, true]
+    }
+  })
+}
+
+test "one admin is left, even if two dismiss each other and themselves at once" {
+  with_server(() => {
+    (names, admins) = (["root", "amy"], [log_in("root"), sign_up_as("admin", "amy")])
+    statuses = simulate(only: [], () => tasks.map_index(4, i => {
+      set_role(admins[i % 2], names[i / 2], "rider").status()
+    }))
+
+    expect statuses.sorted() == [200, 403, 403, 403]
+    expect admins.count(admin => powers(admin)[3]) == 1
   })
 }
