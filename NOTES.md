@@ -26,6 +26,8 @@
 ## Other rules
 **People**
 - A member has one role. Economists and admins can't ride or drive, since they can see the schedule.
+- An admin may change any role but their own, including another admin's. If no admin can be reached
+  or trusted, start the server with a new `ADMIN_NAME` to add one.
 - A change of role cancels the member's open ride, and gives up any offer that they hold. A
   request or a poll of theirs that it overtakes gets 403.
 

@@ -1,6 +1,7 @@
 // Who may do what.
 import error
 import server/http { SignedIn, Staff }
+import server/members
 import server/saved_state { Tx }
 import server/verbs { NoDatabase }
 import ./ride { Offer, Ride }
@@ -12,6 +13,17 @@ pub type Role = rider | driver | economist | admin
 
 pub fn require_admin(caller: Staff<Text>) {
   if caller.role != Int(Role.admin) { fail error.forbidden("Only an admin may do that.") }
+}
+
+// An admin may set anyone's role but their own, so there's always one left. `members.as_staff`
+// wouldn't do, since it doesn't let one admin dismiss another.
+pub fn may_appoint(caller: Staff<Text>, member: Str) -> members.Permission {
+  require_admin(caller)
+  if member == caller.id {
+    fail error.forbidden("Only another admin may change your role.")
+  }
+
+  members.allowed_by_app()
 }
 
 // The role has to match exactly. Staff can see the policies, so they can't ride or drive.

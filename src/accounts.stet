@@ -39,7 +39,8 @@ fn appoint(caller: Staff<Text>, request: Request, name: Str, body: Appointment) 
   access.require_admin(caller)
   database.write(request, caller, (state, tx) => {
     member = error.found(tx.members.by_name(name))
-    members.set_role(edit tx, member.id, Int(body.role), members.as_staff(caller), database)
+    permission = access.may_appoint(caller, member.id)
+    members.set_role(edit tx, member.id, Int(body.role), permission, database)
     if member.role != Int(body.role) { state.withdraw(member.id, tx.now) }
     http.json_of(200, body)
   })
