@@ -127,8 +127,7 @@ The proofs take the store's library at its word, and cover calls that don't pani
   offer.
 
 **Only tested**
-- Batches against brute force, the balance across zones, deadlines, roles and most quotas. Nothing
-  tests the limits of 1,000 zones and 10,000 trials.
+- Batches against brute force, the balance across zones, deadlines, roles and quotas.
 - Every figure in the results, against a diary of trips in three zones and three trials, and their
   counts against a ledger of what riders saw.
 - That a rider and a driver are sent the same bytes under either policy, from the request through an

@@ -1,4 +1,4 @@
-import server/scenarios { move_clock, wait }
+import server/scenarios { checkpoint, move_clock, wait }
 import ./helpers {
   add_trial, add_zone, answer, batched_first, driver_at, log_in, next_offer, offer_to, request_ride,
   set_up_town, sign_up, with_server,
@@ -88,5 +88,20 @@ test "a stop leaves an earlier request batched and counted, and a later one neit
     results = root.get("/trials/{id}/results")
     expect results.int_at("batched.picked_up") == 1
     expect results.int_at("batched.requests") == 1 and results.int_at("nearest.requests") == 0
+  })
+}
+
+test "there's room for 10,000 trials" {
+  set_time_limit(5m)
+  with_server(() => {
+    root = set_up_town()
+    first = Moment.from_ms(checkpoint().at) + 1h
+    for at in 0..10_000 {
+      body = plan(`["town"]`, "{usual},\"starts_at\":\"{first + 40m * at}\"")
+      expect root.post("/trials", body).status() == 201
+    }
+
+    _ = add_zone(root, "port", 1)
+    expect add_trial(root, "port", 7).text_at("error") == "too_many"
   })
 }

@@ -1,3 +1,4 @@
+import json
 import server/scenarios { kill, start }
 import ./helpers { add_trial, add_zone, log_in, request_ride, set_up_town, sign_up, with_server }
 
@@ -39,5 +40,26 @@ test "a zone can be deleted once its trials and rides have ended" {
     expect root.delete("/zones/town").status() == 204 and root.delete("/zones/town").status() == 404
     expect request_ride(ann, 0).text_at("error") == "no_service"
     expect root.get("/trials/{trial}/results/town").int_at("blocks.0.left_out") == 1
+  })
+}
+
+test "there's room for 1,000 zones, and deleting one makes room for another" {
+  with_server(() => {
+    root = log_in("root")
+    for at in 0..1_000 {
+      (south, west) = (1 + at / 100, at % 100)
+      area = json.object()
+        .put("south", south)
+        .put("west", west)
+        .put("north", south + 1)
+        .put("east", west + 1)
+      zone = json.object().put("name", "zone-{at}").object("area", area)
+      expect root.post("/zones", zone.finish()).status() == 201
+    }
+
+    expect add_zone(root, "town", 0).text_at("error") == "too_many"
+    expect root.get("/zones").int_at("zones.size") == 1_000
+    expect root.delete("/zones/zone-0").status() == 204
+    expect add_zone(root, "town", 0).status() == 201
   })
 }
