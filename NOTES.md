@@ -9,8 +9,19 @@
   drivers from another's. A rider near a border may therefore miss a closer driver.
 - **Who gets a driver when both policies have riders waiting,** as they do just after a switch? Here
   the earlier arrivals do. Otherwise nearest-driver requests, which don't wait, would always win.
-- **How hidden can the policy be?** No reply to a rider or a driver has it. But batching takes time,
-  so someone with a stopwatch and an accomplice could guess it.
+  But a whole batch has its earliest rider's place. So in blocks of under 10 minutes, one batched
+  rider whom nobody can reach lets the next batched block's riders go ahead of those in between.
+  The alternative is to split the batch there, which may serve fewer of its riders.
+- **How hidden must the policy be?** No reply to a rider or a driver has it, but a driver can work
+  it out. Where riders are waiting, one who declines gets the next offer at once under one policy,
+  and `batch_seconds` later under the other. One who also signs up as a rider can compare
+  `requested_at` with the offer's `expires_at`. Hiding that would mean delaying nearest-driver
+  offers too, and the trial would no longer measure what the wait costs.
+- **Should the results leave out a time when the server was down, or its clock was wrong?** Here
+  they don't. Requests that run out in an outage count as unserved. If the clock is set back by
+  over a minute, waits that span the change come out that much shorter, even below zero, and
+  riders who are waiting aren't tried again until it catches up or the zone has a new request. The
+  alternative is to let economists strike out a pair of blocks.
 
 ## Rules that must always hold
 1. No driver holds two offers at once, and no request is offered to two drivers at once.
@@ -44,7 +55,8 @@
 - A request outside every zone gets 422, and a rider's second open request gets 409.
 - Nearest-driver requests choose in order of arrival. While any wait, they're tried every second.
 - A batch closes `batch_seconds` after the first of its remaining riders began to wait. Those who
-  are left over go into the next one.
+  are left over go into the next one. If two batches are equally good, it may be the earlier rider
+  who is left over.
 - While both policies have riders waiting, a batch has its earliest rider's place in line, and the
   drivers it would use aren't offered to later nearest-driver requests.
 - Nobody is offered a pickup that would take longer than the zone's `max_pickup_seconds`.
@@ -56,7 +68,8 @@
 - A ride that's declined or lapses keeps its place in line, and isn't offered to that driver again.
 - A rider sees `waiting` until a driver accepts, and is never told about offers.
 - A request is `unserved` if nobody has taken it in 10 minutes, which start over when a driver backs
-  out after accepting. So is one whose driver is 30 minutes late.
+  out after accepting. So is one whose driver is 30 minutes late. An offer that's out when the 10
+  minutes end still gets its 15 seconds.
 - A ride is deleted 30 days after it ends. The results keep their counts.
 
 **Limits**
@@ -64,3 +77,4 @@
   that haven't been deleted yet. One more gets 429.
 - There are up to 1,000 zones and 10,000 trials. A trial has up to 100 zones, and 2,000 blocks of up
   to a week each. A batch waits up to 60 seconds, and a zone's longest pickup is up to an hour.
+- Trials are never deleted, so those that have ended count toward the limit.

@@ -34,14 +34,15 @@ call $root GET /trials/$trial/results
 ## Routes
 
 Bodies are JSON, and a `?` marks a field that may be left out. An error is `{"error", "message"}`.
-A write may be retried safely under an `idempotency-key` header. The lists of rides and trials take
-`?limit=`, and `?from=` with the last page's `next`.
+A signed-in write may be retried safely under an `idempotency-key` header. If the reply to `/join`
+is lost, log in. The lists of rides and trials take `?limit=`, and `?from=` with the last page's
+`next`.
 
 | Who | Route | Body, or what it does |
 |-|-|-|
 | Anyone | `POST /join`, `/login` | `name`, `password`. Returns a bearer `token`. Everyone joins as a rider |
 | Signed in | `POST /logout` | |
-| Admin | `PUT /members/:name/role` | `role`: `rider`, `driver`, `economist` or `admin` |
+| Admin | `PUT /members/:name/role` | `role`: `rider`, `driver`, `economist` or `admin`. Not their own |
 | Economist or admin | `POST /zones` | `name`, `area` (`south`, `west`, `north`, `east`), `speed_kmh`? (25), `max_pickup_seconds`? (600) |
 | | `GET /zones`, `DELETE /zones/:name` | |
 | | `POST /trials` | `zones`, `seed`, `blocks` (even), `block_minutes`, `settling_minutes`, `batch_seconds`? (10), `starts_at`? (now) |
@@ -93,15 +94,17 @@ The proofs take the store's library at its word, and cover calls that don't pani
 - A round takes all of its zone's waiting riders, in order of their ids, and all of its free
   drivers. It saves each offer that it plans on that rider's request, for that driver, and changes
   no other ride. That rounds come when they should is only tested.
-- Each offer is for a driver who is in reach and hasn't passed that ride up, and nobody is in two.
-  The pickup time between two points is only tested.
+- Each offer is for a driver who is in reach and isn't listed as having passed that ride up, and
+  nobody is in two. Keeping that list, and the pickup time between two points, are only tested.
 - A nearest-driver rider gets a nearest driver of those whom nobody ahead in line took or is
   keeping, if there's one in reach. An open batch keeps just the drivers that it would use if it
   closed.
 - A batched rider is offered only by a round that closes the batch. A round does that once
   `batch_seconds` have passed since the batch's longest wait began, and since the last batch closed,
-  or if the clock was set back. Remembering when the last one closed is only tested.
-- Each pair of a zone's blocks has one of each policy.
+  or if the clock was set back to before either. Remembering when the last one closed is only
+  tested.
+- Each pair of a zone's blocks has one of each policy. That the seed decides their order is only
+  tested.
 - A time-out never leaves its ride or shift overdue, and a round leaves the zone's next one, if it
   has one, within a second. What a ride becomes when it times out is only tested.
 
@@ -109,8 +112,8 @@ The proofs take the store's library at its word, and cover calls that don't pani
 - A rider's or a driver's reply or refusal is the same whatever the trials, the tallies and a
   request's policy are, and none of their calls leaves a policy where a later one could show it.
   This is proved of the function behind each route, in src/privacy.stet. That the handlers add
-  nothing is only tested. It doesn't cover timing, or which offers are made, since a policy decides
-  those.
+  nothing is only tested. It doesn't cover timing, an offer's `expires_at` or which offers are made,
+  since a policy decides those. A driver can work the policy out from them, as NOTES.md says.
 - For `GET /rides`, it's only proved that each item is the caller's own ride, shown without regard
   to its policy. Which ones are on a page is only tested.
 - A rider's view of a ride doesn't change when it's offered, or when that offer is declined.
@@ -127,7 +130,8 @@ The proofs take the store's library at its word, and cover calls that don't pani
   offer.
 
 **Only tested**
-- Batches against brute force, the balance across zones, deadlines, roles and quotas.
+- Batches against brute force, the balance across zones, deadlines, roles and quotas, and that zones
+  don't overlap.
 - Every figure in the results, against a diary of trips in three zones and three trials, and their
   counts against a ledger of what riders saw.
 - That a rider and a driver are sent the same bytes under either policy, from the request through an

@@ -98,7 +98,7 @@ spec fn are_offered(
 }
 
 // A batch opens when a rider starts to wait for one, or is left over from the last. If batches
-// closed at fixed times instead, drivers could read the policy from their offers' deadlines.
+// closed at fixed times instead, a single offer's deadline would show its policy.
 fn batch_closing(waiting: [Ride], last_batch_at: Moment?, now: Moment) -> Moment? {
   claim (result is none) == waiting.all(ride => ride.policy() is :nearest)
 
@@ -119,7 +119,7 @@ fn batch_closing(waiting: [Ride], last_batch_at: Moment?, now: Moment) -> Moment
 
   first = try waiting.filter(ride => ride.policy() is :batched).min_by(ride => ride.since)
   opened = max(first.since, last_batch_at else first.since)
-  if opened > now { return now }  // The clock was set back, which mustn't hold riders up.
+  if opened > now { return now }  // The clock was set back, so this could be a long wait.
   opened + 1s * (first.arrival.enrollment?.batch_seconds else panic("only a trial batches"))
 }
 

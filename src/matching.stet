@@ -39,8 +39,8 @@ fn gain(time: Seconds?) -> Amount {
   if time is some(seconds) { reward - i32(seconds) } else { 0 }
 }
 
-// Serves as many riders as possible, with the least total pickup seconds. Where it makes no
-// difference, a later rider doesn't take the place of an earlier one.
+// Serves as many riders as possible, with the least total pickup seconds. Of equally good batches,
+// it doesn't always pick the one with the earliest riders.
 pub fn best_batch(times: [Row], driver_count: Size) -> List<Pair> {
   require times.size <= max_riders, times.all(row => row.size == driver_count)
   claim is_matching(times, result)
