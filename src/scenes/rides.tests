@@ -1,4 +1,4 @@
-import server/scenarios { day, move_clock, wait }
+import server/scenarios { day, move_clock, wait, stored_rows }
 import ./helpers { log_in, request_ride, set_up_town, sign_up, sign_up_as, status_of, with_server }
 
 with scenarios
@@ -62,5 +62,21 @@ test "a rider can make 1,000 requests in 30 days" {
     }
 
     expect request_ride(ann, 0).status() == 429
+  })
+}
+
+test "canceling one ride over and over stores nothing more" {
+  with_server(() => {
+    _ = set_up_town()
+    ann = sign_up("ann")
+    cancel = "/rides/{request_ride(ann, 0).text_at("id")}/cancel"
+    _ = ann.post(cancel, "")
+    wait(2s)
+    rows = stored_rows().size
+    for at in 0..20 {
+      expect ann.with_header("idempotency-key", "key-{at}").post(cancel, "").status() == 200
+    }
+
+    expect stored_rows().size == rows
   })
 }
