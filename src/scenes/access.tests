@@ -1,7 +1,7 @@
 // These tests find each route by themselves, including any that's added later.
 import server/access_test { Customer }
 import server/request_search
-import server/scenarios { TestClient, move_clock, wait }
+import server/scenarios { TestClient, fill_in_path, move_clock, served_routes, stored_rows, wait }
 import server/two_worlds
 import ./helpers {
   add_trial, add_zone, answer, batched_first, driver_at, log_in, nearest_first, next_offer,
@@ -53,6 +53,27 @@ test "each route keeps customers apart, and keeps them from the staff's routes" 
 test "no sequence of requests breaks a rule" (seed: request_search.Seed) {
   set_time_limit(5m)
   request_search.run(with_trial, seed, set_up_customer)
+}
+
+test "no call that a rider or a driver can repeat stores more each time" {
+  set_time_limit(2m)
+  with_server(() => {
+    _ = set_up_town()
+    (ann, dan) = (sign_up("ann"), driver_at("dan", 0))
+    ids = [request_ride(ann, 40).text_at("id"), next_offer(dan, 0)]
+    (method, pattern) = each(served_routes().filter(route => route.0 != "GET"))
+    (caller, path) = (each(ann, dan), each(fill_in_path(pattern, ids)))
+    body = each("", point_at(0), "\{\"pickup\":{point_at(0)}\}")
+
+    // The keys that make a retry safe are stored too, so each call has a new one.
+    var rows = List<Size>()
+    for at in 0..4 {
+      _ = caller.with_header("idempotency-key", "key-{at}").call(method, path, body)
+      rows.push(stored_rows().size)
+    }
+
+    expect rows.all(count => count <= rows[0])
+  })
 }
 
 test "a rider and a driver are sent the same under either policy" {
