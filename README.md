@@ -34,9 +34,9 @@ call $root GET /trials/$trial/results
 ## Routes
 
 Bodies are JSON, and a `?` marks a field that may be left out. An error is `{"error", "message"}`.
-A signed-in write may be retried safely under an `idempotency-key` header. If the reply to `/join`
-is lost, log in. The lists of rides and trials take `?limit=`, and `?from=` with the last page's
-`next`.
+A signed-in write may be retried safely under an `idempotency-key` header. Canceling, polling,
+accepting and going off shift ignore the key, and just run again. If the reply to `/join` is lost,
+log in. The lists of rides and trials take `?limit=`, and `?from=` with the last page's `next`.
 
 | Who | Route | Body, or what it does |
 |-|-|-|
@@ -137,6 +137,7 @@ The proofs take the store's library at its word, and cover calls that don't pani
 - That a rider and a driver are sent the same bytes under either policy, from the request through an
   offer to a pickup, a decline, a lapse or a cancellation. The scene has both offers made at one
   time.
+- That a call which a rider or a driver repeats doesn't store more each time.
 - Callers who race, and crashes and disk faults.
 - The built server, by test/run.stet. slow/full_size.stet runs the largest batch, of 1,000 riders
   and 2,000 drivers, which held up other writes for 0.1 to 0.3 s on four cores.

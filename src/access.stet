@@ -2,6 +2,7 @@
 import error
 import server/http { SignedIn, Staff }
 import server/members
+import server/rules
 import server/saved_state { Tx }
 import server/verbs { NoDatabase }
 import ./ride { Offer, Ride }
@@ -45,6 +46,12 @@ pub Driver is verbs.Caller<Text> {
     if by.role != Int(Role.driver) { fail error.forbidden("Only a driver may do that.") }
     Driver { caller: by }
   }
+}
+
+// The caller of a write that does no harm if it runs twice, and that no quota limits. Its
+// idempotency keys aren't needed, and would fill the memory, since each is kept for a day.
+pub fn without_key(caller: SignedIn<Text>) -> rules.Actor<Text> {
+  rules.caller(caller).ignore_idempotency_key()
 }
 
 // A caller is admitted before their change has its turn, and the library only stops the change if

@@ -23,20 +23,24 @@ pub fn add_routes(edit router: http.Router<Text>) {
 }
 
 fn poll(driver: Driver, request: Request, position: Point) -> Response {
-  database.write(request, driver.caller, (state, tx) => {
+  database.write(request, access.without_key(driver.caller), (state, tx) => {
     access.confirm_role(tx, :driver)
     report_position(edit state, tx.user_id, position, tx.now)
   })
 }
 
 fn leave(driver: Driver, request: Request) -> Response {
-  database.write(request, driver.caller, (state, tx) => leave_shift(edit state, tx.user_id, tx.now))
+  database.write(
+    request,
+    access.without_key(driver.caller),
+    (state, tx) => leave_shift(edit state, tx.user_id, tx.now),
+  )
 }
 
 fn accept(driver: Driver, request: Request, id: Str) -> Response {
   database.write(
     request,
-    driver.caller,
+    access.without_key(driver.caller),
     (state, tx) => accept_offer(edit state, tx.user_id, id, tx.now),
   )
 }

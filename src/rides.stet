@@ -44,7 +44,7 @@ fn show(rider: Rider, request: Request, id: Str) -> RiderView {
 fn cancel(rider: Rider, request: Request, id: Str) -> Response {
   database.write(
     request,
-    rider.caller,
+    access.without_key(rider.caller),
     (state, tx) => cancel_ride(edit state, tx.user_id, id, tx.now),
   )
 }
