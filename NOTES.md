@@ -1,32 +1,14 @@
 # Notes
 
 ## Open questions about the spec
-- **Is every block boundary a "switch"?** Here only a change of policy is one, and so is a trial's
-  start. A block that repeats the policy before it is counted from its first second.
-- **Where do pickup seconds come from?** The spec names no map service, so they're the straight-line
-  distance at a speed that the zone sets.
-- **May a driver serve a neighboring zone?** Not here, since one zone's policy would then take
-  drivers from another's. A rider near a border may therefore miss a closer driver.
-- **Who gets a driver when both policies have riders waiting,** as they do just after a switch? Here
-  the earlier arrivals do. Otherwise nearest-driver requests, which don't wait, would always win.
-  But a whole batch has its earliest rider's place. So in blocks of under 10 minutes, one batched
-  rider whom nobody can reach lets the next batched block's riders go ahead of those in between.
-  The alternative is to split the batch there, which may serve fewer of its riders.
-- **How hidden must the policy be?** No reply to a rider or a driver has it, but a driver can work
-  it out. Where riders are waiting, one who declines gets the next offer at once under one policy,
-  and `batch_seconds` later under the other. One who also signs up as a rider can compare
-  `requested_at` with the offer's `expires_at`. Hiding that would mean delaying nearest-driver
-  offers too, and the trial would no longer measure what the wait costs.
-- **Should the results leave out a time when the server was down, or its clock was wrong?** Here
-  they don't. Requests that run out in an outage count as unserved. If the clock is set back by
-  over a minute, waits that span the change come out that much shorter, even below zero, and
-  riders who are waiting aren't tried again until it catches up or the zone has a new request. The
-  alternative is to let economists strike out a pair of blocks.
+None.
 
 ## Rules that must always hold
 1. No driver holds two offers at once, and no request is offered to two drivers at once.
 2. A request gets the policy that its zone's schedule gives when it arrives, and keeps it.
-3. Neither riders nor drivers can see a request's policy, the schedule or the results.
+3. No reply shows a rider or a driver a request's policy, the schedule or the results. It's accepted
+   that the timing of offers gives the policy away, so nearest-driver offers aren't delayed to hide
+   it.
 4. A batch serves as many riders as possible, with the least total pickup seconds.
 5. Each zone gets as many blocks of one policy as of the other, and the same seed always gives the
    same schedule.
@@ -50,15 +32,20 @@
 - A trial starts within the coming year, and never in the past. Once it's stopped, new requests are
   outside it, and the earlier ones carry on and are counted.
 - A schedule depends on the seed and on the set of zones, but not on the order they're listed in.
+- Only a change of policy, or a trial's start, is a switch. A block that repeats the policy before
+  it is counted from its first second.
 
 **Dispatch**
 - A request outside every zone gets 422, and a rider's second open request gets 409.
+- Pickup seconds are the straight-line distance, at the zone's speed.
+- A driver serves only the zone that they're in, even if a rider across its border is closer.
 - Nearest-driver requests choose in order of arrival. While any wait, they're tried every second.
 - A batch closes `batch_seconds` after the first of its remaining riders began to wait. Those who
-  are left over go into the next one. If two batches are equally good, it may be the earlier rider
-  who is left over.
-- While both policies have riders waiting, a batch has its earliest rider's place in line, and the
-  drivers it would use aren't offered to later nearest-driver requests.
+  are left over go into the next one. Between equally good batches, either may be chosen, so it may
+  be the earlier rider who is left over.
+- While both policies have riders waiting, as after a switch, earlier arrivals go first. A batch has
+  its earliest rider's place in line, and isn't split. The drivers it would use aren't offered to
+  later nearest-driver requests.
 - Nobody is offered a pickup that would take longer than the zone's `max_pickup_seconds`.
 - A poll makes a driver available for 30 seconds. A pickup ends that, so a driver's app shouldn't
   poll again until the passenger has been dropped off.
@@ -70,6 +57,7 @@
 - A request is `unserved` if nobody has taken it in 10 minutes, which start over when a driver backs
   out after accepting. So is one whose driver is 30 minutes late. An offer that's out when the 10
   minutes end still gets its 15 seconds.
+- A request that runs out in an outage counts as unserved.
 - A ride is deleted 30 days after it ends. The results keep their counts.
 
 **Limits**

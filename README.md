@@ -1,7 +1,7 @@
 # Ride Dispatch Policy Trials
 
 An HTTP dispatch service that alternates between nearest-driver and batched matching by zone and
-time, so that economists can compare the two fairly. NOTES.md has its open questions and finer rules.
+time, so that economists can compare the two fairly. NOTES.md has its finer rules.
 
 ## Run it
 
@@ -72,6 +72,14 @@ from the seed, and at any moment the zones are split as evenly as they can be be
   run in full, have no open rides, and have that measure in both blocks. Its `standard_error` takes
   the pairs as independent.
 
+Economists should beware of these:
+- **Blocks under 10 minutes can favor batching.** A batch has its earliest rider's place in line. So
+  one batched rider whom nobody can reach lets the next batched block's riders go ahead of the
+  nearest-driver ones in between.
+- **Outages count as unserved.** The results don't leave out a time when the server was down, or the
+  requests that ran out in it.
+- **A dismissed economist still knows the seed,** and so the schedule. Stop their running trials.
+
 ## What's proved, checked and tested
 
 The proofs take the store's library at its word, and cover calls that don't panic.
@@ -113,7 +121,7 @@ The proofs take the store's library at its word, and cover calls that don't pani
   request's policy are, and none of their calls leaves a policy where a later one could show it.
   This is proved of the function behind each route, in src/privacy.stet. That the handlers add
   nothing is only tested. It doesn't cover timing, an offer's `expires_at` or which offers are made,
-  since a policy decides those. A driver can work the policy out from them, as NOTES.md says.
+  since a policy decides those. A driver can work the policy out from them, which is accepted.
 - For `GET /rides`, it's only proved that each item is the caller's own ride, shown without regard
   to its policy. Which ones are on a page is only tested.
 - A rider's view of a ride doesn't change when it's offered, or when that offer is declined.
