@@ -97,3 +97,7 @@ pub fn next_offer(driver: TestClient, at: Int) -> Text {
 pub fn answer(driver: TestClient, offer: Str, action: Str) -> Reply {
   driver.post("/offers/{offer}/{action}", "")
 }
+
+pub fn under_key(client: TestClient, key: Str) -> TestClient {
+  client.with_header("idempotency-key", key)
+}

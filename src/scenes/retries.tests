@@ -1,0 +1,83 @@
+// Drivers' calls that arrive again, late, under the same idempotency key.
+import server/scenarios { TestClient, kill, start, stored_rows, wait }
+import ./helpers {
+  answer, driver_at, next_offer, offer_to, poll, request_ride, set_up_town, sign_up, sign_up_as,
+  status_of, under_key, with_server,
+}
+
+with scenarios
+
+// Returns Dan, who polled under the key k1 just before he picked Ann up.
+fn driver_with_passenger() -> TestClient {
+  dan = driver_at("dan", 0)
+  _ = request_ride(sign_up("ann"), 40)
+  offer = next_offer(dan, 0)
+  _ = answer(dan, offer, "accept")
+  expect poll(under_key(dan, "k1"), 40).text_at("offer.id") == offer
+  expect answer(dan, offer, "pickup").status() == 204
+  dan
+}
+
+test "a poll that's repeated after a pickup doesn't make its driver available" {
+  (restarts, shares_key) = (each(false, true), each(false, true))
+  with_server(() => {
+    _ = set_up_town()
+    (dan, di, bo) = (driver_with_passenger(), sign_up_as("driver", "di"), sign_up("bo"))
+    if restarts {
+      kill()
+      start([])
+    }
+
+    repeat = poll(under_key(dan, "k1"), 40)
+    expect repeat.status() == 200 and repeat.json_at("offer") == "null"
+    _ = (poll(if shares_key { under_key(di, "k1") } else { di }, 100), request_ride(bo, 40))
+    wait(2s)
+    expect offer_to(di, 100) == 60
+  })
+}
+
+test "a poll under a new key runs, and a repeat shows the offer that the driver holds now" {
+  with_server(() => {
+    _ = set_up_town()
+    dan = driver_with_passenger()
+    _ = (poll(under_key(dan, "k1"), 40), poll(under_key(dan, "k2"), 40))
+    di = driver_at("di", 100)
+    _ = request_ride(sign_up("bo"), 40)
+    wait(2s)
+    expect offer_to(under_key(dan, "k1"), 40) == 0 and offer_to(di, 100) is none
+  })
+}
+
+test "going off shift again under an old key doesn't give up a ride, however many polls came since" {
+  with_server(() => {
+    _ = set_up_town()
+    (dan, ann) = (driver_at("dan", 0), sign_up("ann"))
+    expect under_key(dan, "k1").delete("/driver/shift").status() == 204
+    for at in 0..30 { _ = poll(under_key(dan, "poll-{at}"), 0) }
+    _ = request_ride(ann, 40)
+    offer = next_offer(dan, 0)
+    _ = answer(dan, offer, "accept")
+
+    expect under_key(dan, "k1").delete("/driver/shift").status() == 204
+    expect status_of(ann) == "accepted"
+    expect answer(dan, offer, "pickup").status() == 204
+  })
+}
+
+test "no poll is refused for using many keys, and a second thousand stores no more" {
+  set_time_limit(2m)
+  with_server(() => {
+    _ = set_up_town()
+    dan = sign_up_as("driver", "dan")
+    var sizes = List<Int>()
+    for thousand in 0..2 {
+      for at in 0..1_000 {
+        expect poll(under_key(dan, "key-{thousand}{at.zero_pad(3)}"), 0).status() == 200
+      }
+
+      sizes.push(stored_rows().sum(row => row.key.size + row.value.size))
+    }
+
+    expect sizes[1] <= sizes[0]
+  })
+}
