@@ -1,8 +1,8 @@
 // Drivers' calls that arrive again, late, under the same idempotency key.
-import server/scenarios { TestClient, kill, start, stored_rows, wait }
+import server/scenarios { Call, Reply, StoredRow, TestClient, kill, start, stored_rows, wait }
 import ./helpers {
-  answer, driver_at, next_offer, offer_to, poll, request_ride, set_up_town, sign_up, sign_up_as,
-  status_of, under_key, with_server,
+  answer, driver_at, next_offer, offer_to, point_at, poll, request_ride, set_up_town, sign_up,
+  sign_up_as, status_of, under_key, with_server,
 }
 
 with scenarios
@@ -79,5 +79,63 @@ test "no poll is refused for using many keys, and a second thousand stores no mo
     }
 
     expect sizes[1] <= sizes[0]
+  })
+}
+
+type Who = Int where 0 <= it <= 1
+type Action = request | poll | leave | accept | decline | serve | crash
+
+// A driver makes at most one call to a route in each step, so every key is one of their last 20.
+type Steps = List<(Who, Action)> where it.size <= 20
+
+// Rounds are left out, since they go on by themselves.
+fn lasting_rows() -> List<StoredRow> { stored_rows().filter(row => row.table != "rounds") }
+
+// Makes a call under a new key, and adds it to `sent`.
+fn send_new(edit sent: List<Call>, driver: TestClient, method: Str, path: Str, body: Str) -> Reply {
+  call = under_key(driver, "key-{sent.size}").new_request(method, path, body)
+  reply = call.send()
+  expect [200, 204].has(reply.status())
+  sent.push(call)
+  reply
+}
+
+fn poll_and_answer(edit sent: List<Call>, driver: TestClient, answers: [Str]) {
+  polled = send_new(edit sent, driver, "POST", "/driver/poll", point_at(sent.size))
+  if polled.json_at("offer") == "null" { return }
+  for action in answers {
+    _ = send_new(edit sent, driver, "POST", "/offers/{polled.text_at("offer.id")}/{action}", "")
+  }
+}
+
+test "whatever came between, a repeat of any call of a driver's changes nothing" (steps: Steps) {
+  with_server(() => {
+    _ = set_up_town()
+    riders = ["ann", "bo"].map(name => sign_up(name))
+    drivers = ["dan", "di"].map(name => driver_at(name, 0))
+    var sent = List<Call>()
+    for (who, action) in steps {
+      match action {
+        :request => _ = request_ride(riders[who], 40)
+        :poll => poll_and_answer(edit sent, drivers[who], [])
+        :leave => _ = send_new(edit sent, drivers[who], "DELETE", "/driver/shift", "")
+        :accept => poll_and_answer(edit sent, drivers[who], ["accept"])
+        :decline => poll_and_answer(edit sent, drivers[who], ["decline"])
+        :serve => poll_and_answer(edit sent, drivers[who], ["accept", "pickup"])
+        :crash => {
+          kill()
+          start([])
+        }
+      }
+
+      wait(50ms)
+    }
+
+    wait(1s)  // for the round that makes any offer that's still to come
+    rows = lasting_rows()
+    for call in sent {
+      expect [200, 204].has(call.send().status())
+      expect lasting_rows() == rows
+    }
   })
 }
