@@ -15,6 +15,8 @@ None.
 6. The results count each request once, in the block where it arrived, unless it arrived in the
    settling minutes after a switch.
 7. A ride that has ended stays as it ended, and nothing that was acknowledged is lost in a crash.
+8. A repeat of a driver's recent keyed poll or going off shift changes nothing, and nobody can fill
+   the store by repeating calls.
 
 ## Other rules
 **People**
@@ -23,6 +25,9 @@ None.
   or trusted, start the server with a new `ADMIN_NAME` to add one.
 - A change of role cancels the member's open ride, and gives up any offer that they hold. A
   request or a poll of theirs that it overtakes gets 403.
+- A poll under one of a driver's recent keys is a repeat even if its position differs, and a repeat
+  doesn't make its key more recent. The keys don't expire, and outlast a change of role. On a poll
+  or going off shift, an empty key is no key.
 
 **Zones and trials**
 - Zones don't overlap or cross the 180th meridian. One has its south and west edges, but not the

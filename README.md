@@ -34,9 +34,15 @@ call $root GET /trials/$trial/results
 ## Routes
 
 Bodies are JSON, and a `?` marks a field that may be left out. An error is `{"error", "message"}`.
-A signed-in write may be retried safely under an `idempotency-key` header. Canceling, polling,
-accepting and going off shift ignore the key, and just run again. If the reply to `/join` is lost,
-log in. The lists of rides and trials take `?limit=`, and `?from=` with the last page's `next`.
+The lists of rides and trials take `?limit=`, and `?from=` with the last page's `next`.
+
+A signed-in write may be retried safely under an `idempotency-key` header. If the reply to `/join`
+is lost, log in.
+- Polling and going off shift each remember a driver's **last 20 keys** that succeeded, even across
+  a restart. A repeat under one of those changes nothing: a poll gets 200 with the offer that the
+  driver holds now, or null, and going off shift gets 204. An older key runs again. Give each new
+  poll a new key, since a repeat doesn't keep a driver available.
+- Canceling and accepting ignore the key, and just run again.
 
 | Who | Route | Body, or what it does |
 |-|-|-|

@@ -48,8 +48,9 @@ pub Driver is verbs.Caller<Text> {
   }
 }
 
-// The caller of a write that does no harm if it runs twice, and that no quota limits. Its
-// idempotency keys aren't needed, and would fill the memory, since each is kept for a day.
+// The caller of a write that no quota limits. The library keeps each idempotency key for a day, so
+// theirs would fill the memory. If a late repeat could undo another call, the write has to use
+// `State.use_key` instead.
 pub fn without_key(caller: SignedIn<Text>) -> rules.Actor<Text> {
   rules.caller(caller).ignore_idempotency_key()
 }

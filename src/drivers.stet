@@ -1,12 +1,14 @@
 // The drivers' routes. Each handler only passes on what a function of the State returns, since
 // that's what privacy.stet can make claims about.
+import codec
 import error
 import json { Json }
+import sha256
 import server/http { Request, Response }
 import server/verbs { Verbs }
 import ./access { Driver }
 import ./geo { Point }
-import ./state { database, Shift, State }
+import ./state { database, KeyHash, Shift, State }
 import ./views { DriverView }
 
 // How long a poll keeps a driver available.
@@ -22,18 +24,26 @@ pub fn add_routes(edit router: http.Router<Text>) {
   router.write("POST /offers/:id/pickup", pick_up)
 }
 
+// An empty header is no key, or an app that always sent one would be heard only once.
+fn key_of(request: Request) -> KeyHash? {
+  key = try request.header_bytes("idempotency-key")
+  if key.is_empty() { none } else { KeyHash(codec.hex(sha256.sha256(key))) }
+}
+
 fn poll(driver: Driver, request: Request, position: Point) -> Response {
+  key = key_of(request)
   database.write(request, access.without_key(driver.caller), (state, tx) => {
     access.confirm_role(tx, :driver)
-    report_position(edit state, tx.user_id, position, tx.now)
+    report_position(edit state, tx.user_id, key, position, tx.now)
   })
 }
 
 fn leave(driver: Driver, request: Request) -> Response {
+  key = key_of(request)
   database.write(
     request,
     access.without_key(driver.caller),
-    (state, tx) => leave_shift(edit state, tx.user_id, tx.now),
+    (state, tx) => leave_shift(edit state, tx.user_id, key, tx.now),
   )
 }
 
@@ -64,14 +74,25 @@ fn pick_up(driver: Driver, request: Request, id: Str) -> Response {
 data Polled { offer: DriverView? }
 Polled is Json { writes_null = true }
 
-pub fn report_position(edit state: State, driver: Str, position: Point, now: Moment) -> Response {
-  state.shifts.remove(driver)
+pub fn report_position(
+  edit state: State,
+  driver: Str,
+  key: KeyHash?,
+  position: Point,
+  now: Moment,
+) -> Response {
+  claim if (old state).is_repeat(driver, :poll, key) { succeeds and identical(state, old state) }
+  claim if succeeds and key is not none { state.is_repeat(driver, :poll, key) }
+
   held = state.ride_held_by(driver)
-  if state.zone_at(position) is some(zone) {
-    if state.shifts.count_by(it => it.zone, zone) < max_per_zone {
-      state.shifts.insert(driver, Shift { zone, position, ends_at: now + shift_time })
-    } else if held is none {
-      fail error.new(429, "This zone has too many drivers.", code: "zone_full")
+  if state.use_key(driver, :poll, key) {
+    state.shifts.remove(driver)
+    if state.zone_at(position) is some(zone) {
+      if state.shifts.count_by(it => it.zone, zone) < max_per_zone {
+        state.shifts.insert(driver, Shift { zone, position, ends_at: now + shift_time })
+      } else if held is none {
+        fail error.new(429, "This zone has too many drivers.", code: "zone_full")
+      }
     }
   }
 
@@ -79,8 +100,11 @@ pub fn report_position(edit state: State, driver: Str, position: Point, now: Mom
   http.json_of(200, Polled { offer })
 }
 
-pub fn leave_shift(edit state: State, driver: Str, now: Moment) -> Response {
-  state.withdraw(driver, now)
+pub fn leave_shift(edit state: State, driver: Str, key: KeyHash?, now: Moment) -> Response {
+  claim if (old state).is_repeat(driver, :leave, key) { identical(state, old state) }
+  claim if key is not none { state.is_repeat(driver, :leave, key) }
+
+  if state.use_key(driver, :leave, key) { state.withdraw(driver, now) }
   http.empty(204)
 }
 

@@ -8,7 +8,7 @@ import ./drivers
 import ./geo { Point }
 import ./ride { Arrival, Ride }
 import ./rides
-import ./state { State }
+import ./state { KeyHash, State }
 
 // Two states that may have any trials, tallies and rounds, and any enrollment for one ride. A proof
 // can follow the indexes through only one ride at a time, but any two states that look alike are
@@ -21,9 +21,12 @@ spec fn without_enrollment(row: Ride?) -> Ride? {
 }
 
 spec fn Twins.look_alike(self) -> Bool {
-  identical(@one.zones, @other.zones) and identical(@one.shifts, @other.shifts) and every id: Text {
-    identical(without_enrollment(@one.rides.row(id)), without_enrollment(@other.rides.row(id)))
-  }
+  identical(@one.zones, @other.zones)
+    and identical(@one.shifts, @other.shifts)
+    and identical(@one.recent_keys, @other.recent_keys)
+    and every id: Text {
+      identical(without_enrollment(@one.rides.row(id)), without_enrollment(@other.rides.row(id)))
+    }
 }
 
 spec fn Twins.are_valid(self) -> Bool {
@@ -86,6 +89,7 @@ pub fn Twins.agree_on_cancel(edit self, rider: Str, id: Str, now: Moment) -> Pro
 pub fn Twins.agree_on_poll(
   edit self,
   driver: Str,
+  key: KeyHash?,
   position: Point,
   now: Moment,
 ) -> ProofOnly<Bool> {
@@ -93,17 +97,18 @@ pub fn Twins.agree_on_poll(
   claim succeeds and result
   claim @look_alike()
 
-  @agree_on(state => drivers.report_position(edit state, driver, position, now))
+  @agree_on(state => drivers.report_position(edit state, driver, key, position, now))
 }
 
-pub fn Twins.agree_on_leave(edit self, driver: Str, now: Moment) -> ProofOnly<Bool> {
+pub fn Twins.agree_on_leave(edit self, driver: Str, key: KeyHash?, now: Moment) -> ProofOnly<Bool> {
   proved require @are_valid()
   claim succeeds and result
-  claim @look_alike()
+  claim @look_alike() by { cases (old @one).is_repeat(driver, :leave, key) }
 
   proof maps_go_by_entries()
+  prove @one.is_repeat(driver, :leave, key) == @other.is_repeat(driver, :leave, key)
 
-  @agree_on(state => drivers.leave_shift(edit state, driver, now))
+  @agree_on(state => drivers.leave_shift(edit state, driver, key, now))
 }
 
 pub fn Twins.agree_on_accept(edit self, driver: Str, id: Str, now: Moment) -> ProofOnly<Bool> {

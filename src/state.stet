@@ -1,6 +1,6 @@
 // The stored data, and the rules that it follows. Rows are kept in memory, and each change is
 // synced to a log on disk before its response is sent.
-part schedule_rules, tally_rules
+part retries, schedule_rules, tally_rules
 
 import server/saved_state { Tx }
 import server/store
@@ -20,6 +20,8 @@ pub type State {
   pub shifts: store.Table<Text, Shift, store.InMemory, ShiftIndexes> = store.Table(),  // by driver
   // by zone
   pub rounds: store.Table<Text, NextRound, store.InMemory, RoundIndexes> = store.Table(),
+  // By driver and route.
+  pub readonly recent_keys: store.Table<(Text, Text), RecentKeys> = store.Table(),
 }
 
 pub State is store.Tables
@@ -190,7 +192,7 @@ pub State is saved_state.Stored {
   // saved.
   fn rules(before: State, after: State, edit tx: Tx) {
     // A new table won't compile until it's listed here.
-    State { zones, trials, rides, tallies: _, shifts: _, rounds: _ } = after
+    State { zones, trials, rides, tallies: _, shifts: _, rounds: _, recent_keys: _ } = after
 
     zones_are_fixed = zones.all_changes(before.zones, (_, was, now) => was is none or now is none)
     kept_zones_are_fixed = tx.keeps_rule("a zone is never redrawn", zones_are_fixed)

@@ -1,8 +1,9 @@
 // Drivers' calls that arrive again, late, under the same idempotency key.
+import tasks
 import server/scenarios { Call, Reply, StoredRow, TestClient, kill, start, stored_rows, wait }
 import ./helpers {
-  answer, driver_at, next_offer, offer_to, point_at, poll, request_ride, set_up_town, sign_up,
-  sign_up_as, status_of, under_key, with_server,
+  answer, driver_at, next_offer, offer_to, point_at, poll, request_ride, set_role, set_up_town,
+  sign_up, sign_up_as, status_of, under_key, with_server,
 }
 
 with scenarios
@@ -79,6 +80,71 @@ test "no poll is refused for using many keys, and a second thousand stores no mo
     }
 
     expect sizes[1] <= sizes[0]
+  })
+}
+
+fn is_anyone_on_shift() -> Bool { not stored_rows("shifts").is_empty() }
+
+test "each route keeps a driver's last 20 keys, and an older one runs again" {
+  newer = each(19, 20)
+  with_server(() => {
+    _ = set_up_town()
+    dan = sign_up_as("driver", "dan")
+    for at in 0..=newer {
+      _ = poll(under_key(dan, "k{at}"), 0)
+      expect is_anyone_on_shift()
+      _ = under_key(dan, "k{at}").delete("/driver/shift")
+      expect not is_anyone_on_shift()
+    }
+
+    _ = poll(under_key(dan, "k0"), 0)
+    expect is_anyone_on_shift() == (newer == 20)
+    _ = (poll(dan, 0), under_key(dan, "k0").delete("/driver/shift"))
+    expect is_anyone_on_shift() == (newer == 19)
+  })
+}
+
+test "an empty key is no key, and long ones are told apart without being stored" {
+  long = "k".repeat(10_000)
+  keys: List<Text> = if each(true, false) { ["", ""] } else { ["{long}1", "{long}2"] }
+  with_server(() => {
+    _ = set_up_town()
+    dan = sign_up_as("driver", "dan")
+    for key in keys {
+      _ = (dan.delete("/driver/shift"), poll(under_key(dan, key), 0))
+      expect is_anyone_on_shift()
+    }
+
+    expect stored_rows("recent_keys").sum(row => row.value.size) < 200
+  })
+}
+
+test "a call that was refused leaves its key unused, and a used one outlasts a change of role" {
+  with_server(() => {
+    root = set_up_town()
+    dan = under_key(sign_up_as("driver", "dan"), "k1")
+    expect dan.post("/driver/poll", `{"lat":91,"lon":0}`).status() == 400
+    expect poll(dan, 0).status() == 200 and is_anyone_on_shift()
+    _ = set_role(root, "dan", "rider")
+    expect poll(dan, 0).status() == 403
+    _ = set_role(root, "dan", "driver")
+    expect poll(dan, 50).status() == 200 and not is_anyone_on_shift()
+  })
+}
+
+test "whatever fails as polls and their twins race, one that was acknowledged doesn't run again" {
+  set_time_limit(5m)
+  with_server(() => {
+    _ = set_up_town()
+    dan = sign_up_as("driver", "dan")
+    phones = ["k1", "k1", "k2"].map(key => under_key(dan, key))
+    replies = simulate(() => tasks.map_index(3, i => poll(phones[i], 0)))
+    expect dan.delete("/driver/shift").status() == 204
+    for i, reply in replies {
+      if reply.end is :status(200) { expect poll(phones[i], 0).status() == 200 }
+    }
+
+    expect not is_anyone_on_shift()
   })
 }
 
