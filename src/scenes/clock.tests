@@ -1,8 +1,9 @@
 // A server whose clock is set back.
-import server/scenarios { TestClient, move_clock, wait }
+import json
+import server/scenarios { TestClient, kill, move_clock, start, wait }
 import ./helpers {
-  add_trial, answer, batched_first, driver_at, next_offer, offer_to, request_ride, set_up_town,
-  sign_up, sign_up_as, with_server,
+  add_trial, answer, batched_first, driver_at, log_in, next_offer, offer_to, request_ride,
+  set_up_town, sign_up, sign_up_as, with_server,
 }
 
 with scenarios
@@ -60,4 +61,78 @@ test "an unanswered offer still lapses after the clock is set back" {
     expect offer_within(80s, di, 100) == 90
     expect answer(dan, offer, "accept").status() == 404
   })
+}
+
+// The store's time stands still through a step of up to a minute, and follows a longer one.
+const steps = [1s, 14s, 45s, 60s, 61s, 62s, 63s, 68s, 72s, 90s, 5m, 1h, 24h * 400]
+
+type StepChoice = Int where 0 <= it < steps.size
+type Second = Int where 1 <= it <= 60
+type PollGap = Int where 1 <= it <= 14  // A driver who polled less often could miss their offer.
+
+data Setback {
+  step: StepChoice,
+  at: Second,  // after the request, or after its first offer if that `lapses`
+  restarts: Bool,
+  batch_seconds: Second?,
+  lapses: Bool,
+  poll_gap: PollGap,
+}
+
+fn start_batching(root: TestClient, batch_seconds: Int) {
+  plan = json.object()
+    .put("zones", ["town"])
+    .put("seed", batched_first)
+    .put("blocks", 2)
+    .put("block_minutes", 60)
+    .put("settling_minutes", 0)
+    .put("batch_seconds", batch_seconds)
+  expect root.post("/trials", plan.finish()).status() == 201
+}
+
+// Di polls all along, and drives into Ann's reach when the clock is set back.
+fn check_delay(setback: Setback) {
+  Setback { step, at, restarts, batch_seconds, lapses, poll_gap } = setback
+  with_server(() => {
+    (root, ann, dan) = (set_up_town(), sign_up("ann"), sign_up_as("driver", "dan"))
+    var di = sign_up_as("driver", "di")
+    if batch_seconds is some(seconds) { start_batching(root, seconds) }
+    _ = request_ride(ann, 10)
+    if lapses { expect offer_within(62s, dan, 0) == 10 }
+
+    // With a good clock, she'd get the offer at the first try after she came into reach.
+    (waits_from, between_tries) = (if lapses { 15 } else { 0 }, batch_seconds else 1)
+    var due = waits_from + between_tries
+    while due <= at.round_up(poll_gap) { due += between_tries }
+
+    began = Clock.monotonic()
+    for second in 0..due + 65 {
+      if second == at {
+        if restarts { kill() }
+        move_clock(-steps[step])
+        if restarts { start([]) }
+
+        // The library refuses a session that begins over 30 days from now.
+        if steps[step] > 24h * 30 { di = log_in("di") }
+      }
+
+      if second % poll_gap == 0 and offer_to(di, if second < at { 5_000 } else { 100 }) == 90 {
+        return
+      }
+
+      wait(began + 1s * (second + 1) - Clock.monotonic())
+    }
+
+    expect offer_to(di, 100) == 90
+  })
+}
+
+test "no setting back of the clock delays an offer by more than 65 seconds" (setback: Setback) {
+  check_delay(setback)
+}
+
+test "nor does one that comes at the last second, after a time with no calls" {
+  (step, restarts) = (each(0..steps.size), each(false, true))
+  lapse = Setback { step, at: 13, restarts, batch_seconds: none, lapses: true, poll_gap: 14 }
+  check_delay(each(lapse, Setback { ..lapse, at: 56, batch_seconds: 57, lapses: false }))
 }
