@@ -17,6 +17,7 @@ None.
 7. A ride that has ended stays as it ended, and nothing that was acknowledged is lost in a crash.
 8. A repeat of a driver's recent keyed poll or going off shift changes nothing, and nobody can fill
    the store by repeating calls.
+9. Whatever the clock does, a request keeps its policy and block, and no driver holds two offers.
 
 ## Other rules
 **People**
@@ -64,6 +65,17 @@ None.
   minutes end still gets its 15 seconds.
 - A request that runs out in an outage counts as unserved.
 - A ride is deleted 30 days after it ends. The results keep their counts.
+
+**When the clock is set back**
+- However far it goes, a waiting rider's offer, or an unanswered offer's lapse, is at most 65
+  seconds late.
+- Through a step of up to a minute, the server's time stands still. After a longer one, an
+  unanswered offer's 15 seconds and a driver's 30 start over, and an open batch starts over or
+  closes early.
+- Other deadlines follow the clock, such as a request's 10 minutes and an accepted ride's pickup. So
+  do trials: a new request joins the block that the clock then shows, even in a trial that had ended
+  or been stopped.
+- After a step of over 30 days, people have to log in again.
 
 **Limits**
 - A zone has up to 1,000 open rides and 2,000 available drivers, and a rider has up to 1,000 rides

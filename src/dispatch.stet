@@ -10,7 +10,7 @@ import ./round { FreeDriver }
 import ./state { database, NextRound, State }
 
 // A zone has a round as soon as a rider starts to wait, and then this often while any do.
-const round_interval = 1s
+pub const round_interval = 1s
 
 // `when_due` throws away a step that leaves its row's time as it was, and the row is then stuck. So
 // each step claims that its row is gone, or isn't due until later.

@@ -12,7 +12,7 @@ import ./state { database, KeyHash, Shift, State }
 import ./views { DriverView }
 
 // How long a poll keeps a driver available.
-const shift_time = 30s
+pub const shift_time = 30s
 
 const max_per_zone = 2_000
 
@@ -101,7 +101,12 @@ pub fn report_position(
 }
 
 pub fn leave_shift(edit state: State, driver: Str, key: KeyHash?, now: Moment) -> Response {
-  claim if (old state).is_repeat(driver, :leave, key) { identical(state, old state) }
+  claim if (old state).is_repeat(driver, :leave, key) {
+    identical(state, old state)
+  } else {
+    state.has_withdrawn(old state, driver, now)
+  }
+
   claim if key is not none { state.is_repeat(driver, :leave, key) }
 
   if state.use_key(driver, :leave, key) { state.withdraw(driver, now) }

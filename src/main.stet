@@ -10,6 +10,7 @@ import server/members
 import server/saved_state
 import ./access { Role }
 import ./accounts
+import ./clock_watch
 import ./dispatch
 import ./drivers
 import ./privacy
@@ -27,6 +28,7 @@ fn add_routes(edit router: http.Router<Text>) {
   rides.add_routes(edit router)
   drivers.add_routes(edit router)
   dispatch.add_jobs(edit router)
+  router.background(clock_watch.run)
   router.health("/healthz", () => true)
 }
 

@@ -60,7 +60,7 @@ pub type Status = waiting | offered(Offer) | accepted(Offer) | picked_up | cance
 pub data Ride {
   arrival: Arrival,
   status: Status,
-  since: Moment,  // when it took that status
+  since: Moment,  // when it took that status, or when clock_watch started it over
   search_ends_at: Moment,
   passed_by: Set<Text> = Set(),  // the drivers who are not to be asked again
 }

@@ -22,6 +22,8 @@ pub type State {
   pub rounds: store.Table<Text, NextRound, store.InMemory, RoundIndexes> = store.Table(),
   // By driver and route.
   pub readonly recent_keys: store.Table<(Text, Text), RecentKeys> = store.Table(),
+  // Nothing reads this. `clock_watch.mark_time` says why it's saved.
+  pub clock_read_at: Moment? = none,
 }
 
 pub State is store.Tables
@@ -43,6 +45,7 @@ pub data RideIndexes {
   open_in: store.Index<Text>,
   waiting_in: store.Index<Text>,
   held_by: store.Index<Text>,
+  unanswered_since: store.Index<Moment>,
   due: store.Due,
 }
 
@@ -51,6 +54,7 @@ pub RideIndexes is store.Indexes<Text, Ride> {
     @rider.add(ride.arrival.rider)
     @due.add(ride.due_at())
     if ride.status is :waiting { @waiting_in.add(ride.arrival.zone) }
+    if ride.status is :waiting | :offered(_) { @unanswered_since.add(ride.since) }
     if ride.is_open() {
       @open_for.add_unique(ride.arrival.rider)
       @open_in.add(ride.arrival.zone)
@@ -124,26 +128,27 @@ pub spec fn State.has_one_offer_each(self) -> Bool {
 pub proof fn new_state_has_one_offer_each() { claim State {}.has_one_offer_each() }
 
 spec fn is_withdrawn(was: Ride, ride: Ride, member: Str, now: Moment) -> Bool {
-  freed = if was.offer() is some(offer) and offer.driver == member {
-    was.released(now)
-  } else {
-    was
-  }
-
+  is_held = was.offer() is some(offer) and offer.driver == member
+  if is_held and not (was.released(now) returns _) { return false }
+  freed = if is_held { was.released(now) } else { was }
   is_theirs = was.is_open() and was.arrival.rider == member
   identical(ride, if is_theirs { freed.with_status(:canceled, now) } else { freed })
 }
 
-// Takes someone out of dispatch. A ride that they were to serve goes back in line, and one that
-// they asked for is canceled.
-pub fn State.withdraw(edit self, member: Str, now: Moment) {
-  claim every id: Text {
-    if (old self).rides.row(id) is some(was) {
+pub spec fn State.has_withdrawn(self, before: State, member: Str, now: Moment) -> Bool {
+  every id: Text {
+    if before.rides.row(id) is some(was) {
       @rides.row(id) is some(ride) and is_withdrawn(was, ride, member, now)
     } else {
       @rides.row(id) is none
     }
   }
+}
+
+// Takes someone out of dispatch. A ride that they were to serve goes back in line, and one that
+// they asked for is canceled.
+pub fn State.withdraw(edit self, member: Str, now: Moment) {
+  claim @has_withdrawn(old self, member, now)
 
   @shifts.remove(member)
   if @ride_held_by(member) is some((id, held)) { @save_ride(id, held.released(now), now) }
@@ -192,7 +197,16 @@ pub State is saved_state.Stored {
   // saved.
   fn rules(before: State, after: State, edit tx: Tx) {
     // A new table won't compile until it's listed here.
-    State { zones, trials, rides, tallies: _, shifts: _, rounds: _, recent_keys: _ } = after
+    State {
+      zones,
+      trials,
+      rides,
+      tallies: _,
+      shifts: _,
+      rounds: _,
+      recent_keys: _,
+      clock_read_at: _,
+    } = after
 
     zones_are_fixed = zones.all_changes(before.zones, (_, was, now) => was is none or now is none)
     kept_zones_are_fixed = tx.keeps_rule("a zone is never redrawn", zones_are_fixed)

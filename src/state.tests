@@ -4,6 +4,9 @@ import ./geo { Area }
 import ./ride { Offer, Status }
 import ./trial { TrialZones }
 
+// Other modules' tests can't build one themselves.
+pub fn empty_state() -> State { State {} }
+
 const town = Zone {
   area: Area { south: 0.0, west: 0.0, north: 1.0, east: 1.0 },
   speed_kmh: 25,

@@ -1,8 +1,8 @@
 // A server whose clock is set back.
 import json
-import server/scenarios { TestClient, kill, move_clock, start, wait }
+import server/scenarios { TestClient, kill, move_clock, start, stored_rows, wait }
 import ./helpers {
-  add_trial, answer, batched_first, driver_at, log_in, next_offer, offer_to, request_ride,
+  add_trial, answer, batched_first, driver_at, log_in, next_offer, offer_to, poll, request_ride,
   set_up_town, sign_up, sign_up_as, with_server,
 }
 
@@ -60,6 +60,51 @@ test "an unanswered offer still lapses after the clock is set back" {
     move_clock(-5m)
     expect offer_within(80s, di, 100) == 90
     expect answer(dan, offer, "accept").status() == 404
+  })
+}
+
+test "an offer that's out when the clock is set back can still be accepted" {
+  step = each(20s, 5m)
+  with_server(() => {
+    _ = set_up_town()
+    (dan, bo) = (driver_at("dan", 0), sign_up("bo"))
+    _ = request_ride(sign_up("ann"), 10)
+    offer = next_offer(dan, 0)
+    move_clock(-step)
+    _ = request_ride(bo, 0)
+    wait(14s)
+    expect poll(dan, 0).text_at("offer.id") == offer
+    expect answer(dan, offer, "accept").status() == 200
+  })
+}
+
+test "drivers who have stopped polling don't stay available for as long as the clock went back" {
+  with_server(() => {
+    _ = set_up_town()
+    (_, di, ann) = (driver_at("dan", 0), driver_at("di", 100), sign_up("ann"))
+    move_clock(-1h)
+    wait(32s)
+    _ = (poll(di, 100), request_ride(ann, 10))
+    expect offer_within(2s, di, 100) == 90
+  })
+}
+
+test "riders who come and go after the clock is set back don't keep an earlier one's batch open" {
+  with_server(() => {
+    _ = add_trial(set_up_town(), "town", batched_first)
+    move_clock(9m)
+    (dan, others) = (driver_at("dan", 0), [sign_up("bo"), sign_up("cy")])
+    _ = request_ride(sign_up("ann"), 40)
+    move_clock(-5m)
+    var latest = request_ride(others[0], 5_000).text_at("id")
+    for turn in 1..=3 {
+      wait(4s)
+      next = request_ride(others[turn % 2], 5_000).text_at("id")
+      expect others[(turn - 1) % 2].post("/rides/{latest}/cancel", "").status() == 200
+      latest = next
+    }
+
+    expect offer_to(dan, 0) == 40
   })
 }
 
