@@ -83,3 +83,18 @@ test "a pair that a stop cut short isn't compared" {
     expect results.int_at("batched_minus_nearest.cancel_rate.pairs") == 0
   })
 }
+
+test "a wait that the clock would make negative counts as zero, and its ride as picked up" {
+  with_server(() => {
+    (root, dan) = (set_up_town(), driver_at("dan", 0))
+    id = add_trial(root, "town", nearest_first).text_at("id")
+    move_clock(3m)
+    serve(sign_up("bo"), dan, 60s)
+    serve(sign_up("ann"), dan, 40s - 5m)
+
+    town = root.get("/trials/{id}/results/town")
+    expect town.int_at("blocks.0.picked_up") == 2
+    expect whole(town.json_at("blocks.0.mean_wait_seconds")) == 30.0
+    expect whole(town.json_at("blocks.0.mean_pickup_seconds")) == 30.0
+  })
+}
