@@ -257,6 +257,10 @@ pub State is saved_state.Stored {
     )
     proved require kept_endings_are_final
 
+    kept_times_only_grow =
+      tx.keeps_rule("no wait or pickup time is negative", times_only_grow(before, after))
+    proved require kept_times_only_grow
+
     kept_tallies_add_up =
       tx.keeps_rule("the tallies add up the rides", tallies_follow_rides(before, after))
     proved require kept_tallies_add_up

@@ -182,6 +182,12 @@ test "a pickup is timed from its acceptance" {
   }) == rule
 }
 
+test "no wait or pickup time is negative" {
+  wrong = each(Tally { wait_ms: -1 }, Tally { pickup_ms: -1 })
+  expect refusal(State {}, state => state.tallies.put(first_block, wrong))
+    == "no wait or pickup time is negative"
+}
+
 test "a request joins the trial that's running in its zone, if there is one" {
   start = Moment.epoch()
   var state = State {}

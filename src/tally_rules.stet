@@ -70,3 +70,11 @@ inline fn pickups_are_timed(before: State, after: State) -> Bool {
       and later.pickup_ms == earlier.pickup_ms + ride.since.ms() - accepted.since.ms()
   })
 }
+
+// However a ride's times are worked out, they never take anything off a tally.
+inline fn times_only_grow(before: State, after: State) -> Bool {
+  after.tallies.all_changes(before.tallies, (_, was, now) => {
+    (earlier, later) = (was else Tally {}, now else Tally {})
+    later.wait_ms >= earlier.wait_ms and later.pickup_ms >= earlier.pickup_ms
+  })
+}
