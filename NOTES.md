@@ -18,6 +18,7 @@ None.
 8. A repeat of a driver's recent keyed poll or going off shift changes nothing, and nobody can fill
    the store by repeating calls.
 9. Whatever the clock does, a request keeps its policy and block, and no driver holds two offers.
+10. No ride adds a negative wait or pickup time to the results.
 
 ## Other rules
 **People**

@@ -84,6 +84,9 @@ Economists should beware of these:
   nearest-driver ones in between.
 - **Outages count as unserved.** The results don't leave out a time when the server was down, or the
   requests that ran out in it.
+- **Waits that span a setting back of the clock read short.** The true time can't be known. A wait
+  or a pickup time that would be below zero counts as zero, and the ride still counts as picked up.
+  Totals that an earlier release saved stay as they are, even if they're negative.
 - **A dismissed economist still knows the seed,** and so the schedule. Stop their running trials.
 
 ## What's proved, checked and tested

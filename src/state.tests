@@ -188,6 +188,23 @@ test "no wait or pickup time is negative" {
     == "no wait or pickup time is negative"
 }
 
+test "a negative total that's already saved stays, and later rides add to it" {
+  accepted = ride_for("ann").with_status(:accepted(dans_offer), Moment.epoch())
+  picked_up = accepted.with_status(:picked_up, Moment.epoch() + 60s)
+  var state = state_with(accepted)
+  state.tallies.put(first_block, Tally {
+    open: 1,
+    picked_up: 1,
+    wait_ms: -260_000,
+    pickup_ms: -260_000,
+  })
+
+  expect is_allowed(state, next => next.save(picked_up))
+  state.save(picked_up)
+  expect state.tallies.get(first_block)
+    == Tally { picked_up: 2, wait_ms: -200_000, pickup_ms: -200_000 }
+}
+
 test "a request joins the trial that's running in its zone, if there is one" {
   start = Moment.epoch()
   var state = State {}

@@ -32,7 +32,7 @@ pub fn Tally.record(edit self, before: Ride?, after: Ride, is_settling: Bool) {
   claim @canceled == old @canceled + if ends and after.status is :canceled { 1 } else { 0 }
   claim @unserved == old @unserved + if ends and after.status is :unserved { 1 } else { 0 }
   claim @wait_ms
-    == old @wait_ms + if is_pickup { after.since.ms() - after.arrival.at.ms() } else { 0 }
+    == old @wait_ms + if is_pickup { max(after.since.ms() - after.arrival.at.ms(), 0) } else { 0 }
 
   if is_settling {
     if before is none { @left_out += 1 }
@@ -46,8 +46,11 @@ pub fn Tally.record(edit self, before: Ride?, after: Ride, is_settling: Bool) {
   match after.status {
     :picked_up => {
       @picked_up += 1
-      @wait_ms += after.since.ms() - after.arrival.at.ms()
-      @pickup_ms += after.since.ms() - earlier.since.ms()
+
+      // If the clock was set back, the true times can't be known, and one below zero counts as
+      // zero.
+      @wait_ms += max(after.since.ms() - after.arrival.at.ms(), 0)
+      @pickup_ms += max(after.since.ms() - earlier.since.ms(), 0)
     }
     :canceled => @canceled += 1
     :unserved => @unserved += 1

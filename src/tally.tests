@@ -29,6 +29,13 @@ test "a wait runs from the request, and a pickup from the last acceptance" {
   expect tally_of(steps, true) == Tally { left_out: 1 }
 }
 
+test "a wait and a pickup time each count as zero if they'd be below it" {
+  expect tally_of([(:accepted(offer), -300), (:picked_up, -260)], false)
+    == Tally { picked_up: 1, pickup_ms: 40_000 }
+  expect tally_of([(:accepted(offer), 400), (:picked_up, 140)], false)
+    == Tally { picked_up: 1, wait_ms: 140_000 }
+}
+
 test "a ride is open until it ends, and ends once" {
   expect tally_of([(:offered(offer), 1)], false) == Tally { open: 1 }
   expect tally_of([(:canceled, 1), (:canceled, 2)], false) == Tally { canceled: 1 }

@@ -15,7 +15,7 @@ fn share_of(ride: Ride) -> Tally {
   if enrollment.is_settling { return Tally { left_out: 1 } }
   match ride.status {
     :waiting | :offered(_) | :accepted(_) => Tally { open: 1 }
-    :picked_up => Tally { picked_up: 1, wait_ms: ride.since.ms() - ride.arrival.at.ms() }
+    :picked_up => Tally { picked_up: 1, wait_ms: max(ride.since.ms() - ride.arrival.at.ms(), 0) }
     :canceled => Tally { canceled: 1 }
     :unserved => Tally { unserved: 1 }
   }
@@ -67,7 +67,7 @@ inline fn pickups_are_timed(before: State, after: State) -> Bool {
     later = after.tallies.get(tally_key(ride)) else Tally {}
     accepted.status is :accepted(_)
       and later.picked_up == earlier.picked_up + 1
-      and later.pickup_ms == earlier.pickup_ms + ride.since.ms() - accepted.since.ms()
+      and later.pickup_ms == earlier.pickup_ms + max(ride.since.ms() - accepted.since.ms(), 0)
   })
 }
 
