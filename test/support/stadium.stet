@@ -1,5 +1,6 @@
 // Runs the built server through the largest trial and one batch. The riders all leave one stadium
 // and so want the same drivers, which is the slowest case for the search.
+import codec
 import exec
 import json
 import random
@@ -73,13 +74,18 @@ fn start_largest_trial(root: web.Client) -> (Text, F64) {
   panic("half of the zones start with batches")
 }
 
+fn under_new_key(take client: web.Client) -> web.Client {
+  client.headers.push(("idempotency-key", codec.hex(Random.bytes(16))))
+  client
+}
+
 // Every driver polls. Returns the pickup of each offer, and how long the slowest poll took.
 fn poll_all(drivers: [web.Client], lon: F64) -> (List<Text>, Duration) {
   polls = tasks.map_index(drivers.size, max_tasks: callers_at_once, at => {
     var rng = random.new(at)
     position = point(0.48 + 0.04 * rng.float(), lon - 0.02 + 0.04 * rng.float())
     started = Clock.monotonic()
-    reply = post(drivers[at], "/driver/poll", position.finish())
+    reply = post(under_new_key(drivers[at]), "/driver/poll", position.finish())
     (
       reply.at("offer").at("pickup").at("lat").as_float().map(lat => "{lat}"),
       Clock.monotonic() - started,
@@ -143,6 +149,10 @@ pub fn run(rider_count: Size, driver_count: Size, is_at_limits: Bool) {
     make_driver(root, "late")
     _ = poll_all(drivers, lon)
     expect_no_room(late, "/driver/poll", point(0.5, lon).finish())
+
+    // A refusal doesn't use up its key, or the second try would get 200 as a repeat.
+    keyed = under_new_key(late)
+    for _ in 0..2 { expect_no_room(keyed, "/driver/poll", point(0.5, lon).finish()) }
   }
 
   // The requests are really on the disk.
