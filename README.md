@@ -93,7 +93,7 @@ Economists should beware of these:
 
 The proofs take the store's library at its word, and cover calls that don't panic.
 
-**Proved of every route and job**
+**Proved of every route and job,** whatever the clock says
 - No driver holds two offers, and no zone is in two trials at once. These hold of a new server, and
   every change keeps them true.
 - A new request is saved in the zone that has its pickup. If it's saved in a trial, it has the
@@ -106,6 +106,7 @@ The proofs take the store's library at its word, and cover calls that don't pani
   trial, zone and block: as left out if it arrived in the settling minutes, and otherwise under its
   status, with its wait and pickup time. Deleting a ride leaves its tally as it was. This is proved
   of each change, so it doesn't vouch for tallies that an earlier release saved.
+- No ride adds a negative wait or pickup time to a tally.
 
 **Proved of dispatch**
 - A round takes all of its zone's waiting riders, in order of their ids, and all of its free
@@ -119,11 +120,21 @@ The proofs take the store's library at its word, and cover calls that don't pani
 - A batched rider is offered only by a round that closes the batch. A round does that once
   `batch_seconds` have passed since the batch's longest wait began, and since the last batch closed,
   or if the clock was set back to before either. Remembering when the last one closed is only
-  tested.
+  tested. Setting the clock back can also start a wait over.
 - Each pair of a zone's blocks has one of each policy. That the seed decides their order is only
   tested.
 - A time-out never leaves its ride or shift overdue, and a round leaves the zone's next one, if it
   has one, within a second. What a ride becomes when it times out is only tested.
+- The search for deadlines that a set-back clock has left far off misses no round, unanswered offer,
+  waiting rider or shift, and changes none if it finds none. That it runs every second, and starts
+  over those that it finds, is only tested.
+
+**Proved of drivers' retries**
+- A poll or a going off shift under one of that driver's remembered keys for that route changes
+  nothing, and such a poll isn't refused for a full zone. One that succeeds under a new key has it
+  remembered, among exactly the last 20, and that disturbs no other driver's or route's keys. This
+  is proved of the function behind each route. Reading the key from the header, what a repeat is
+  sent, and that a refusal leaves its key unused are only tested.
 
 **Proved of what's sent**
 - A rider's or a driver's reply or refusal is the same whatever the trials, the tallies and a
@@ -154,7 +165,10 @@ The proofs take the store's library at its word, and cover calls that don't pani
 - That a rider and a driver are sent the same bytes under either policy, from the request through an
   offer to a pickup, a decline, a lapse or a cancellation. The scene has both offers made at one
   time.
-- That a call which a rider or a driver repeats doesn't store more each time.
+- That a call which a rider or a driver repeats doesn't store more each time, and that a repeat of
+  any of a driver's recent calls changes nothing, whatever came between.
+- That setting the clock back, by anything from a second to 400 days, delays an offer or a lapse by
+  at most 65 seconds. The clock in these tests is simulated.
 - Callers who race, and crashes and disk faults.
 - The built server, by test/run.stet. slow/full_size.stet runs the largest batch, of 1,000 riders
   and 2,000 drivers, which held up other writes for 0.1 to 0.3 s on four cores.
