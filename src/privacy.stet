@@ -103,9 +103,8 @@ pub fn Twins.agree_on_poll(
 pub fn Twins.agree_on_leave(edit self, driver: Str, key: KeyHash?, now: Moment) -> ProofOnly<Bool> {
   proved require @are_valid()
   claim succeeds and result
-  claim @look_alike() by { cases (old @one).is_repeat(driver, :leave, key) }
+  claim @look_alike()
 
-  proof maps_go_by_entries()
   prove @one.is_repeat(driver, :leave, key) == @other.is_repeat(driver, :leave, key)
 
   @agree_on(state => drivers.leave_shift(edit state, driver, key, now))

@@ -80,6 +80,7 @@ fn nearest_offers(
         and not has_driver(ahead, offer.driver)
     }
 
+    // Later offers don't spoil the choice of a rider who has had their turn.
     invariant every done in start..rider {
       if rides[done].policy() is :nearest {
         chose_nearest(zone, rides[done], drivers, done, ahead, offers)
