@@ -154,8 +154,10 @@ type Action = request | poll | leave | accept | decline | serve | crash
 // A driver makes at most one call to a route in each step, so every key is one of their last 20.
 type Steps = List<(Who, Action)> where it.size <= 20
 
-// Rounds are left out, since they go on by themselves.
-fn lasting_rows() -> List<StoredRow> { stored_rows().filter(row => row.table != "rounds") }
+// Rounds and the clock's readings are left out, since they go on by themselves.
+fn lasting_rows() -> List<StoredRow> {
+  stored_rows().filter(row => row.table != "rounds" and row.table != "clock_read_at")
+}
 
 // Makes a call under a new key, and adds it to `sent`.
 fn send_new(edit sent: List<Call>, driver: TestClient, method: Str, path: Str, body: Str) -> Reply {
@@ -174,7 +176,21 @@ fn poll_and_answer(edit sent: List<Call>, driver: TestClient, answers: [Str]) {
   }
 }
 
-test "whatever came between, a repeat of any call of a driver's changes nothing" (steps: Steps) {
+// Accepting ignores its key, so its repeat gets 404 once the offer has gone.
+fn status_of_repeat(call: Call) -> Int {
+  match call.path.split('/').list() {
+    [_, "driver", "poll"] => 200
+    [_, "offers", offer, "accept"] => if stored_rows("rides")
+        .any(row => row.value.contains(offer)) {
+      200
+    } else {
+      404
+    }
+    else => 204
+  }
+}
+
+fn play_and_repeat(steps: Steps) {
   with_server(() => {
     _ = set_up_town()
     riders = ["ann", "bo"].map(name => sign_up(name))
@@ -200,8 +216,16 @@ test "whatever came between, a repeat of any call of a driver's changes nothing"
     wait(1s)  // for the round that makes any offer that's still to come
     rows = lasting_rows()
     for call in sent {
-      expect [200, 204].has(call.send().status())
+      expect call.send().status() == status_of_repeat(call)
       expect lasting_rows() == rows
     }
   })
+}
+
+test "whatever came between, a repeat of any call of a driver's changes nothing" (steps: Steps) {
+  play_and_repeat(steps)
+}
+
+test "nor does one after a ride was accepted, whatever came next" {
+  play_and_repeat([(0, :request), (0, :accept), (0, each(Action.all))])
 }
