@@ -1,14 +1,16 @@
 # Notes
 
 ## Open questions about the spec
-None.
+- When does a request end if it runs out while the server is down? For now, its record's wait runs
+  to when it ran out, and not to when the server came back, so that an outage doesn't read as a long
+  wait. Its ride's 30 days and its record's 365 both run from when the server came back.
 
 ## Rules that must always hold
 1. No driver holds two offers at once, and no request is offered to two drivers at once.
 2. A request gets the policy that its zone's schedule gives when it arrives, and keeps it.
-3. No reply shows a rider or a driver a request's policy, the schedule or the results. It's accepted
-   that the timing of offers gives the policy away, so nearest-driver offers aren't delayed to hide
-   it.
+3. No reply shows a rider or a driver a request's policy, the schedule, the results or anything from
+   the records. It's accepted that the timing of offers gives the policy away, so nearest-driver
+   offers aren't delayed to hide it.
 4. A batch serves as many riders as possible, with the least total pickup seconds.
 5. Each zone gets as many blocks of one policy as of the other, and the same seed always gives the
    same schedule.
@@ -18,7 +20,12 @@ None.
 8. A repeat of a driver's recent keyed poll or going off shift changes nothing, and nobody can fill
    the store by repeating calls.
 9. Whatever the clock does, a request keeps its policy and block, and no driver holds two offers.
-10. No ride adds a negative wait or pickup time to the results.
+10. No ride adds a negative wait or pickup time to the results, and no record has a negative time.
+11. Each request that arrives in a trial gets one record at once, under that trial's next number. A
+    number is never changed or reused.
+12. The records and the results never disagree. Where none is missing, every count, mean and
+    percentile of a block is what its records give, at every moment and after a crash.
+13. A record holds no rider, driver, ride id or place finer than its zone.
 
 ## Other rules
 **People**
@@ -66,6 +73,17 @@ None.
   minutes end still gets its 15 seconds.
 - A request that runs out in an outage counts as unserved.
 - A ride is deleted 30 days after it ends. The results keep their counts.
+
+**Records**
+- A record is deleted 365 days after its ride ended. Requests from before records were kept have
+  none, even if they were still open.
+- An offer whose 15 seconds are up has `lapsed`, even if its driver leaves or its rider cancels
+  before the server has noticed. One that a cancellation cuts short is neither `lapsed` nor
+  `declined`, and nor is one whose driver accepted and never came.
+- A median or a p90 is null if any pickup that it covers has no record. Other missing records don't
+  matter to it, but any in the route's zones make `?settling_minutes=` get 409.
+- An empty `?settling_minutes=` gets 400, and an empty `?zone=` gets 404.
+- As in the other lists, `limit` is 50 unless it's given, and the last page has no `next`.
 
 **When the clock is set back**
 - However far it goes, a waiting rider's offer, or an unanswered offer's lapse, is at most 65
