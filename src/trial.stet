@@ -68,13 +68,26 @@ pub proof fn each_pair_has_both_policies(trial: Trial, zone: Size, first: Block,
   claim trial.policy(zone, first) != trial.policy(zone, second)
 }
 
-// When a block's settling minutes end. Only a block that follows a switch has any, and a trial's
-// start counts as one whichever policy comes first, so that both are treated alike.
+// A trial's start counts as a switch whichever policy comes first, so that both are treated alike.
+fn Trial.follows_switch(self, zone: Size, block: Block) -> Bool {
+  require zone < @zones.size
+
+  block == 0 or @policy(zone, block - 1) != @policy(zone, block)
+}
+
+// When a block's settling minutes end. Only a block that follows a switch has any.
 pub fn Trial.settled_at(self, zone: Size, block: Block) -> Moment {
   require zone < @zones.size
 
-  follows_switch = block == 0 or @policy(zone, block - 1) != @policy(zone, block)
-  @block_start(block) + if follows_switch { 1m * @settling_minutes } else { 0s }
+  @block_start(block) + if @follows_switch(zone, block) { 1m * @settling_minutes } else { 0s }
+}
+
+// The zone's latest switch, as of a block. Each pair has both policies, so one never runs for more
+// than two blocks.
+pub fn Trial.switched_at(self, zone: Size, block: Block) -> Moment {
+  require zone < @zones.size
+
+  @block_start(if @follows_switch(zone, block) { block } else { block - 1 })
 }
 
 // Returns none outside the trial.

@@ -58,6 +58,16 @@ test "only the first block and those that change the policy have settling minute
   }
 }
 
+test "a block's latest switch is where its run of one policy began" (seed: Int) {
+  (trial, zone) = (trial_of(3, seed), each(0..3))
+  row = initials(trial, zone)
+  var began = 0
+  for block in 0..12 {
+    if row[block] != row[began] { began = block }
+    expect trial.switched_at(zone, block) == start + 30m * began
+  }
+}
+
 test "trials clash only if they share both a zone and some time" {
   trial = trial_of(2, 7)
   expect trial.clashes_with(Trial { ..trial, zones: ["zone-1"], starts_at: start + 6h - 1ms })

@@ -13,8 +13,8 @@ pub data RiderView is Json {
   driver_due_at: Moment?,
 }
 
-pub fn for_rider(id: Str, ride: Ride) -> RiderView {
-  status: RiderStatus = match ride.status {
+pub fn rider_status(ride: Ride) -> RiderStatus {
+  match ride.status {
     // The wait for a first offer would give the policy away.
     :waiting | :offered(_) => :waiting
     :accepted(_) => :accepted
@@ -22,7 +22,9 @@ pub fn for_rider(id: Str, ride: Ride) -> RiderView {
     :canceled => :canceled
     :unserved => :unserved
   }
+}
 
+pub fn for_rider(id: Str, ride: Ride) -> RiderView {
   driver_due_at = if ride.status is :accepted(offer) {
     some(ride.since + 1s * Int(offer.pickup_seconds))
   } else {
@@ -31,7 +33,7 @@ pub fn for_rider(id: Str, ride: Ride) -> RiderView {
 
   RiderView {
     id,
-    status,
+    status: rider_status(ride),
     pickup: ride.arrival.pickup,
     requested_at: ride.arrival.at,
     driver_due_at,

@@ -152,7 +152,9 @@ pub fn run(rider_count: Size, driver_count: Size, is_at_limits: Bool) {
 
     // A refusal doesn't use up its key, or the second try would get 200 as a repeat.
     keyed = under_new_key(late)
-    for _ in 0..2 { expect_no_room(keyed, "/driver/poll", point(0.5, lon).finish()) }
+    for _ in 0..2 {
+      expect_no_room(keyed, "/driver/poll", point(0.5, lon).finish())
+    }
   }
 
   // The requests are really on the disk.
