@@ -17,7 +17,7 @@ const plan = Trial {
 }
 
 fn arrival_in(trial: Trial, at: Moment) -> Arrival {
-  enrollment = ride.enroll("t", trial, "town", at)
+  enrollment = ride.enroll("t", trial, "town", at, 1)
   Arrival { rider: "ann", zone: "town", pickup: Point { lat: 0.0, lon: 0.0 }, at, enrollment }
 }
 

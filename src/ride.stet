@@ -23,10 +23,17 @@ pub data Enrollment {
   policy: Policy,
   batch_seconds: BatchSeconds,
   is_settling: Bool,
+  number: Int? = none,  // its record's, or none if it arrived before records were kept
 }
 
 // Returns none if the trial doesn't cover that zone at that time.
-pub fn enroll(trial_id: Str, trial: Trial, zone_name: ZoneName, time: Moment) -> Enrollment? {
+pub fn enroll(
+  trial_id: Str,
+  trial: Trial,
+  zone_name: ZoneName,
+  time: Moment,
+  number: Int,
+) -> Enrollment? {
   claim (result is not none)
     == (trial.zones.has(zone_name) and trial.starts_at <= time < trial.ends_at())
   claim if result is some(found) and trial.zones.find(zone_name) is some(zone) {
@@ -47,6 +54,7 @@ pub fn enroll(trial_id: Str, trial: Trial, zone_name: ZoneName, time: Moment) ->
     policy: trial.policy(zone, block),
     batch_seconds: trial.batch_seconds,
     is_settling: time < trial.settled_at(zone, block),
+    number,
   }
 }
 
@@ -71,6 +79,12 @@ pub fn Ride.new(take arrival: Arrival) -> Ride {
 
 // Outside a trial, a zone uses the nearest driver.
 pub fn Ride.policy(self) -> Policy { @arrival.enrollment?.policy else :nearest }
+
+// Its trial and its number there, if it has a record.
+pub fn Ride.record_key(self) -> (Text, Int)? {
+  enrollment = try @arrival.enrollment
+  (enrollment.trial, try enrollment.number)
+}
 
 pub fn Ride.is_open(self) -> Bool {
   match @status {

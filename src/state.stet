@@ -1,10 +1,11 @@
 // The stored data, and the rules that it follows. Rows are kept in memory, and each change is
 // synced to a log on disk before its response is sent.
-part retries, schedule_rules, tally_rules
+part recording, retries, schedule_rules, tally_rules
 
 import server/saved_state { Tx }
 import server/store
 import ./geo { Point }
+import ./record { Record }
 import ./ride { Arrival, Enrollment, Ride }
 import ./tally { Tally }
 import ./trial { Trial }
@@ -17,6 +18,11 @@ pub type State {
   pub readonly rides: store.Table<Text, Ride, store.InMemory, RideIndexes> = store.Table(),
   // By trial, zone and block.
   pub readonly tallies: store.Table<(Text, Text, Int), Tally> = store.Table(),
+  // By trial and number.
+  pub readonly records: store.Table<(Text, Int), Record, store.InMemory, RecordIndexes> =
+    store.Table(),
+  // By trial. These outlast the records, so that no number is used again.
+  pub readonly last_numbers: store.Table<Text, Int> = store.Table(),
   pub shifts: store.Table<Text, Shift, store.InMemory, ShiftIndexes> = store.Table(),  // by driver
   // by zone
   pub rounds: store.Table<Text, NextRound, store.InMemory, RoundIndexes> = store.Table(),
@@ -84,8 +90,8 @@ pub RoundIndexes is store.Indexes<Text, NextRound> {
   fn add_keys(edit self, _zone: Text, round: NextRound) { @due.add(round.at) }
 }
 
-// Every ride is saved through this, so that the tallies miss nothing, and so that a ride that's
-// waiting always has a round coming.
+// Every ride is saved through this, so that the tallies and the records miss nothing, and so that a
+// ride that's waiting always has a round coming.
 pub fn State.save_ride(edit self, id: Str, take ride: Ride, now: Moment) {
   if ride.arrival.enrollment is some(enrollment) {
     key = (enrollment.trial, ride.arrival.zone, Int(enrollment.block))
@@ -94,6 +100,7 @@ pub fn State.save_ride(edit self, id: Str, take ride: Ride, now: Moment) {
     @tallies.put(key, tally)
   }
 
+  @update_record(@rides.get(id), ride)
   if ride.status is :waiting {
     last_batch_at = @rounds.get(ride.arrival.zone)?.last_batch_at
     @rounds.put(ride.arrival.zone, NextRound { at: now, last_batch_at })
@@ -187,7 +194,7 @@ pub fn State.enrollment(self, zone: Str, time: Moment) -> Enrollment? {
 
   unfinished = @trials.all_by(it => it.ends_in_zone).under(zone).after((zone, time))
   [(id, trial)] = unfinished.limit(1).to_list() else return none
-  ride.enroll(id, trial, ZoneName(zone), time)
+  ride.enroll(id, trial, ZoneName(zone), time, @last_number(id) + 1)
 }
 
 pub State is saved_state.Stored {
@@ -202,6 +209,8 @@ pub State is saved_state.Stored {
       trials,
       rides,
       tallies: _,
+      records: _,
+      last_numbers: _,
       shifts: _,
       rounds: _,
       recent_keys: _,

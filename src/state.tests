@@ -214,8 +214,8 @@ test "a request joins the trial that's running in its zone, if there is one" {
   state.trials.put("later", Trial { ..short_trial, starts_at: start + 1h })
 
   expect state.enrollment("town", start)
-    == Enrollment { ..batched, trial: "first", is_settling: true }
-  expect state.enrollment("town", start + 2m) == Enrollment { ..batched, trial: "first" }
+    == Enrollment { ..batched, trial: "first", is_settling: true, number: 1 }
+  expect state.enrollment("town", start + 2m) == Enrollment { ..batched, trial: "first", number: 1 }
   expect state.enrollment("town", start + 20m - 1ms)?.policy == :nearest
   expect state.enrollment("town", start + 20m)?.trial == "second"
   expect state.enrollment("town", start + 40m) is none and state.enrollment("port", start) is none

@@ -3,6 +3,7 @@ import json { Json }
 import ./geo { Point }
 import ./ride { Arrival, Enrollment, Offer, Ride }
 
+// Records store this too.
 pub type RiderStatus = waiting | accepted | picked_up | canceled | unserved
 
 pub data RiderView is Json {

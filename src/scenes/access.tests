@@ -78,7 +78,12 @@ test "no call that a rider or a driver can repeat stores more each time" {
 
 test "a rider and a driver are sent the same under either policy" {
   set_time_limit(5m)
-  two_worlds.run(with_server, worlds => {
+
+  // The generated logins are slowed down, and so span many rounds if a rider is still waiting.
+  // Those draw on the simulation's random numbers, and a new token would then differ by chance.
+  is_waiting = each(true, false)
+  except: List<Str> = if is_waiting { ["POST /login"] } else { [] }
+  two_worlds.run(with_server, except: except, worlds => {
     (root, ann, dan) = (set_up_town(), sign_up("ann"), sign_up_as("driver", "dan"))
     _ = worlds.secretly_either(
       owner: root,
@@ -87,7 +92,10 @@ test "a rider and a driver are sent the same under either policy" {
       () => add_trial(root, "town", batched_first),
     )
 
-    _ = request_ride(ann, 40)
+    ride = request_ride(ann, 40).text_at("id")
+    expect ann.post("/login", "name=ann&password=ann+password", :form).status() == 200
+    expect ann.post("/login", "name=ann&password=wrong+password", :form).status() == 401
+    if not is_waiting { _ = ann.post("/rides/{ride}/cancel", "") }
   })
 }
 
@@ -107,8 +115,7 @@ test "from an offer to the end of a ride, both are still sent the same under eit
   set_time_limit(5m)
   ending = each(Ending.all)
 
-  // A login that's being slowed down spans many rounds, which draw on the simulation's random
-  // numbers, so its token would differ by chance. The test above covers that route.
+  // The test above covers logging in, and says why it's left out here.
   two_worlds.run(with_server, except: ["POST /login"], worlds => {
     (root, ann, dan) = (set_up_town(), sign_up("ann"), sign_up_as("driver", "dan"))
     _ = worlds.secretly_either(

@@ -1,0 +1,31 @@
+// Keeps a record of each request in a trial. A ride has its record's number, but nothing leads back
+// from a record to its ride.
+part of state
+
+pub data RecordIndexes { in_zone: store.Index<(Text, Text)> }  // by trial and zone
+
+pub RecordIndexes is store.Indexes<(Text, Int), Record> {
+  fn add_keys(edit self, key: (Text, Int), record: Record) { @in_zone.add((key.0, record.zone)) }
+}
+
+fn State.last_number(self, trial: Str) -> Int { @last_numbers.get(trial) else 0 }
+
+// Records that a ride which was `before` is now `after`. `before` is none for a new request.
+fn State.update_record(edit self, before: Ride?, after: Ride) {
+  (trial, number) = after.record_key() else return
+  if before is some(was) {
+    var record = @records.get((trial, number)) else panic("a record outlasts its open ride")
+    record.follow(was, after)
+    @records.put((trial, number), record)
+  } else {
+    plan = @trials.get(trial) else panic("a trial is never deleted")
+    @records.insert((trial, number), Record(plan, after.arrival))
+    @last_numbers.put(trial, number)
+  }
+}
+
+// How many of a trial's requests in one zone have no record. The tallies have them all.
+pub fn State.missing_records(self, trial: Str, zone: Str) -> Int {
+  requests = @tallies.all().under((trial, zone)).values().sum(it => it.left_out + it.requests())
+  requests - @records.count_by(it => it.in_zone, (trial, zone))
+}

@@ -1,0 +1,155 @@
+import json
+import server/scenarios { Reply, stored_rows, wait }
+import ./helpers {
+  add_zone, answer, driver_at, log_in, next_offer, point_in, request_ride, set_role, sign_up,
+  sign_up_as, with_server,
+}
+import ./study { expect_fields, start_study, start_study_in }
+
+with scenarios
+
+test "a record follows its request from its arrival to its end" {
+  with_server(() => {
+    study = start_study()
+    _ = study.serve_ann()
+    expect_fields(
+      study.get("/requests"),
+      "requests.0",
+      """
+        \{"number": 1, "zone": "town", "block": 0, "policy": "nearest", "seconds_since_switch": 130,
+        "left_out": true, "status": "picked_up", "wait_seconds": 43, "pickup_seconds": 40,
+        "had_driver": true, "offers": 1, "declined": 0, "lapsed": 0\}
+        """,
+    )
+
+    study.skip_to(62m)
+    requested_at = request_ride(sign_up("bo"), 40).text_at("requested_at")
+    expect_fields(
+      study.get("/requests"),
+      "requests.1",
+      """
+        \{"number": 2, "block": 2, "policy": "batched", "requested_at": "{requested_at}",
+        "seconds_since_switch": 1920, "left_out": false, "status": "waiting", "wait_seconds": null\}
+        """,
+    )
+
+    // If the clock jumps, the time-out runs a minute late.
+    if each(true, false) { wait(11m) } else { study.skip_to(73m) }
+    wait(2s)
+    expect_fields(
+      study.get("/requests"),
+      "requests.1",
+      """
+        \{"status": "unserved", "wait_seconds": 600, "pickup_seconds": null, "had_driver": false,
+        "offers": 0\}
+        """,
+    )
+    expect study.get("/requests").int_at("missing") == 0
+  })
+}
+
+test "a record counts each offer once, however its driver gives it up" {
+  with_server(() => {
+    (study, ann, bo) = (start_study(), sign_up("ann"), sign_up("bo"))
+    study.skip_to(10m)
+    ride = request_ride(ann, 40).text_at("id")
+    dan = driver_at("dan", 0)
+    _ = answer(dan, next_offer(dan, 0), "decline")
+    _ = next_offer(driver_at("di", 0), 0)
+    wait(16s)
+    ed = driver_at("ed", 0)
+    _ = answer(ed, next_offer(ed, 0), "accept")
+    changes_role = each(false, true)
+    for _ in 0..2 {
+      _ = if changes_role {
+        set_role(study.root, "ed", "rider")
+      } else {
+        ed.delete("/driver/shift")
+      }
+    }
+
+    expect_fields(
+      study.get("/requests"),
+      "requests.0",
+      `{"status": "waiting", "had_driver": false}`,
+    )
+    flo = driver_at("flo", 0)
+    offer = next_offer(flo, 0)
+    for _ in 0..2 { expect answer(flo, offer, "accept").status() == 200 }
+    study.skip_to(10m + 90s)
+    _ = ann.post("/rides/{ride}/cancel", "")
+    expect_fields(
+      study.get("/requests"),
+      "requests.0",
+      """
+        \{"status": "canceled", "wait_seconds": 90, "pickup_seconds": null, "had_driver": true,
+        "offers": 4, "declined": 2, "lapsed": 1\}
+        """,
+    )
+
+    unanswered = request_ride(bo, 40).text_at("id")
+    _ = next_offer(flo, 0)
+    _ = bo.post("/rides/{unanswered}/cancel", "")
+    wait(1m)
+    expect_fields(
+      study.get("/requests"),
+      "requests.1",
+      `{"had_driver": false, "offers": 1, "declined": 0, "lapsed": 0}`,
+    )
+  })
+}
+
+fn request_in(west: Int, rider: Str) {
+  expect sign_up(rider).post("/rides", "\{\"pickup\":{point_in(west, 0)}\}").status() == 201
+}
+
+fn numbers(page: Reply) -> List<Int> {
+  json.parse(page.body).at("requests").list(f: record => record.at("number").int())
+}
+
+test "the list is in pages by number, for the whole trial or one zone, and only for staff" {
+  with_server(() => {
+    for west, name in ["a", "b", "c"] { _ = add_zone(log_in("root"), name, west) }
+    study = start_study_in(["a", "b"])
+    for at, west in [0, 1, 2, 0, 1] { request_in(west, "rider{at}") }
+    first = study.get("/requests?limit=2")
+    request_in(0, "before-stop")
+    _ = study.root.post("/trials/{study.id}/stop", "")
+    request_in(0, "after-stop")
+    second = study.get("/requests?limit=2&from={first.text_at("next")}")
+    third = study.get("/requests?limit=2&from={second.text_at("next")}")
+    expect numbers(first) == [1, 2] and numbers(second) == [3, 4] and numbers(third) == [5]
+    expect not third.contains("next") and third.int_at("missing") == 0
+
+    expect numbers(study.get("/requests?zone=b&limit=1000")) == [2, 4]
+    next_in_b = study.get("/requests?zone=b&limit=1").text_at("next")
+    expect numbers(study.get("/requests?zone=b&from={next_in_b}")) == [4]
+    for zone in ["c", "Not_A_Name", ""] {
+      expect study.get("/requests?zone={zone}").status() == 404
+    }
+
+    expect study.root.get("/trials/unknown/requests").status() == 404
+    for limit in [0, 1_001] { expect study.get("/requests?limit={limit}").status() == 400 }
+    for (role, status) in [("rider", 403), ("driver", 403), ("economist", 200)] {
+      expect sign_up_as(role, role).get("/trials/{study.id}/requests").status() == status
+    }
+
+    later = start_study_in(["a"])
+    request_in(0, "later")
+    expect numbers(later.get("/requests")) == [1] and numbers(later.get("/requests?zone=a")) == [1]
+  })
+}
+
+test "a record has no rider, driver, ride or pickup point, as it's sent or as it's stored" {
+  with_server(() => {
+    study = start_study()
+    ride = study.serve_ann()
+    private = [ride, `"lat"`] + stored_rows("kit_people").map(row => row.key)
+    [stored] = stored_rows("records") else panic("there's one record")
+    expect private.count(text => stored_rows("rides")[0].value.contains(text)) == 2
+    for text in private {
+      expect not "{stored.key} {stored.value}".contains(text)
+        and not study.get("/requests").contains(text)
+    }
+  })
+}

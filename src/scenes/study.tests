@@ -1,0 +1,75 @@
+// The trial that the scenes about records share. It has the one zone "town", and four blocks of 30
+// minutes with 5 settling minutes. They're nearest, batched, batched and nearest.
+import json
+import time
+import server/scenarios { Reply, TestClient, checkpoint, move_clock, wait }
+import ./helpers {
+  answer, log_in, next_offer, poll, request_ride, set_up_town, sign_up, sign_up_as,
+}
+
+pub data Study { root: TestClient, id: Text, starts_at: Moment }
+
+pub fn moment(text: Str) -> Moment { time.parse(text) else panic("it's a time") }
+
+// Logs in, and finds the latest trial.
+pub fn resume_study() -> Study {
+  root = log_in("root")
+  trials = root.get("/trials")
+  Study {
+    root,
+    id: trials.text_at("trials.0.id"),
+    starts_at: moment(trials.text_at("trials.0.starts_at")),
+  }
+}
+
+// The same trial in other zones.
+pub fn start_study_in(zones: [Str]) -> Study {
+  plan = json.object()
+    .put("zones", zones)
+    .put("seed", 2)
+    .put("blocks", 4)
+    .put("block_minutes", 30)
+    .put("settling_minutes", 5)
+  expect log_in("root").post("/trials", plan.finish()).status() == 201
+  resume_study()
+}
+
+pub fn start_study() -> Study {
+  _ = set_up_town()
+  start_study_in(["town"])
+}
+
+pub fn Study.get(self, path: Str) -> Reply { @root.get("/trials/{@id}{path}") }
+
+pub fn set_clock(time: Moment) { move_clock(Duration.from_ms(time.ms() - checkpoint().at)) }
+
+pub fn Study.skip_to(self, offset: Duration) { set_clock(@starts_at + offset) }
+
+// Checks the fields that `wanted` has, in the object at that path. Seconds are right to within one.
+pub fn expect_fields(reply: Reply, path: Str, wanted: Str) {
+  (found, fields) = (json.parse(reply.json_at(path)), json.parse(wanted))
+  for json.Member { name, value } in fields.root().entries() {
+    if "{path}.{name}".contains("seconds")
+        and name != "pairs"
+        and value.as_float() is some(seconds) {
+      expect (found.at(name).float() - seconds).abs() < 1.0
+    } else {
+      expect (name, found.at(name).json()) == (name, value.json())
+    }
+  }
+}
+
+// Ann requests in the settling minutes. Dan accepts 3 seconds later, and picks her up after 40
+// more.
+pub fn Study.serve_ann(self) -> Text {
+  (ann, dan) = (sign_up("ann"), sign_up_as("driver", "dan"))
+  @skip_to(130s)
+  _ = poll(dan, 0)
+  ride = request_ride(ann, 40).text_at("id")
+  offer = next_offer(dan, 0)
+  @skip_to(133s)
+  expect answer(dan, offer, "accept").status() == 200
+  @skip_to(173s)
+  expect answer(dan, offer, "pickup").status() == 204
+  ride
+}
