@@ -18,6 +18,7 @@ pub fn add_jobs(edit router: http.Router<Text>) {
   router.background(() => jobs.when_due(database, s => s.rounds.times(it => it.due), run_round))
   router.background(() => jobs.when_due(database, s => s.rides.times(it => it.due), time_out_ride))
   router.background(() => jobs.when_due(database, s => s.shifts.times(it => it.due), end_shift))
+  router.background(() => jobs.when_due(database, s => s.records.times(it => it.due), drop_record))
 }
 
 fn run_round(edit state: State, edit tx: Tx, zone_name: Str) {
@@ -195,4 +196,10 @@ fn end_shift(edit state: State, edit _tx: Tx, driver: Str) {
   claim state.shifts.row(driver) is none
 
   state.shifts.remove(driver)
+}
+
+fn drop_record(edit state: State, edit _tx: Tx, key: (Text, Int)) {
+  claim state.records.row(key) is none
+
+  state.delete_record(key)
 }

@@ -2,10 +2,16 @@
 // from a record to its ride.
 part of state
 
-pub data RecordIndexes { in_zone: store.Index<(Text, Text)> }  // by trial and zone
+pub data RecordIndexes {
+  in_zone: store.Index<(Text, Text)>,  // by trial and zone
+  due: store.Due,
+}
 
 pub RecordIndexes is store.Indexes<(Text, Int), Record> {
-  fn add_keys(edit self, key: (Text, Int), record: Record) { @in_zone.add((key.0, record.zone)) }
+  fn add_keys(edit self, key: (Text, Int), record: Record) {
+    @in_zone.add((key.0, record.zone))
+    @due.add(record.expires_at)
+  }
 }
 
 fn State.last_number(self, trial: Str) -> Int { @last_numbers.get(trial) else 0 }
@@ -23,6 +29,8 @@ fn State.update_record(edit self, before: Ride?, after: Ride) {
     @last_numbers.put(trial, number)
   }
 }
+
+pub fn State.delete_record(edit self, key: (Text, Int)) { @records.remove(key) }
 
 // How many of a trial's requests in one zone have no record. The tallies have them all.
 pub fn State.missing_records(self, trial: Str, zone: Str) -> Int {

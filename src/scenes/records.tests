@@ -153,3 +153,47 @@ test "a record has no rider, driver, ride or pickup point, as it's sent or as it
     }
   })
 }
+
+test "a record outlasts its ride, and is deleted 365 days after the ride ended" {
+  with_server(() => {
+    var study = start_study()
+    ride = study.serve_ann()
+    study.strand_bo()
+    both = study.get("/requests").body
+    study = study.restart_at(24h * 31)
+    expect log_in("ann").get("/rides/{ride}").status() == 404
+    expect study.get("/requests").body == both
+
+    study = study.restart_at(24h * 365 + 165s)
+    expect study.get("/requests").body == both
+    wait(10s)
+    expect numbers(study.get("/requests")) == [2] and study.get("/requests").int_at("missing") == 1
+
+    study = study.restart_at(24h * 366)
+    expect study.get("/requests").body == `{"requests":[],"missing":2}`
+    expect study.get("/results").int_at("batched.unserved") == 1
+
+    // Only a clock that's set back can bring a request now. It doesn't get a deleted one's number.
+    study = study.restart_at(10m)
+    request_in(0, "cy")
+    expect numbers(study.get("/requests")) == [3]
+  })
+}
+
+test "a deleted record is missing only from its own zone, and doesn't disturb the pages" {
+  with_server(() => {
+    for west, name in ["a", "b"] { _ = add_zone(log_in("root"), name, west) }
+    var study = start_study_in(["a", "b"])
+    request_in(0, "ann")
+    study = study.restart_at(1h)
+    for rider in ["bo", "cy"] { request_in(1, rider) }
+    study = study.restart_at(2h)
+    next = study.get("/requests?limit=1").text_at("next")
+
+    study = study.restart_at(24h * 365 + 90m)
+    expect numbers(study.get("/requests?from={next}")) == [2, 3]
+    for (query, missing) in [("", 1), ("?zone=a", 1), ("?zone=b", 0)] {
+      expect study.get("/requests{query}").int_at("missing") == missing
+    }
+  })
+}

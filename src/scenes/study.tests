@@ -2,7 +2,7 @@
 // minutes with 5 settling minutes. They're nearest, batched, batched and nearest.
 import json
 import time
-import server/scenarios { Reply, TestClient, checkpoint, move_clock, wait }
+import server/scenarios { Reply, TestClient, checkpoint, kill, move_clock, start, wait }
 import ./helpers {
   answer, log_in, next_offer, poll, request_ride, set_up_town, sign_up, sign_up_as,
 }
@@ -72,4 +72,21 @@ pub fn Study.serve_ann(self) -> Text {
   @skip_to(173s)
   expect answer(dan, offer, "pickup").status() == 204
   ride
+}
+
+// Bo requests in the third block, with no driver about.
+pub fn Study.strand_bo(self) {
+  @skip_to(62m)
+  expect request_ride(sign_up("bo"), 40).status() == 201
+  @skip_to(73m)
+  wait(2s)
+}
+
+// Restarts the server that long after the trial began, and logs in again.
+pub fn Study.restart_at(self, offset: Duration) -> Study {
+  kill()
+  @skip_to(offset)
+  start([])
+  wait(2s)
+  resume_study()
 }
