@@ -1,8 +1,11 @@
-// Compares the two policies, from the tallies of a trial's blocks.
+// Compares the two policies, from the tallies and the waits of a trial's blocks.
 import json { Json }
 import ./tally { Tally }
 
-// A mean or a rate is none if there's nothing to take it over.
+// One block's requests. `waits_ms` has the wait of each pickup in the tally that has a record.
+pub data Sample { tally: Tally = Tally {}, waits_ms: List<Int> = [] }
+
+// A figure is none if there's nothing to take it over.
 pub data Measures {
   requests: Int,
   left_out: Int,
@@ -11,6 +14,8 @@ pub data Measures {
   canceled: Int,
   unserved: Int,
   mean_wait_seconds: F64?,
+  median_wait_seconds: F64?,
+  p90_wait_seconds: F64?,
   mean_pickup_seconds: F64?,
   cancel_rate: F64?,
   unserved_rate: F64?,
@@ -22,28 +27,40 @@ fn ratio(total: Int, count: Int) -> F64? {
   if count == 0 { none } else { F64(total) / F64(count) }
 }
 
+// Counting from 1, the wait whose place is that share of them, rounded up.
+fn percentile(sorted_ms: [Int], percent: Int) -> F64? {
+  if sorted_ms.is_empty() { return none }
+  F64(sorted_ms[(sorted_ms.size * percent).ceil_div(100) - 1]) / 1_000.0
+}
+
 // Measures the requests of these blocks, taken together.
-pub fn measure(tallies: [Tally]) -> Measures {
-  requests = tallies.sum(tally => tally.requests())
-  picked_up = tallies.sum(tally => tally.picked_up)
-  canceled = tallies.sum(tally => tally.canceled)
-  unserved = tallies.sum(tally => tally.unserved)
+pub fn measure(samples: [Sample]) -> Measures {
+  requests = samples.sum(it => it.tally.requests())
+  picked_up = samples.sum(it => it.tally.picked_up)
+  canceled = samples.sum(it => it.tally.canceled)
+  unserved = samples.sum(it => it.tally.unserved)
+
+  // If any wait is missing, the rest may not be typical.
+  recorded = samples.flat_map(it => it.waits_ms)
+  waits = if recorded.size == picked_up { recorded.sorted() } else { [] }
   Measures {
     requests,
-    left_out: tallies.sum(tally => tally.left_out),
-    open: tallies.sum(tally => tally.open),
+    left_out: samples.sum(it => it.tally.left_out),
+    open: samples.sum(it => it.tally.open),
     picked_up,
     canceled,
     unserved,
-    mean_wait_seconds: ratio(tallies.sum(tally => tally.wait_ms), picked_up * 1_000),
-    mean_pickup_seconds: ratio(tallies.sum(tally => tally.pickup_ms), picked_up * 1_000),
+    mean_wait_seconds: ratio(samples.sum(it => it.tally.wait_ms), picked_up * 1_000),
+    median_wait_seconds: percentile(waits, 50),
+    p90_wait_seconds: percentile(waits, 90),
+    mean_pickup_seconds: ratio(samples.sum(it => it.tally.pickup_ms), picked_up * 1_000),
     cancel_rate: ratio(canceled, requests),
     unserved_rate: ratio(unserved, requests),
   }
 }
 
 // Two neighboring blocks of one zone. `has_run` is true if both have run for their full time.
-pub data BlockPair { nearest: Tally, batched: Tally, has_run: Bool }
+pub data BlockPair { nearest: Sample, batched: Sample, has_run: Bool }
 
 pub data Estimate { pairs: Int, mean: F64?, standard_error: F64? }
 pub Estimate is Json { writes_null = true }
@@ -71,6 +88,8 @@ fn estimate(pairs: [(Measures, Measures)], value: fn(Measures) -> F64?) -> Estim
 
 pub data Differences is Json {
   wait_seconds: Estimate,
+  median_wait_seconds: Estimate,
+  p90_wait_seconds: Estimate,
   pickup_seconds: Estimate,
   cancel_rate: Estimate,
   unserved_rate: Estimate,
@@ -85,7 +104,7 @@ pub data Comparison is Json {
 pub fn compare(pairs: [BlockPair]) -> Comparison {
   // The rides that are still open are the slow ones, so a pair that has any would look too good.
   finished = pairs
-    .filter(pair => pair.has_run and pair.nearest.open == 0 and pair.batched.open == 0)
+    .filter(pair => pair.has_run and pair.nearest.tally.open == 0 and pair.batched.tally.open == 0)
     .map(pair => (measure([pair.nearest]), measure([pair.batched])))
 
   Comparison {
@@ -93,6 +112,8 @@ pub fn compare(pairs: [BlockPair]) -> Comparison {
     batched: measure(pairs.map(pair => pair.batched)),
     batched_minus_nearest: Differences {
       wait_seconds: estimate(finished, it => it.mean_wait_seconds),
+      median_wait_seconds: estimate(finished, it => it.median_wait_seconds),
+      p90_wait_seconds: estimate(finished, it => it.p90_wait_seconds),
       pickup_seconds: estimate(finished, it => it.mean_pickup_seconds),
       cancel_rate: estimate(finished, it => it.cancel_rate),
       unserved_rate: estimate(finished, it => it.unserved_rate),

@@ -3,7 +3,11 @@ fn waited(riders: Int, seconds: Int) -> Tally {
 }
 
 fn pair_of(nearest: Tally, batched: Tally) -> BlockPair {
-  BlockPair { nearest, batched, has_run: true }
+  BlockPair {
+    nearest: Sample { tally: nearest },
+    batched: Sample { tally: batched },
+    has_run: true,
+  }
 }
 
 test "totals weigh each rider equally, and differences weigh each pair equally" {
@@ -32,4 +36,28 @@ test "a block with no pickups has a cancel rate, but no wait to compare" {
     == Estimate { pairs: 1, mean: 0.75, standard_error: none }
   expect found.batched_minus_nearest.unserved_rate.mean == 0.25
   expect compare([]).nearest.cancel_rate is none
+}
+
+fn sample_of(waits_ms: [Int]) -> Sample {
+  Sample { tally: Tally { picked_up: waits_ms.size, wait_ms: waits_ms.sum() }, waits_ms }
+}
+
+test "a percentile is the shortest wait that covers its share of riders" (
+  one: List<u8>,
+  other: List<u8>,
+) {
+  waits = (one + other).map(ms => Int(ms))
+  found = measure([sample_of(waits[..one.size]), sample_of(waits[one.size..])])
+  for (seconds, tenths) in [(found.median_wait_seconds, 5), (found.p90_wait_seconds, 9)] {
+    covering = waits.filter(limit => 10 * waits.count(ms => ms <= limit) >= tenths * waits.size)
+    expect seconds == covering.min().map(ms => F64(ms) / 1_000.0)
+  }
+}
+
+test "a percentile is none if a pickup has no record, whatever else has none" {
+  whole = Sample { tally: Tally { ..waited(1, 30), canceled: 1, left_out: 1 }, waits_ms: [30_000] }
+  expect measure([whole]).median_wait_seconds == 30.0
+  found = measure([whole, Sample { tally: waited(2, 60), waits_ms: [60_000] }])
+  expect found.mean_wait_seconds == 50.0
+  expect found.median_wait_seconds is none and found.p90_wait_seconds is none
 }

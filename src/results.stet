@@ -4,7 +4,7 @@ import format
 import json { Json }
 import server/http { Request, Staff }
 import server/verbs { Verbs }
-import ./comparison { BlockPair, Comparison, Measures }
+import ./comparison { BlockPair, Comparison, Measures, Sample }
 import ./state { database, State }
 import ./tally { Tally }
 import ./trial { Policy, Trial }
@@ -21,8 +21,8 @@ spec fn stored_tally(state: State, id: Str, zone: Str, block: Int) -> Tally {
 
 spec fn side(pair: BlockPair, policy: Policy) -> Tally {
   match policy {
-    :nearest => pair.nearest
-    :batched => pair.batched
+    :nearest => pair.nearest.tally
+    :batched => pair.batched.tally
   }
 }
 
@@ -52,11 +52,25 @@ fn tallies(state: State, id: Str, trial: Trial, zone: Size) -> List<Tally> {
   by_block
 }
 
-fn pair_up(trial: Trial, zone: Size, by_block: [Tally], now: Moment) -> List<BlockPair> {
+// The same, with the waits from the zone's records.
+fn samples(state: State, id: Str, trial: Trial, zone: Size) -> List<Sample> {
+  require zone < trial.zones.size
+
+  var by_block = tallies(state, id, trial, zone).map(tally => Sample { tally })
+  for row in state.records.all_with_key(it => it.in_zone, (id, trial.zones[zone])) {
+    record = row.value()
+    if record.left_out or record.status is not :picked_up { continue }
+    by_block[record.block].waits_ms.push(record.wait_ms else panic("a pickup ends a wait"))
+  }
+
+  by_block
+}
+
+fn pair_up(trial: Trial, zone: Size, by_block: [Sample], now: Moment) -> List<BlockPair> {
   require zone < trial.zones.size, by_block.size == trial.blocks
   claim result.size == trial.blocks / 2
   claim every block in 0..trial.blocks {
-    side(result[block / 2], trial.policy(zone, block)) == by_block[block]
+    side(result[block / 2], trial.policy(zone, block)) == by_block[block].tally
   }
 
   List.filled_by(trial.blocks / 2, pair => {
@@ -84,7 +98,7 @@ fn all_pairs(state: State, id: Str, trial: Trial, now: Moment) -> List<BlockPair
     // Adding a zone's pairs at the end leaves the earlier zones' where they were.
     invariant every done in 0..zone { has_zone(pairs, state, id, trial, done) }
 
-    pairs += pair_up(trial, zone, tallies(state, id, trial, zone), now)
+    pairs += pair_up(trial, zone, samples(state, id, trial, zone), now)
   }
 
   pairs
@@ -120,7 +134,7 @@ fn for_zone(_: Staff<Text>, request: Request, id: Str, zone: ZoneName) -> ZoneRe
   database.read(request, state => {
     trial = error.found(state.trials.get(id))
     position = error.found(trial.zones.find(zone))
-    by_block = tallies(state, id, trial, position)
+    by_block = samples(state, id, trial, position)
     blocks = List.filled_by(trial.blocks, block => BlockResult {
       block,
       policy: trial.policy(position, block),

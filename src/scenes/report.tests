@@ -96,23 +96,36 @@ fn mean(values: [F64]) -> F64? {
   if values.is_empty() { none } else { values.sum() / F64(values.size) }
 }
 
+// Counts from 1, shortest first, and rounds the place up.
+fn at_place(values: [F64], place: F64) -> F64? {
+  values.sorted_by(value => value).get((try place.ceil().to_int()) - 1)
+}
+
 // No reply has the time of a pickup, so the diary reads the clock as it makes the call, and the
 // server does a millisecond or so later. That's the slack in a time. A rate's is only for rounding.
-table Figure     | field: Str            | slack: F64 {
-  wait_seconds   | "mean_wait_seconds"   | 0.005
-  pickup_seconds | "mean_pickup_seconds" | 0.005
-  cancel_rate    | "cancel_rate"         | 1e-9
-  unserved_rate  | "unserved_rate"       | 1e-9
+table Figure          | field: Str            | slack: F64 {
+  wait_seconds        | "mean_wait_seconds"   | 0.005
+  median_wait_seconds | "median_wait_seconds" | 0.005
+  p90_wait_seconds    | "p90_wait_seconds"    | 0.005
+  pickup_seconds      | "mean_pickup_seconds" | 0.005
+  cancel_rate         | "cancel_rate"         | 1e-9
+  unserved_rate       | "unserved_rate"       | 1e-9
 }
 
 fn Arrivals.figure(self, figure: Figure) -> F64? {
-  mean(@counted.filter_map(fate => match (figure, fate) {
-    (:wait_seconds, :picked_up(wait_ms, _)) => some(F64(wait_ms) / 1_000.0)
-    (:pickup_seconds, :picked_up(_, pickup_ms)) => some(F64(pickup_ms) / 1_000.0)
-    (:wait_seconds | :pickup_seconds, _) => none
+  values = @counted.filter_map(fate => match (figure, fate) {
     (:cancel_rate, _) => some(if fate is :canceled { 1.0 } else { 0.0 })
     (:unserved_rate, _) => some(if fate is :unserved { 1.0 } else { 0.0 })
-  }))
+    (:pickup_seconds, :picked_up(_, pickup_ms)) => some(F64(pickup_ms) / 1_000.0)
+    (_, :picked_up(wait_ms, _)) => some(F64(wait_ms) / 1_000.0)
+    else => none
+  })
+
+  match figure {
+    :median_wait_seconds => at_place(values, F64(values.size) / 2.0)
+    :p90_wait_seconds => at_place(values, 9.0 * F64(values.size) / 10.0)
+    else => mean(values)
+  }
 }
 
 fn Figure.expect_near(self, found: json.Node, wanted: F64?) {

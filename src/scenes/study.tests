@@ -74,6 +74,20 @@ pub fn Study.serve_ann(self) -> Text {
   ride
 }
 
+// Picks a rider up that long after their request.
+pub fn serve_after(waited: Duration, rider: TestClient, driver: TestClient) {
+  _ = poll(driver, 0)
+  requested_at = moment(request_ride(rider, 40).text_at("requested_at"))
+  pick_up_at(requested_at + waited, driver)
+}
+
+pub fn pick_up_at(time: Moment, driver: TestClient) {
+  offer = next_offer(driver, 0)
+  expect answer(driver, offer, "accept").status() == 200
+  set_clock(time)
+  expect answer(driver, offer, "pickup").status() == 204
+}
+
 // Bo requests in the third block, with no driver about.
 pub fn Study.strand_bo(self) {
   @skip_to(62m)
