@@ -7,7 +7,7 @@ import server/verbs { Verbs }
 import ./comparison { BlockPair, Comparison, Measures, Sample }
 import ./state { database, State }
 import ./tally { Tally }
-import ./trial { Policy, Trial }
+import ./trial { Policy, SettlingMinutes, Trial }
 import ./zone { ZoneName }
 
 pub fn add_routes(edit router: http.Router<Text>) {
@@ -52,18 +52,35 @@ fn tallies(state: State, id: Str, trial: Trial, zone: Size) -> List<Tally> {
   by_block
 }
 
-// The same, with the waits from the zone's records.
-fn samples(state: State, id: Str, trial: Trial, zone: Size) -> List<Sample> {
+// What one zone's records give for each block, by the settling minutes that `trial` has.
+fn recount(state: State, id: Str, trial: Trial, zone: Size) -> List<Sample> {
   require zone < trial.zones.size
 
-  var by_block = tallies(state, id, trial, zone).map(tally => Sample { tally })
+  var by_block = List.filled(trial.blocks, Sample {})
   for row in state.records.all_with_key(it => it.in_zone, (id, trial.zones[zone])) {
     record = row.value()
-    if record.left_out or record.status is not :picked_up { continue }
-    by_block[record.block].waits_ms.push(record.wait_ms else panic("a pickup ends a wait"))
+    is_settling = record.since_switch_ms < trial.settling_minutes * 60_000
+    edit sample = by_block[record.block]
+    sample.tally.count(record, is_settling)
+    if record.status is :picked_up and not is_settling {
+      sample.waits_ms.push(record.wait_ms else panic("a pickup ends a wait"))
+    }
   }
 
   by_block
+}
+
+// Where the counts and the means come from. Only the tallies have every request, and only the
+// records can be counted by other settling minutes.
+type Source = tallies | records
+
+fn samples(state: State, id: Str, trial: Trial, zone: Size, source: Source) -> List<Sample> {
+  require zone < trial.zones.size
+
+  recorded = recount(state, id, trial, zone)
+  if source is :records { return recorded }
+  stored = tallies(state, id, trial, zone)
+  List.filled_by(trial.blocks, block => Sample { ..recorded[block], tally: stored[block] })
 }
 
 fn pair_up(trial: Trial, zone: Size, by_block: [Sample], now: Moment) -> List<BlockPair> {
@@ -86,19 +103,23 @@ fn pair_up(trial: Trial, zone: Size, by_block: [Sample], now: Moment) -> List<Bl
   })
 }
 
-fn all_pairs(state: State, id: Str, trial: Trial, now: Moment) -> List<BlockPair> {
+fn all_pairs(state: State, id: Str, trial: Trial, source: Source, now: Moment) -> List<BlockPair> {
   // Each block of each zone is there once, under the policy that it had in that zone.
   claim result.size == trial.zones.size * (trial.blocks / 2)
-  claim every zone in 0..trial.zones.size { has_zone(result, state, id, trial, zone) }
+  claim if source is :tallies {
+    every zone in 0..trial.zones.size { has_zone(result, state, id, trial, zone) }
+  }
 
   var pairs = List<BlockPair>()
   for zone in 0..trial.zones.size {
     invariant pairs.size == zone * (trial.blocks / 2)
 
     // Adding a zone's pairs at the end leaves the earlier zones' where they were.
-    invariant every done in 0..zone { has_zone(pairs, state, id, trial, done) }
+    invariant if source is :tallies {
+      every done in 0..zone { has_zone(pairs, state, id, trial, done) }
+    }
 
-    pairs += pair_up(trial, zone, samples(state, id, trial, zone), now)
+    pairs += pair_up(trial, zone, samples(state, id, trial, zone, source), now)
   }
 
   pairs
@@ -111,11 +132,36 @@ spec fn has_zone(pairs: [BlockPair], state: State, id: Str, trial: Trial, zone: 
   }
 }
 
-fn for_trial(_: Staff<Text>, request: Request, id: Str) -> Comparison {
+data Options { settling_minutes: SettlingMinutes? }
+Options is http.Query { null_is_none = false }
+
+// The trial as if it had been planned with the settling minutes that are asked for, and what to
+// count these zones of it from.
+fn Options.apply(
+  self,
+  state: State,
+  id: Str,
+  planned: Trial,
+  zones: [ZoneName],
+) -> (Trial, Source) {
+  settling_minutes = @settling_minutes else return (planned, :tallies)
+  if settling_minutes >= planned.block_minutes {
+    fail error.bad_request("settling_minutes has to be below block_minutes.")
+  }
+
+  if zones.any(zone => state.missing_records(id, zone) > 0) {
+    fail error.conflict("Some of these requests have no record.", code: "records_missing")
+  }
+
+  (Trial { ..planned, settling_minutes }, :records)
+}
+
+fn for_trial(_: Staff<Text>, request: Request, id: Str, options: Options) -> Comparison {
   now = Clock.now()
   database.read(request, state => {
-    trial = error.found(state.trials.get(id))
-    comparison.compare(all_pairs(state, id, trial, now))
+    planned = error.found(state.trials.get(id))
+    (trial, source) = options.apply(state, id, planned, planned.zones)
+    comparison.compare(all_pairs(state, id, trial, source, now))
   })
 }
 
@@ -129,12 +175,19 @@ data BlockResult is Json {
 
 data ZoneResults is Json { summary: format.Flat<Comparison>, blocks: List<BlockResult> }
 
-fn for_zone(_: Staff<Text>, request: Request, id: Str, zone: ZoneName) -> ZoneResults {
+fn for_zone(
+  _: Staff<Text>,
+  request: Request,
+  id: Str,
+  zone: ZoneName,
+  options: Options,
+) -> ZoneResults {
   now = Clock.now()
   database.read(request, state => {
-    trial = error.found(state.trials.get(id))
-    position = error.found(trial.zones.find(zone))
-    by_block = samples(state, id, trial, position)
+    planned = error.found(state.trials.get(id))
+    position = error.found(planned.zones.find(zone))
+    (trial, source) = options.apply(state, id, planned, [zone])
+    by_block = samples(state, id, trial, position, source)
     blocks = List.filled_by(trial.blocks, block => BlockResult {
       block,
       policy: trial.policy(position, block),

@@ -1,5 +1,6 @@
 // What became of the requests that arrived in one zone during one block. A tally names nobody, and
 // outlasts its rides.
+import ./record { Record }
 import ./ride { Ride }
 
 pub data Tally {
@@ -55,5 +56,24 @@ pub fn Tally.record(edit self, before: Ride?, after: Ride, is_settling: Bool) {
     :canceled => @canceled += 1
     :unserved => @unserved += 1
     :waiting | :offered(_) | :accepted(_) => panic("the ride has ended")
+  }
+}
+
+// Counts a request as its record now has it.
+pub fn Tally.count(edit self, record: Record, is_settling: Bool) {
+  if is_settling {
+    @left_out += 1
+    return
+  }
+
+  match record.status {
+    :waiting | :accepted => @open += 1
+    :picked_up => {
+      @picked_up += 1
+      @wait_ms += record.wait_ms else panic("a pickup ends a wait")
+      @pickup_ms += record.pickup_ms else panic("a pickup is timed")
+    }
+    :canceled => @canceled += 1
+    :unserved => @unserved += 1
   }
 }

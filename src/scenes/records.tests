@@ -195,5 +195,9 @@ test "a deleted record is missing only from its own zone, and doesn't disturb th
     for (query, missing) in [("", 1), ("?zone=a", 1), ("?zone=b", 0)] {
       expect study.get("/requests{query}").int_at("missing") == missing
     }
+
+    for (zone, status) in [("", 409), ("/a", 409), ("/b", 200)] {
+      expect study.get("/results{zone}?settling_minutes=0").status() == status
+    }
   })
 }

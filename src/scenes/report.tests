@@ -11,10 +11,15 @@ with scenarios
 const zone_names: List<Text> = ["town", "port", "hill"]  // from west to east
 const block_count = 6
 const block_ms = 600_000
-const settling_ms = 120_000
 
 // `ends_ms` is sooner than planned if the trial was stopped. Each schedule is a zone's policies.
-data Plan { id: Text, starts_ms: Int, ends_ms: Int, schedules: Map<Text, List<Text>> }
+data Plan {
+  id: Text,
+  starts_ms: Int,
+  ends_ms: Int,
+  schedules: Map<Text, List<Text>>,
+  settling_minutes: Int = 2,
+}
 
 type Fate = picked_up(wait_ms: Int, pickup_ms: Int) | canceled | unserved
 data Trip { zone: Text, requested_ms: Int, fate: Fate }
@@ -71,7 +76,7 @@ fn Plan.start_of(self, block: Int) -> Int { @starts_ms + block * block_ms }
 
 fn Plan.counted_from(self, zone: Str, block: Int) -> Int {
   repeats = block > 0 and @schedules[zone][block] == @schedules[zone][block - 1]
-  @start_of(block) + if repeats { 0 } else { settling_ms }
+  @start_of(block) + if repeats { 0 } else { @settling_minutes * 60_000 }
 }
 
 // The requests that arrived in one block of one zone, or in several taken together.
@@ -195,11 +200,11 @@ fn expect_comparison(found: json.Node, plan: Plan, diary: [Trip], zones: [Text])
   }
 }
 
-fn expect_results(root: TestClient, plan: Plan, diary: [Trip]) {
-  overall = json.parse(root.get("/trials/{plan.id}/results").body)
+fn expect_results(root: TestClient, plan: Plan, diary: [Trip], query: Str) {
+  overall = json.parse(root.get("/trials/{plan.id}/results{query}").body)
   expect_comparison(overall.root(), plan, diary, plan.schedules.keys())
   for zone, policies in plan.schedules {
-    results = json.parse(root.get("/trials/{plan.id}/results/{zone}").body)
+    results = json.parse(root.get("/trials/{plan.id}/results/{zone}{query}").body)
     expect_comparison(results.root(), plan, diary, [zone])
     expect results.at("blocks").list(f: row => row.at("policy").text()) == policies
     for block, row in results.at("blocks").items() {
@@ -246,6 +251,13 @@ test "each figure in the results agrees with a diary, over several zones and tri
     move_clock(1h)
     wait(5s)
     expect plans[0].differences(diary, ["town", "port"], :pickup_seconds).size >= 2
-    for plan in plans { expect_results(root, plan, diary) }
+    for plan in plans {
+      for settling_minutes in [0, 2, 5, 9] {
+        query = "?settling_minutes={settling_minutes}"
+        expect_results(root, Plan { ..plan, settling_minutes }, diary, query)
+      }
+
+      expect_results(root, plan, diary, "")
+    }
   })
 }

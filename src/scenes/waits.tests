@@ -1,7 +1,7 @@
 // The figures that the results take from the records.
 import server/scenarios { move_clock }
 import ./helpers { request_ride, sign_up, sign_up_as, with_server }
-import ./study { expect_fields, serve_after, start_study }
+import ./study { Study, expect_fields, moment, serve_after, start_study }
 
 with scenarios
 
@@ -42,6 +42,51 @@ test "the median and the p90 are over the same riders as the mean" {
         "batched_minus_nearest.p90_wait_seconds",
         `{"mean": 110, "pairs": 1, "standard_error": null}`,
       )
+    }
+  })
+}
+
+// Ann arrived at 130 seconds, and Bo at minute 62.
+fn expect_recounts(study: Study) {
+  for route in ["/results", "/results/town"] {
+    for query in ["", "?settling_minutes=3"] {
+      left_out = `{"left_out": 1, "requests": 0, "median_wait_seconds": null}`
+      expect_fields(study.get("{route}{query}"), "nearest", left_out)
+    }
+
+    sooner = study.get("{route}?settling_minutes=2")
+    expect_fields(sooner, "nearest", `{"left_out": 0, "requests": 1, "mean_wait_seconds": 43}`)
+    expect_fields(sooner, "nearest", `{"median_wait_seconds": 43, "p90_wait_seconds": 43}`)
+    expect study.get("{route}?settling_minutes=29").int_at("batched.unserved") == 1
+    for wrong in ["30", "-1", "x", "", "2.5", "99999999999999999999"] {
+      expect study.get("{route}?settling_minutes={wrong}").status() == 400
+    }
+  }
+
+  town = study.get("/results/town?settling_minutes=2")
+  for block, minute in [2, 32, 60, 92] {
+    expect moment(town.text_at("blocks.{block}.counted_from")) == study.starts_at + 1m * minute
+  }
+}
+
+test "another settling time saves nothing, and works for as long as the records are kept" {
+  with_server(() => {
+    study = start_study()
+    _ = study.serve_ann()
+    study.strand_bo()
+    paths = ["", "/results", "/results/town", "/requests"]
+    before = paths.map(path => study.get(path).body)
+    expect_recounts(study)
+    expect paths.map(path => study.get(path).body) == before
+
+    expect_recounts(study.restart_at(24h * 31))
+
+    next_year = study.restart_at(24h * 366)
+    for route in ["/results", "/results/town"] {
+      expect next_year.get(route).int_at("batched.unserved") == 1
+      refusal = next_year.get("{route}?settling_minutes=5")
+      expect refusal.status() == 409 and refusal.text_at("error") == "records_missing"
+      expect next_year.get("{route}?settling_minutes=30").status() == 400
     }
   })
 }
