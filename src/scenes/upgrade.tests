@@ -1,0 +1,42 @@
+// This release, started on data from before records were kept.
+import server/scenarios { move_clock, start }
+import ../main
+import ./helpers { log_in, sign_up }
+import ./study { expect_fields, moment, pick_up_at, resume_study, serve_after }
+
+with scenarios
+
+// The release of saved/0003 wrote this, in a scene with the trial of study.tests. At minute 6 Ann
+// requested, and Dan picked her up after 60 seconds. Then Bo requested, and the server was killed.
+const journal: [u8] = embed "before_records.journal"
+
+test "requests from before records were kept get none, and the results say so" {
+  scenarios.run(main.main, autostart: false, files: [("data/state.1", journal)], () => {
+    move_clock(7m + 10s)
+    start([])
+    (study, dan) = (resume_study(), log_in("dan"))
+    pick_up_at(moment(log_in("bo").get("/rides").text_at("rides.0.requested_at")) + 120s, dan)
+    study.skip_to(36m)
+    serve_after(30s, sign_up("cy"), dan)
+
+    list = study.get("/requests")
+    expect list.int_at("requests.size") == 1 and list.int_at("missing") == 2
+    expect_fields(list, "requests.0", `{"number": 1, "block": 1, "wait_seconds": 30}`)
+
+    study.skip_to(61m)
+    results = study.get("/results")
+    for (path, fields) in [
+      (
+        "nearest",
+        `{"mean_wait_seconds": 90, "median_wait_seconds": null, "p90_wait_seconds": null}`,
+      ),
+      ("batched", `{"mean_wait_seconds": 30, "median_wait_seconds": 30, "p90_wait_seconds": 30}`),
+      ("batched_minus_nearest.wait_seconds", `{"pairs": 1, "mean": -60}`),
+      ("batched_minus_nearest.median_wait_seconds", `{"pairs": 0}`),
+    ] {
+      expect_fields(results, path, fields)
+    }
+
+    expect study.get("/results?settling_minutes=0").status() == 409
+  })
+}
