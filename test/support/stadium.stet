@@ -11,7 +11,7 @@ import web
 const zone_count = 100
 const callers_at_once = 16
 
-fn start() -> exec.Child {
+pub fn start() -> exec.Child {
   program = settings.program("PROGRAM") else panic("PROGRAM isn't set")
   options = exec.Start {
     output: :pipe,
@@ -29,7 +29,7 @@ fn start() -> exec.Child {
 }
 
 // Each person has an address of their own, since the server limits sign-ups from any one.
-fn sign_in(url: Url, path: Url, name: Str, number: Int) -> web.Client {
+pub fn sign_in(url: Url, path: Url, name: Str, number: Int) -> web.Client {
   address = "10.0.{number / 250}.{number % 250 + 1}"
   var client = web.Client { site: web.site(url), headers: [("x-forwarded-for", address)] }
   login = json.object().put("name", name).put("password", "a long password").finish()
