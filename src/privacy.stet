@@ -10,9 +10,9 @@ import ./ride { Arrival, Ride }
 import ./rides
 import ./state { KeyHash, State }
 
-// Two states that may have any trials, tallies and rounds, and any enrollment for one ride. A proof
-// can follow the indexes through only one ride at a time, but any two states that look alike are
-// joined by a chain of such twins.
+// Two states that may have any trials, tallies, records and rounds, and any enrollment for one
+// ride. A proof can follow the indexes through only one ride at a time, but any two states that
+// look alike are joined by a chain of such twins.
 pub data Twins { one: State, other: State, ride_id: Text }
 
 spec fn without_enrollment(row: Ride?) -> Ride? {

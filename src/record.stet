@@ -1,8 +1,9 @@
 // What became of one request in a trial. A record outlasts its ride, so it mustn't hold a rider, a
 // driver, a ride's id or any place finer than its zone.
 import ./ride { Arrival, Ride }
-import ./trial { Block, Policy, Trial }
+import ./trial { Block, Policy, SettlingMinutes, Trial }
 import ./views { RiderStatus }
+import ./zone { ZoneName }
 
 // How long a record is kept once its ride has ended.
 pub const retention = 24h * 365
@@ -40,6 +41,42 @@ pub fn Record.new(trial: Trial, arrival: Arrival) -> Record {
     requested_at: arrival.at,
     since_switch_ms: (arrival.at - trial.switched_at(zone, enrollment.block)).ms(),
     left_out: enrollment.is_settling,
+  }
+}
+
+pub fn Record.is_open(self) -> Bool { @status is :waiting | :accepted }
+
+// Whether it has this ride's arrival and status.
+pub fn Record.describes(self, ride: Ride) -> Bool {
+  enrollment = ride.arrival.enrollment else return false
+  @zone == ride.arrival.zone
+    and @block == enrollment.block
+    and @policy == enrollment.policy
+    and @requested_at == ride.arrival.at
+    and @left_out == enrollment.is_settling
+    and @status == views.rider_status(ride)
+}
+
+pub fn Record.is_settling(self, minutes: SettlingMinutes) -> Bool {
+  @since_switch_ms < minutes * 60_000
+}
+
+// A record is settling by some number of minutes just if a trial that was planned with that number
+// would have left its request out.
+pub proof fn settles_as_if_planned(
+  trial: Trial,
+  minutes: SettlingMinutes,
+  zone: ZoneName,
+  arrival: Arrival,
+  id: Str,
+  number: Int,
+) {
+  require minutes < trial.block_minutes, arrival.zone == zone
+
+  spec replanned = Trial { ..trial, settling_minutes: minutes }
+  claim if arrival.enrollment == ride.enroll(id, trial, zone, arrival.at, number)
+      and ride.enroll(id, replanned, zone, arrival.at, number) is some(as_if) {
+    Record(trial, arrival).is_settling(minutes) == as_if.is_settling
   }
 }
 

@@ -18,9 +18,13 @@ fn State.last_number(self, trial: Str) -> Int { @last_numbers.get(trial) else 0 
 
 // Records that a ride which was `before` is now `after`. `before` is none for a new request.
 fn State.update_record(edit self, before: Ride?, after: Ride) {
+  claim identical(self, State { ..old self, records: @records, last_numbers: @last_numbers })
+
   (trial, number) = after.record_key() else return
   if before is some(was) {
+    if was == after { return }  // as when an offer is accepted again
     var record = @records.get((trial, number)) else panic("a record outlasts its open ride")
+    if not record.describes(was) { panic("a record agrees with its ride") }
     record.follow(was, after)
     @records.put((trial, number), record)
   } else {
@@ -30,7 +34,13 @@ fn State.update_record(edit self, before: Ride?, after: Ride) {
   }
 }
 
-pub fn State.delete_record(edit self, key: (Text, Int)) { @records.remove(key) }
+pub fn State.delete_record(edit self, key: (Text, Int)) {
+  if @records.get(key) is some(record) and record.is_open() {
+    panic("an open ride needs its record")
+  }
+
+  @records.remove(key)
+}
 
 // How many of a trial's requests in one zone have no record. The tallies have them all.
 pub fn State.missing_records(self, trial: Str, zone: Str) -> Int {

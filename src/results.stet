@@ -59,7 +59,7 @@ fn recount(state: State, id: Str, trial: Trial, zone: Size) -> List<Sample> {
   var by_block = List.filled(trial.blocks, Sample {})
   for row in state.records.all_with_key(it => it.in_zone, (id, trial.zones[zone])) {
     record = row.value()
-    is_settling = record.since_switch_ms < trial.settling_minutes * 60_000
+    is_settling = record.is_settling(trial.settling_minutes)
     edit sample = by_block[record.block]
     sample.tally.count(record, is_settling)
     if record.status is :picked_up and not is_settling {

@@ -1,6 +1,6 @@
 // The stored data, and the rules that it follows. Rows are kept in memory, and each change is
 // synced to a log on disk before its response is sent.
-part recording, retries, schedule_rules, tally_rules
+part record_rules, recording, retries, schedule_rules, tally_rules
 
 import server/saved_state { Tx }
 import server/store
@@ -158,13 +158,21 @@ pub fn State.withdraw(edit self, member: Str, now: Moment) {
   claim @has_withdrawn(old self, member, now)
 
   @shifts.remove(member)
-  if @ride_held_by(member) is some((id, held)) { @save_ride(id, held.released(now), now) }
+  serving = @ride_held_by(member)
+  if serving is some((id, held)) { @save_ride(id, held.released(now), now) }
   if @rides.find(it => it.open_for, member) is some((id, own)) {
+    // A proof starts from any stored rows, so it doesn't know that numbers differ.
+    if serving is some((held_id, held)) and held_id != id and own.record_key() is some(key) {
+      if held.record_key() == key { panic("no two rides share a record") }
+    }
+
     @save_ride(id, own.with_status(:canceled, now), now)
   }
 }
 
 pub fn State.zone_at(self, point: Point) -> Text? {
+  claim if result is some(name) { @zones.row(name) is some(zone) and zone.area.contains(point) }
+
   for row in @zones.all() {
     if row.value().area.contains(point) { return row.key() }
   }
@@ -209,7 +217,7 @@ pub State is saved_state.Stored {
       trials,
       rides,
       tallies: _,
-      records: _,
+      records,
       last_numbers: _,
       shifts: _,
       rounds: _,
@@ -236,6 +244,7 @@ pub State is saved_state.Stored {
     if not tx.skips_proof {
       proved require if before.has_no_clash() { after.has_no_clash() }
       proved require if before.has_one_offer_each() { after.has_one_offer_each() }
+      proved require records_move_with_rides(before, after)
     }
 
     arrivals_are_scheduled = rides.all_changes(before.rides, (_, was, now) => match (was, now) {
@@ -277,5 +286,26 @@ pub State is saved_state.Stored {
     kept_pickups_are_timed =
       tx.keeps_rule("a pickup is timed from its acceptance", pickups_are_timed(before, after))
     proved require kept_pickups_are_timed
+
+    kept_requests_are_numbered = tx.keeps_rule(
+      "a request in a trial takes the next number",
+      requests_are_numbered(before, after),
+    )
+    proved require kept_requests_are_numbered
+
+    kept_records_follow_rides =
+      tx.keeps_rule("a record agrees with its ride", records_follow_rides(before, after))
+    proved require kept_records_follow_rides
+
+    records_are_final = records.all_changes(before.records, (_, was, now) => match was {
+      none => true
+      some(earlier) => earlier.is_open() == (now is not none)
+    })
+
+    kept_records_are_final = tx.keeps_rule(
+      "a record has to end before it's deleted, and then can't change",
+      records_are_final,
+    )
+    proved require kept_records_are_final
   }
 }

@@ -82,7 +82,8 @@ test "a request arrives under its zone's schedule" {
   before.trials.put("t", short_trial)
   enrollment = Enrollment { ..batched, is_settling: true }
   right = Arrival { ..ride_for("ann").arrival, enrollment }
-  expect is_allowed(before, state => state.save(Ride(right)))
+  numbered = Arrival { ..right, enrollment: Enrollment { ..enrollment, number: 1 } }
+  expect is_allowed(before, state => state.save(Ride(numbered)))
 
   in_port = Arrival { ..right, zone: "port", pickup: Point { lat: 0.5, lon: 1.5 } }
   expect is_allowed(before, state => state.save(Ride(Arrival { ..in_port, enrollment: none })))
@@ -264,4 +265,65 @@ test "a ride is tallied in the block where it arrived, and stays there once it's
   state.save_ride("r", waiting.with_status(:canceled, later), later)
   state.delete_ride("r")
   expect state.tallies.all().to_list() == [(("t", "town", 0), Tally { canceled: 1 })]
+}
+
+fn state_in_trial() -> State {
+  var state = State {}
+  state.zones.put("town", town)
+  state.trials.put("t", Trial { ..short_trial, settling_minutes: 0 })
+  state
+}
+
+fn ride_numbered(number: Int?) -> Ride {
+  Ride(Arrival { ..ride_for("ann").arrival, enrollment: Enrollment { ..batched, number } })
+}
+
+const first_record: (Text, Int) = ("t", 1)
+
+test "a request in a trial takes the next number" {
+  rule = "a request in a trial takes the next number"
+  var before = state_in_trial()
+  before.last_numbers.put("t", 4)
+  expect is_allowed(before, state => state.save(ride_numbered(5)))
+  wrong: Int? = each(none, some(4), some(6))
+  expect refusal(before, state => state.save(ride_numbered(wrong))) == rule
+  expect refusal(before, state => state.last_numbers.remove("t")) == rule
+}
+
+test "a record agrees with its ride" {
+  accepted = ride_numbered(1).with_status(:accepted(dans_offer), Moment.epoch() + 5s)
+  picked_up = accepted.with_status(:picked_up, Moment.epoch() + 45s)
+  var before = state_in_trial()
+  for ride in [ride_numbered(1), accepted] { before.save(ride) }
+  expect is_allowed(before, state => state.save(picked_up))
+
+  var right = before.records.get(first_record) else panic("it has a record")
+  right.follow(accepted, picked_up)
+  wrong = each(
+    Record { ..right, zone: "port" },
+    Record { ..right, block: 1 },
+    Record { ..right, policy: :nearest },
+    Record { ..right, requested_at: picked_up.since },
+    Record { ..right, left_out: true },
+    Record { ..right, status: :accepted },
+    Record { ..right, wait_ms: 40_000 },
+    Record { ..right, pickup_ms: 45_000 },
+  )
+
+  expect refusal(before, state => {
+    state.save(picked_up)
+    state.records.put(first_record, wrong)
+  }) == "a record agrees with its ride"
+}
+
+test "a record has to end before it's deleted, and then can't change" {
+  rule = "a record has to end before it's deleted, and then can't change"
+  var before = state_in_trial()
+  before.save(ride_numbered(1))
+  open = before.records.get(first_record) else panic("it has a record")
+  expect refusal(before, state => state.records.remove(first_record)) == rule
+
+  before.save(ride_numbered(1).with_status(:canceled, Moment.epoch()))
+  expect is_allowed(before, state => state.delete_record(first_record))
+  expect refusal(before, state => state.records.put(first_record, open)) == rule
 }
