@@ -50,6 +50,7 @@ test "of a pickup and a cancellation that race, one happens and is counted" {
     expect statuses == if ending == "picked_up" { [204, 409] } else { [404, 200] }
     results = root.get("/trials/{trial}/results")
     expect results.int_at("nearest.requests") == 1 and results.int_at("nearest.{ending}") == 1
+    expect root.get("/trials/{trial}/requests").text_at("requests.0.status") == ending
   })
 }
 
@@ -74,6 +75,9 @@ test "whatever fails, an acknowledged request is kept, counted once and offered"
     }
 
     expect root.get("/trials/{trial}/results").int_at("nearest.requests") == 2
+    records = root.get("/trials/{trial}/requests")
+    expect records.int_at("requests.size") == 2 and records.int_at("missing") == 0
+    for at in 0..2 { expect records.int_at("requests.{at}.number") == at + 1 }
     expect becomes_true(2m, () => offer_to(dan, 0) == 40)
   })
 }

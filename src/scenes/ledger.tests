@@ -1,5 +1,5 @@
-// Plays generated actions through a whole trial, and checks the results against what the riders
-// themselves were told. The ledger is worked out from the spec, with none of the server's code.
+// Plays generated actions through a whole trial, and checks the results against the records and
+// what the riders themselves were told. It works from the spec, with none of the server's code.
 import json
 import time
 import server/scenarios { TestClient, kill, move_clock, start, wait }
@@ -71,6 +71,43 @@ fn ledger(riders: [TestClient], trial_start: Moment) -> List<(Int, Text)> {
   entries
 }
 
+fn expect_block_from(records: [json.Node], block: json.Node) {
+  counted = records.filter(record => not record.at("left_out").bool())
+  expect block.at("left_out").int() == records.size - counted.size
+  expect block.at("requests").int() == counted.size
+  expect block.at("open").int() == counted.count(it => it.at("wait_seconds").opt_float() is none)
+  for status in ["picked_up", "canceled", "unserved"] {
+    expect block.at(status).int() == counted.count(it => it.at("status").text() == status)
+  }
+
+  served = counted.filter(it => it.at("status").text() == "picked_up")
+  if served.is_empty() { return }
+  for field in ["wait_seconds", "pickup_seconds"] {
+    mean = served.sum(it => it.at(field).float()) / F64(served.size)
+    expect (block.at("mean_{field}").float() - mean).abs() < 1e-9
+  }
+
+  waits = served.map(it => it.at("wait_seconds").float()).sorted_by(it => it)
+  expect block.at("median_wait_seconds").float() == waits[(waits.size - 1) / 2]
+  expect block.at("p90_wait_seconds").float() == waits[(9 * waits.size - 1) / 10]
+}
+
+fn expect_results_from_records(root: TestClient, trial: Str) {
+  listed = root.get("/trials/{trial}/requests").body
+  results = json.parse(root.get("/trials/{trial}/results/town").body)
+  if root.get("/trials/{trial}/requests").body != listed {
+    return expect_results_from_records(root, trial)  // A job ran between the reads.
+  }
+
+  list = json.parse(listed)
+  records = list.at("requests").items().list()
+  expect list.at("missing").int() == 0
+  for at, record in records { expect record.at("number").int() == at + 1 }
+  for at, block in results.at("blocks").items() {
+    expect_block_from(records.filter(record => record.at("block").int() == at), block)
+  }
+}
+
 test "the results agree with what riders saw, and no two drivers hold one ride" (actions: Actions) {
   with_server(() => {
     root = set_up_town()
@@ -80,6 +117,7 @@ test "the results agree with what riders saw, and no two drivers hold one ride" 
     drivers = ["dan", "di", "dot"].map(name => driver_at(name, 0))
     for action in actions {
       play(action, riders, drivers)
+      expect_results_from_records(root, trial.text_at("id"))
 
       // Each rider has a pickup point of their own.
       polls =
@@ -89,6 +127,7 @@ test "the results agree with what riders saw, and no two drivers hold one ride" 
 
     move_clock(1h)
     wait(5s)
+    expect_results_from_records(root, trial.text_at("id"))
     entries = ledger(riders, moment(trial.text_at("starts_at")))
     results = root.get("/trials/{trial.text_at("id")}/results/town")
     for block in 0..4 {

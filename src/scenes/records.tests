@@ -99,6 +99,19 @@ test "a record counts each offer once, however its driver gives it up" {
   })
 }
 
+test "an offer that runs out across an outage or a setting back of the clock lapses once" {
+  with_server(() => {
+    study = start_study()
+    study.skip_to(10m)
+    _ = request_ride(sign_up("ann"), 40)
+    _ = next_offer(driver_at("dan", 0), 0)
+    later = each(5m, 9m + 40s, 11m, 1h)
+    if each(true, false) { _ = study.restart_at(later) } else { study.skip_to(later) }
+    wait(80s)
+    expect_fields(study.get("/requests"), "requests.0", `{"offers": 1, "declined": 0, "lapsed": 1}`)
+  })
+}
+
 fn request_in(west: Int, rider: Str) {
   expect sign_up(rider).post("/rides", "\{\"pickup\":{point_in(west, 0)}\}").status() == 201
 }
