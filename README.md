@@ -29,12 +29,14 @@ offer=$(call $dan POST /driver/poll '{"lat":51.510,"lon":-0.14}' | field id)
 call $dan POST /offers/$offer/accept
 call $dan POST /offers/$offer/pickup
 call $root GET /trials/$trial/results
+call $root GET /trials/$trial/requests
 ```
 
 ## Routes
 
 Bodies are JSON, and a `?` marks a field that may be left out. An error is `{"error", "message"}`.
-The lists of rides and trials take `?limit=`, and `?from=` with the last page's `next`.
+The lists of rides, trials and records take `?limit=`, and `?from=` with the last page's `next`. A
+page has up to 200 rides or trials, or 1,000 records.
 
 A signed-in write may be retried safely under an `idempotency-key` header. If the reply to `/join`
 is lost, log in.
@@ -54,8 +56,9 @@ is lost, log in.
 | | `POST /trials` | `zones`, `seed`, `blocks` (even), `block_minutes`, `settling_minutes`, `batch_seconds`? (10), `starts_at`? (now) |
 | | `GET /trials`, `/trials/:id`, `POST /trials/:id/stop` | |
 | | `GET /trials/:id/schedule` | Each zone's policy in each block |
-| | `GET /trials/:id/results` | The comparison over all of the trial's zones |
+| | `GET /trials/:id/results` | The comparison over all of the trial's zones. Takes `?settling_minutes=` |
 | | `GET /trials/:id/results/:zone` | The same for one zone, and each of its blocks |
+| | `GET /trials/:id/requests` | The record of each request, and how many are `missing`. Takes `?zone=` |
 | Rider | `POST /rides` | `pickup` (`lat`, `lon`) |
 | | `GET /rides`, `/rides/:id` | `status` is `waiting`, `accepted`, `picked_up`, `canceled` or `unserved` |
 | | `POST /rides/:id/cancel` | |
@@ -73,12 +76,21 @@ from the seed, and at any moment the zones are split as evenly as they can be be
 - `mean_wait_seconds` runs from request to pickup, so it includes the wait for a batch.
   `mean_pickup_seconds` runs from the driver's acceptance. Both cover only those who were picked
   up, so read them beside `cancel_rate` and `unserved_rate`.
+- `median_wait_seconds` and `p90_wait_seconds` cover the same riders as the mean. Of their n waits,
+  shortest first, they're those at n/2 and 9n/10, rounded up. Both are null if there are none, or if
+  any of those riders' requests has no record.
 - `nearest` and `batched` pool all the requests so far. `batched_minus_nearest` is the mean
   difference within pairs of blocks, so a negative wait favors batching. It uses the pairs that have
   run in full, have no open rides, and have that measure in both blocks. Its `standard_error` takes
   the pairs as independent.
+- `?settling_minutes=`, from 0 to one less than `block_minutes`, gives every figure as if the trial
+  had been planned with that number. It saves nothing. If any request in the route's zones has no
+  record, it gets 409 `records_missing`.
 
 Economists should beware of these:
+- **Don't choose a settling time by the answer that it gives.** Try enough of them and one may favor
+  a policy by chance, which `standard_error` doesn't allow for. Report the planned one, and use the
+  others only to see whether the finding holds up.
 - **Blocks under 10 minutes can favor batching.** A batch has its earliest rider's place in line. So
   one batched rider whom nobody can reach lets the next batched block's riders go ahead of the
   nearest-driver ones in between.
@@ -88,6 +100,32 @@ Economists should beware of these:
   or a pickup time that would be below zero counts as zero, and the ride still counts as picked up.
   Totals that an earlier release saved stay as they are, even if they're negative.
 - **A dismissed economist still knows the seed,** and so the schedule. Stop their running trials.
+
+## Records
+
+Each request that arrives in a trial gets a record at once. It has no rider, driver, ride id or
+pickup point.
+
+| Field | What it is |
+|-|-|
+| `number` | 1, 2, 3 and so on, in order of arrival in that trial |
+| `zone`, `block`, `policy`, `requested_at` | Where and when it arrived |
+| `seconds_since_switch` | From its zone's latest change of policy, or the trial's start, to its arrival |
+| `left_out` | Whether it arrived in the planned settling minutes |
+| `status` | As its rider sees it |
+| `wait_seconds` | From the request to its pickup, its cancellation or its running out. Null while it's open |
+| `pickup_seconds` | From the last driver's acceptance to the pickup. Null without one |
+| `had_driver` | Whether it's `accepted`, or was just before it ended |
+| `offers` | How many were made for it |
+| `declined` | How many a driver gave up, by declining, going off shift or a change of role |
+| `lapsed` | How many ran out unanswered |
+
+A record is deleted 365 days after its ride ended, and then counts as `missing`. So do requests from
+before records were kept. Releases from before then can't open data that has records.
+
+Records are kept in memory, where **200,000 take about 25 MB.** With that many in a trial, a page of
+the list took under 10 ms, and the results 0.1 s. For the largest trial, of 100 zones and 2,000
+blocks, the results took 0.25 s, and 50 MB more while they were worked out.
 
 ## What's proved, checked and tested
 
@@ -107,6 +145,12 @@ The proofs take the store's library at its word, and cover calls that don't pani
   status, with its wait and pickup time. Deleting a ride leaves its tally as it was. This is proved
   of each change, so it doesn't vouch for tallies that an earlier release saved.
 - No ride adds a negative wait or pickup time to a tally.
+- A new request in a trial gets a new record, under the number after that trial's last, and no
+  change takes a number back.
+- A record is added or edited only along with its ride. It then has the ride's zone, block, policy,
+  time of arrival, settling flag and status, and after a pickup, the same wait and pickup time as
+  the tallies count. A record that has ended never changes, and an open one is never deleted. Its
+  other fields, other waits, and when it's deleted are only tested.
 
 **Proved of dispatch**
 - A round takes all of its zone's waiting riders, in order of their ids, and all of its free
@@ -137,17 +181,19 @@ The proofs take the store's library at its word, and cover calls that don't pani
   sent, and that a refusal leaves its key unused are only tested.
 
 **Proved of what's sent**
-- A rider's or a driver's reply or refusal is the same whatever the trials, the tallies and a
-  request's policy are, and none of their calls leaves a policy where a later one could show it.
-  This is proved of the function behind each route, in src/privacy.stet. That the handlers add
+- A rider's or a driver's reply or refusal is the same whatever the trials, the tallies, the records
+  and a request's policy are, and none of their calls leaves a policy where a later one could show
+  it. This is proved of the function behind each route, in src/privacy.stet. That the handlers add
   nothing is only tested. It doesn't cover timing, an offer's `expires_at` or which offers are made,
   since a policy decides those. A driver can work the policy out from them, which is accepted.
 - For `GET /rides`, it's only proved that each item is the caller's own ride, shown without regard
   to its policy. Which ones are on a page is only tested.
 - A rider's view of a ride doesn't change when it's offered, or when that offer is declined.
-- The pairs that a trial's results compare have each zone's stored tally for each block, under the
-  policy that the zone had then. Which pairs are finished, the means, rates and differences, and the
-  list of a zone's blocks are only tested.
+- Without `?settling_minutes=`, the pairs that a trial's results compare have each zone's stored
+  tally for each block, under the policy that the zone had then. Which pairs are finished, the
+  means, percentiles, rates and differences, and the list of a zone's blocks are only tested.
+- By another settling time, a new record is left out just if a trial that was planned with it would
+  have left that request out. That it stays so, and adding the records up, are only tested.
 
 **Checked on every call**
 - A batch serves as many riders as possible, with the least total pickup seconds, from the drivers
@@ -156,12 +202,17 @@ The proofs take the store's library at its word, and cover calls that don't pani
   offers are that batch.
 - No rider has two open rides. The store refuses any such change, as it would a driver's second
   offer.
+- A change to a ride that has a number is refused if its record is gone, or had stopped matching it.
 
 **Only tested**
 - Batches against brute force, the balance across zones, deadlines, roles and quotas, and that zones
   don't overlap.
-- Every figure in the results, against a diary of trips in three zones and three trials, and their
-  counts against a ledger of what riders saw.
+- Every figure in the results, against a diary of trips in three zones and three trials, by the
+  planned settling time and three others, and their counts against a ledger of what riders saw.
+- Each block's counts, means and percentiles against its records, after each step of generated runs
+  that include crashes.
+- The list of records, `missing`, that a record names nobody, and starting on the previous release's
+  data.
 - That a rider and a driver are sent the same bytes under either policy, from the request through an
   offer to a pickup, a decline, a lapse or a cancellation. The scene has both offers made at one
   time.
@@ -172,3 +223,4 @@ The proofs take the store's library at its word, and cover calls that don't pani
 - Callers who race, and crashes and disk faults.
 - The built server, by test/run.stet. slow/full_size.stet runs the largest batch, of 1,000 riders
   and 2,000 drivers, which held up other writes for 0.1 to 0.3 s on four cores.
+  test/many_records.stet times the reads of 200,000 records, which it writes straight to the store.
