@@ -43,7 +43,9 @@ pub fn enroll(
   }
 
   claim if result is some(found) {
-    found.trial == trial_id and found.batch_seconds == trial.batch_seconds
+    found.trial == trial_id
+      and found.batch_seconds == trial.batch_seconds
+      and found.number == number
   }
 
   zone = try trial.zones.find(zone_name)

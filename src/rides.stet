@@ -56,6 +56,12 @@ pub fn request_ride(
   pickup: Point,
   now: Moment,
 ) -> Response {
+  claim if succeeds {
+    state.rides.differs_only_at((old state).rides, id)
+      and state.rides.row(id) is some(new)
+      and (old state).is_placed_right(new.arrival, now)
+  }
+
   zone = state.zone_at(pickup)
     else fail error.new(422, "That pickup isn't in any zone.", code: "no_service")
   check_room(state, rider, zone)

@@ -12,7 +12,7 @@ fn is_scheduled(plan: Trial?, zone_name: Str, time: Moment, enrollment: Enrollme
 }
 
 // Whether a request that arrives now is in the zone that has its pickup, and in that zone's trial.
-fn State.is_placed_right(self, arrival: Arrival, now: Moment) -> Bool {
+pub fn State.is_placed_right(self, arrival: Arrival, now: Moment) -> Bool {
   zone = @zones.get(arrival.zone) else return false
   if arrival.at != now or not zone.area.contains(arrival.pickup) { return false }
   enrollment = arrival.enrollment else return @enrollment(arrival.zone, now) is none

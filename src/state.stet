@@ -191,6 +191,9 @@ pub fn State.has_clash_with(self, trial: Trial) -> Bool {
 // A zone's trials don't overlap, so only the next one to end can be running.
 pub fn State.enrollment(self, zone: Str, time: Moment) -> Enrollment? {
   claim if result is some(found) { is_scheduled(@trials.row(found.trial), zone, time, found) }
+  claim if result is some(found) {
+    found.number is some(number) and number == @last_number(found.trial) + 1
+  }
 
   // A proof can't follow this walk, since a trial has many keys in the index. One that it could
   // follow would read all of the zone's past trials for every request.
