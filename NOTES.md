@@ -1,9 +1,7 @@
 # Notes
 
 ## Open questions about the spec
-- When does a request end if it runs out while the server is down? For now, its record's wait runs
-  to when it ran out, and not to when the server came back, so that an outage doesn't read as a long
-  wait. Its ride's 30 days and its record's 365 both run from when the server came back.
+None.
 
 ## Rules that must always hold
 1. No driver holds two offers at once, and no request is offered to two drivers at once.
@@ -26,6 +24,8 @@
 12. The records and the results never disagree. Where none is missing, every count, mean and
     percentile of a block is what its records give, at every moment and after a crash.
 13. A record holds no rider, driver, ride id or place finer than its zone.
+14. A driver can only accept an offer that was made for the pickup which the ride has now.
+15. A refused move changes nothing.
 
 ## Other rules
 **People**
@@ -33,7 +33,7 @@
 - An admin may change any role but their own, including another admin's. If no admin can be reached
   or trusted, start the server with a new `ADMIN_NAME` to add one.
 - A change of role cancels the member's open ride, and gives up any offer that they hold. A
-  request or a poll of theirs that it overtakes gets 403.
+  request, a move or a poll of theirs that it overtakes gets 403.
 - A poll under one of a driver's recent keys is a repeat even if its position differs, and a repeat
   doesn't make its key more recent. The keys don't expire, and outlast a change of role. On a poll
   or going off shift, an empty key is no key.
@@ -66,20 +66,34 @@
 - An offer lasts 15 seconds. A driver who lets it lapse gets no more until they next poll.
 - A driver holds an accepted offer until the pickup, and may still decline it. An offer that has
   lapsed, or whose rider has canceled, gets 404.
-- A ride that's declined or lapses keeps its place in line, and isn't offered to that driver again.
+- A ride that's declined or lapses keeps its place in line, and isn't offered to that driver again
+  unless its pickup moves.
 - A rider sees `waiting` until a driver accepts, and is never told about offers.
 - A request is `unserved` if nobody has taken it in 10 minutes, which start over when a driver backs
   out after accepting. So is one whose driver is 30 minutes late. An offer that's out when the 10
-  minutes end still gets its 15 seconds.
-- A request that runs out in an outage counts as unserved.
+  minutes end still gets its 15 seconds, unless the pickup moves.
+- A request that runs out in an outage counts as unserved. Its wait runs to its deadline, and its
+  ride's 30 days and its record's 365 run from the restart.
 - A ride is deleted 30 days after it ends. The results keep their counts.
+
+**Moving a pickup**
+- A moved ride is matched as a new request from that point would be. It keeps its policy, its place
+  in line and the end of its 10 minutes, and its wait still runs from its request.
+- A move withdraws an unanswered offer. Its driver is free again, and answering it gets 404. If its
+  15 seconds were already up, it has lapsed as usual.
+- A move doesn't put off an open batch. A batched ride whose offer it withdraws waits for another
+  batch, as after a decline.
+- If the 10 minutes are up but the ride hasn't ended yet, a move gets 200, and ends it as `unserved`.
+- A move to the point that a waiting ride already has gets 200, and changes nothing about the ride.
+- A move under a key that recently succeeded for that ride is a repeat, even if its point differs or
+  the first one went nowhere. An empty key is no key.
 
 **Records**
 - A record is deleted 365 days after its ride ended. Requests from before records were kept have
   none, even if they were still open.
 - An offer whose 15 seconds are up has `lapsed`, even if its driver leaves or its rider cancels
-  before the server has noticed. One that a cancellation cuts short is neither `lapsed` nor
-  `declined`, and nor is one whose driver accepted and never came.
+  before the server has noticed. One that a cancellation or a move cuts short is neither `lapsed`
+  nor `declined`, and nor is one whose driver accepted and never came.
 - A median or a p90 is null if any pickup that it covers has no record. Other missing records don't
   matter to it, but any in the route's zones make `?settling_minutes=` get 409.
 - An empty `?settling_minutes=` gets 400, and an empty `?zone=` gets 404.
