@@ -84,12 +84,13 @@ pub proof fn settles_as_if_planned(
 pub fn Record.follow(edit self, before: Ride, after: Ride) {
   @status = views.rider_status(after)
   @had_driver = (if after.is_open() { after.status } else { before.status }) is :accepted(_)
+  is_move = after.arrival.pickup != before.arrival.pickup
 
   // Time-outs can run late, so it may be a driver's or a rider's call that finds an offer lapsed.
   match (before.status, after.status) {
     (:waiting, :offered(_)) => @offers += 1
     (:offered(_), _) if after.offer() is none and before.due_at() <= after.since => @lapsed += 1
-    (:offered(_) | :accepted(_), :waiting) => @declined += 1
+    (:offered(_) | :accepted(_), :waiting) if not is_move => @declined += 1
     else => {}
   }
 
@@ -103,9 +104,9 @@ pub fn Record.follow(edit self, before: Ride, after: Ride) {
 fn end_of_wait(before: Ride, ended: Ride) -> Moment {
   if ended.status is not :unserved { return ended.since }
   match before.status {
-    // An offer that's out holds off the end of the search, until it's given up or lapses.
+    // An offer holds off the end of the search, until it lapses or is given up or withdrawn.
     :waiting => max(before.search_ends_at, before.since)
-    :offered(_) => max(before.search_ends_at, before.due_at())
+    :offered(_) => max(before.search_ends_at, min(before.due_at(), ended.since))
     else => before.due_at()
   }
 }

@@ -103,3 +103,26 @@ test "an offer that's cut short, started over or never driven is neither" {
   expect offer_counts([(offered, -300)]) == (1, 0, 0)
   expect offer_counts([(accepted, 1), (:unserved, 9_000)]) == (1, 0, 0)
 }
+
+// The record of a ride that's offered and then moved, each at so many seconds after its arrival.
+fn record_of_move(offered_at: Int, moved_at: Int) -> Record {
+  arrival = arrival_in(plan, plan.starts_at)
+  held = Ride(arrival).with_status(offered, arrival.at + 1s * offered_at)
+  var record = record_of([(offered, offered_at)])
+  record.follow(held, held.moved_to(Point { lat: 0.1, lon: 0.0 }, arrival.at + 1s * moved_at))
+  record
+}
+
+test "an offer that a move withdraws counts like one that a cancellation cuts short" {
+  (offered_at, age) = (each(0, 595), each(0, 14, 15))
+  moved = record_of_move(offered_at, offered_at + age)
+  canceled = record_of([(offered, offered_at), (:canceled, offered_at + age)])
+  expect (moved.offers, moved.declined, moved.lapsed) == (1, 0, canceled.lapsed)
+}
+
+test "a move after the ten minutes ends the wait then, unless the offer had already lapsed" {
+  expect record_of_move(595, 599).wait_ms is none
+  expect record_of_move(595, 600).wait_ms == 600_000
+  expect record_of_move(595, 603).wait_ms == 603_000
+  expect record_of_move(595, 9_000).wait_ms == 610_000
+}

@@ -60,7 +60,7 @@ pub fn enroll(
   }
 }
 
-// All that's decided when a request arrives. None of it changes afterward.
+// All that's decided when a request arrives. Only the pickup can change afterward.
 pub data Arrival { rider: Text, zone: Text, pickup: Point, at: Moment, enrollment: Enrollment? }
 
 pub data Offer { id: Text, driver: Text, pickup_seconds: Seconds }
@@ -124,4 +124,17 @@ pub fn Ride.released(take self, now: Moment) -> Ride {
   @passed_by.add(offer.driver)
   if @status is :accepted(_) { @search_ends_at = now + search_time }
   @with_status(:waiting, now)
+}
+
+// Moves the pickup, which withdraws any offer and lets every driver be asked again. The search
+// doesn't start over, so the ride ends if that has run out.
+pub fn Ride.moved_to(take self, pickup: Point, now: Moment) -> Ride {
+  require @status is :waiting | :offered(_)
+
+  @arrival.pickup = pickup
+  @passed_by = Set()
+  if now >= @search_ends_at { return @with_status(:unserved, now) }
+
+  // A batch is timed from `since`, so a rider who kept moving could otherwise hold it open.
+  if @status is :waiting { self } else { @with_status(:waiting, now) }
 }
