@@ -20,16 +20,17 @@ pub fn add_routes(edit router: http.Router<Text>) {
   router.write("POST /rides", create)
   router.read("GET /rides", list)
   router.read("GET /rides/:id", show)
+  router.write("POST /rides/:id/move", move)
   router.write("POST /rides/:id/cancel", cancel)
 }
 
-data NewRide is Json { pickup: Point }
+data PickupBody is Json { pickup: Point }
 
-fn create(rider: Rider, request: Request, new: NewRide) -> Response {
+fn create(rider: Rider, request: Request, body: PickupBody) -> Response {
   database.write(request, rider.caller, (state, tx) => {
     access.confirm_role(tx, :rider)
     id = tx.new_id()
-    request_ride(edit state, tx.user_id, id, new.pickup, tx.now)
+    request_ride(edit state, tx.user_id, id, body.pickup, tx.now)
   })
 }
 
@@ -39,6 +40,13 @@ fn list(rider: Rider, request: Request, paging: Paging) -> RideList {
 
 fn show(rider: Rider, request: Request, id: Str) -> RiderView {
   database.read(request, state => show_ride(state, rider.caller.id, id))
+}
+
+fn move(rider: Rider, request: Request, id: Str, body: PickupBody) -> Response {
+  database.write(request, access.without_key(rider.caller), (state, tx) => {
+    access.confirm_role(tx, :rider)
+    move_ride(edit state, tx.user_id, id, body.pickup, tx.now)
+  })
 }
 
 fn cancel(rider: Rider, request: Request, id: Str) -> Response {
@@ -107,13 +115,41 @@ pub fn show_ride(state: State, rider: Str, id: Str) -> RiderView {
   views.for_rider(id, access.own_ride(state, rider, id))
 }
 
+pub fn move_ride(edit state: State, rider: Str, id: Str, pickup: Point, now: Moment) -> Response {
+  ride = access.own_ride(state, rider, id)
+  check_move(state, ride, pickup)
+  if pickup != ride.arrival.pickup {
+    // Time-outs can run late, and a driver who let an offer lapse gets no more until they poll.
+    if ride.status is :offered(offer) and ride.due_at() <= now { state.shifts.remove(offer.driver) }
+    state.save_ride(id, ride.moved_to(pickup, now), now)
+  }
+
+  http.json_of(200, show_ride(state, rider, id))
+}
+
+fn check_move(state: State, ride: Ride, pickup: Point) {
+  if ride.status is :accepted(_) {
+    fail error.conflict("A driver is already on the way.", code: "has_driver")
+  }
+
+  if not ride.is_open() { fail already_ended() }
+  zone = state.zones.get(ride.arrival.zone) else panic("a zone outlasts its open rides")
+  if not zone.area.contains(pickup) {
+    fail error.new(422, "That pickup is outside the ride's zone.", code: "outside_zone")
+  }
+}
+
+fn already_ended() -> error.Error {
+  error.conflict("That ride has already ended.", code: "ended")
+}
+
 pub fn cancel_ride(edit state: State, rider: Str, id: Str, now: Moment) -> Response {
   var ride = access.own_ride(state, rider, id)
   if ride.is_open() {
     ride = ride.with_status(:canceled, now)
     state.save_ride(id, ride, now)
   } else if ride.status is not :canceled {
-    fail error.conflict("That ride has already ended.", code: "ended")
+    fail already_ended()
   }
 
   http.json_of(200, views.for_rider(id, ride))

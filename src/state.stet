@@ -1,6 +1,6 @@
 // The stored data, and the rules that it follows. Rows are kept in memory, and each change is
 // synced to a log on disk before its response is sent.
-part record_rules, recording, retries, schedule_rules, tally_rules
+part pickup_rules, record_rules, recording, retries, schedule_rules, tally_rules
 
 import server/saved_state { Tx }
 import server/store
@@ -259,13 +259,27 @@ pub State is saved_state.Stored {
       tx.keeps_rule("a request arrives under its zone's schedule", arrivals_are_scheduled)
     proved require kept_arrivals_are_scheduled
 
-    arrivals_are_fixed = rides.all_changes(before.rides, (_, was, now) => {
-      was is none or now is none or now?.arrival == was?.arrival
+    arrivals_are_fixed = rides.all_changes(before.rides, (_, was, now) => match (was, now) {
+      (some(earlier), some(later)) => later.arrival
+        == Arrival { ..earlier.arrival, pickup: later.arrival.pickup }
+      else => true
     })
 
     kept_arrivals_are_fixed =
       tx.keeps_rule("a request keeps the policy under which it arrived", arrivals_are_fixed)
     proved require kept_arrivals_are_fixed
+
+    kept_moves_are_allowed = tx.keeps_rule(
+      "a pickup moves only within its zone, and while its rider waits",
+      moves_are_allowed(before, after),
+    )
+    proved require kept_moves_are_allowed
+
+    kept_offers_keep_their_pickups = tx.keeps_rule(
+      "an offer is held and accepted only for the pickup that it was made for",
+      offers_keep_their_pickups(before, after),
+    )
+    proved require kept_offers_keep_their_pickups
 
     endings_are_final = rides.all_changes(before.rides, (_, was, now) => match was {
       none => true

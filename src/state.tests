@@ -1,6 +1,6 @@
 // These tests break each rule in `State.rules` on purpose. The routes never do, so nothing else
 // would notice if a rule were weakened or removed.
-import ./geo { Area }
+import ./geo { Area, Latitude }
 import ./ride { Offer, Status }
 import ./trial { TrialZones }
 
@@ -166,6 +166,39 @@ test "the store has no room for a driver's second offer, or a rider's second ope
   expect not state.rides.has_conflict("s", another)
   expect state.rides.has_conflict("s", another.with_status(:offered(dans_offer), Moment.epoch()))
   expect state.rides.has_conflict("s", ride_for("ann"))
+}
+
+fn Ride.at_latitude(take self, lat: Latitude) -> Ride {
+  @arrival.pickup.lat = lat
+  self
+}
+
+test "a pickup moves only within its zone, and while its rider waits" {
+  rule = "a pickup moves only within its zone, and while its rider waits"
+  waiting = ride_for("ann")
+  var before = state_with(waiting)
+  before.zones.put("town", town)
+  expect is_allowed(before, state => state.save(waiting.at_latitude(0.6)))
+  expect refusal(before, state => state.save(waiting.at_latitude(1.0))) == rule
+
+  before.save(waiting.with_status(each(Status.accepted(dans_offer), :canceled), Moment.epoch()))
+  expect refusal(before, state => state.save(waiting.at_latitude(0.6))) == rule
+}
+
+test "an offer is held and accepted only for the pickup that it was made for" {
+  rule = "an offer is held and accepted only for the pickup that it was made for"
+  offered = ride_for("ann").with_status(:offered(dans_offer), Moment.epoch())
+  accepted = offered.with_status(:accepted(dans_offer), Moment.epoch())
+  moved = ride_for("ann").at_latitude(0.6)
+  var before = state_with(offered)
+  before.zones.put("town", town)
+  for next in [accepted, moved] { expect is_allowed(before, state => state.save(next)) }
+  for held in [offered, accepted] {
+    expect refusal(before, state => state.save(held.at_latitude(0.6))) == rule
+  }
+
+  before.save(moved)
+  expect refusal(before, state => state.save(accepted.at_latitude(0.6))) == rule
 }
 
 test "a pickup is timed from its acceptance" {

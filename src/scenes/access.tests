@@ -4,8 +4,8 @@ import server/request_search
 import server/scenarios { TestClient, fill_in_path, move_clock, served_routes, stored_rows, wait }
 import server/two_worlds
 import ./helpers {
-  add_trial, add_zone, answer, batched_first, driver_at, log_in, nearest_first, next_offer,
-  point_at, poll, request_ride, set_up_town, sign_up, sign_up_as, with_server,
+  add_trial, add_zone, answer, batched_first, driver_at, log_in, move_ride, nearest_first,
+  next_offer, point_at, poll, request_ride, set_up_town, sign_up, sign_up_as, with_server,
 }
 
 with scenarios
@@ -33,11 +33,15 @@ fn set_up_customer(name: Str) -> Customer {
   _ = request_ride(rider, place)
   _ = answer(driver, next_offer(driver, place), "accept")
 
+  // Only a waiting ride can move, so this one is out of every driver's reach.
+  mover = sign_up("{name}-mover")
+  _ = move_ride(mover, request_ride(mover, place + 990).text_at("id"), place + 1_000)
+
   (spare, economist) = (log_in(name), sign_up_as("economist", "{name}-economist"))
   plan = `{"zones":["port","hill"],"seed":1,"blocks":2,"block_minutes":1,"settling_minutes":0}`
   _ = economist.post("/trials/{economist.post("/trials", plan).text_at("id")}/stop", "")
   Customer {
-    people: [rider, driver],
+    people: [rider, driver, mover],
     staff: [log_in("root"), economist],
     staff_only: ["/zones/*", "/trials/*", "/members/*"],
     refused: [(rider, "/driver/*"), (rider, "/offers/*"), (driver, "/rides/*")],
@@ -93,6 +97,7 @@ test "a rider and a driver are sent the same under either policy" {
     )
 
     ride = request_ride(ann, 40).text_at("id")
+    expect move_ride(ann, ride, 50).status() == 200
     expect ann.post("/login", "name=ann&password=ann+password", :form).status() == 200
     expect ann.post("/login", "name=ann&password=wrong+password", :form).status() == 401
     if not is_waiting { _ = ann.post("/rides/{ride}/cancel", "") }
@@ -109,7 +114,7 @@ fn skip_to_offer(driver: TestClient) -> Text {
   poll(driver, 0).text_at("offer.id")
 }
 
-type Ending = offered | accepted | picked_up | declined | lapsed | canceled | went_off_shift
+type Ending = offered | moved | accepted | picked_up | declined | lapsed | canceled | went_off_shift
 
 test "from an offer to the end of a ride, both are still sent the same under either policy" {
   set_time_limit(5m)
@@ -130,12 +135,15 @@ test "from an offer to the end of a ride, both are still sent the same under eit
     ride = request_ride(ann, 40).text_at("id")
     offer = skip_to_offer(dan)
     expect request_ride(ann, 40).status() == 409 and answer(dan, offer, "pickup").status() == 409
-    if ending is not :offered and ending is not :lapsed {
+    expect move_ride(ann, ride, 40).status() == 200 and move_ride(ann, ride, 20_000).status() == 422
+    if ending is not :offered | :moved | :lapsed {
       expect answer(dan, offer, "accept").status() == 200
+      expect move_ride(ann, ride, 50).status() == 409
     }
 
     match ending {
       :offered | :accepted => {}
+      :moved => expect move_ride(ann, ride, 5_000).status() == 200  // out of his reach
       :picked_up => expect answer(dan, offer, "pickup").status() == 204
       :declined => expect answer(dan, offer, "decline").status() == 204
       :lapsed => wait(16s)

@@ -1,6 +1,8 @@
 // What the scenes share. They run the real server on a simulated network, disk and clock.
 import json
-import server/scenarios { Reply, TestClient, anonymous, as_user, becomes_true }
+import server/scenarios {
+  Reply, StoredRow, TestClient, anonymous, as_user, becomes_true, stored_rows,
+}
 import ../main
 
 pub fn with_server(scene: fn()) {
@@ -67,6 +69,10 @@ pub fn request_ride(rider: TestClient, at: Int) -> Reply {
   rider.post("/rides", "\{\"pickup\":{point_at(at)}\}")
 }
 
+pub fn move_ride(rider: TestClient, id: Str, to: Int) -> Reply {
+  rider.post("/rides/{id}/move", "\{\"pickup\":{point_at(to)}\}")
+}
+
 // The status of the rider's latest ride.
 pub fn status_of(rider: TestClient) -> Text { rider.get("/rides").text_at("rides.0.status") }
 
@@ -100,4 +106,9 @@ pub fn answer(driver: TestClient, offer: Str, action: Str) -> Reply {
 
 pub fn under_key(client: TestClient, key: Str) -> TestClient {
   client.with_header("idempotency-key", key)
+}
+
+// Rounds and the clock's readings are left out, since they go on by themselves.
+pub fn lasting_rows() -> List<StoredRow> {
+  stored_rows().filter(row => row.table != "rounds" and row.table != "clock_read_at")
 }

@@ -1,9 +1,9 @@
 // Drivers' calls that arrive again, late, under the same idempotency key.
 import tasks
-import server/scenarios { Call, Reply, StoredRow, TestClient, kill, start, stored_rows, wait }
+import server/scenarios { Call, Reply, TestClient, kill, start, stored_rows, wait }
 import ./helpers {
-  answer, driver_at, next_offer, offer_to, point_at, poll, request_ride, set_role, set_up_town,
-  sign_up, sign_up_as, status_of, under_key, with_server,
+  answer, driver_at, lasting_rows, next_offer, offer_to, point_at, poll, request_ride, set_role,
+  set_up_town, sign_up, sign_up_as, status_of, under_key, with_server,
 }
 
 with scenarios
@@ -153,11 +153,6 @@ type Action = request | poll | leave | accept | decline | serve | crash
 
 // A driver makes at most one call to a route in each step, so every key is one of their last 20.
 type Steps = List<(Who, Action)> where it.size <= 20
-
-// Rounds and the clock's readings are left out, since they go on by themselves.
-fn lasting_rows() -> List<StoredRow> {
-  stored_rows().filter(row => row.table != "rounds" and row.table != "clock_read_at")
-}
 
 // Makes a call under a new key, and adds it to `sent`.
 fn send_new(edit sent: List<Call>, driver: TestClient, method: Str, path: Str, body: Str) -> Reply {

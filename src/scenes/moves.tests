@@ -1,0 +1,235 @@
+// Riders who move their pickups. Every point here is on one meridian, and is given by its latitude.
+import json
+import server/scenarios { Reply, TestClient, kill, move_clock, start, wait }
+import ./helpers { answer, lasting_rows, log_in, sign_up, sign_up_as, status_of, with_server }
+import ./study { expect_fields, moment, set_clock, start_study_in }
+
+with scenarios
+
+fn add_zone(name: Str, south: F64, north: F64) {
+  area = json.object().put("south", south).put("west", -0.15).put("north", north).put("east", -0.10)
+  zone = json.object().put("name", name).object("area", area)
+  expect log_in("root").post("/zones", zone.finish()).status() == 201
+}
+
+// Gives the scene the rider Ann, and the driver Dan, who hasn't polled yet.
+fn in_town(scene: fn(TestClient, TestClient)) {
+  with_server(() => {
+    add_zone("town", 51.50, 51.56)
+    scene(sign_up("ann"), sign_up_as("driver", "dan"))
+  })
+}
+
+fn point(lat: F64) -> Text { json.object().put("lat", lat).put("lon", -0.12).finish() }
+
+fn request(rider: TestClient, lat: F64) -> Reply {
+  rider.post("/rides", "\{\"pickup\":{point(lat)}\}")
+}
+
+// `ride` is the reply to its request.
+fn move(rider: TestClient, ride: Reply, lat: F64) -> Reply {
+  rider.post("/rides/{ride.text_at("id")}/move", "\{\"pickup\":{point(lat)}\}")
+}
+
+fn poll(driver: TestClient, lat: F64) -> Reply { driver.post("/driver/poll", point(lat)) }
+
+fn expect_no_offer(driver: TestClient, lat: F64, for_seconds: Int = 1) {
+  for _ in 0..for_seconds {
+    wait(1s)
+    expect poll(driver, lat).json_at("offer") == "null"
+  }
+}
+
+// Polls, and again a second later. Returns the offer's id.
+fn expect_offer(driver: TestClient, lat: F64, pickup: F64, seconds: Int) -> Text {
+  _ = poll(driver, lat)
+  wait(1_050ms)
+  polled = poll(driver, lat)
+  expect polled.json_at("offer.pickup") == point(pickup)
+  expect polled.int_at("offer.pickup_seconds") == seconds
+  polled.text_at("offer.id")
+}
+
+fn refusal(reply: Reply) -> Text { "{reply.status()} {reply.text_at("error")}" }
+
+test "a moved ride is the same ride at its new pickup, even after a crash" {
+  in_town((ann, dan) => {
+    ride = request(ann, 51.51)
+    moved = move(ann, ride, 51.53)
+    expect moved.status() == 200 and moved.text_at("status") == "waiting"
+    expect moved.json_at("pickup") == point(51.53)
+    for field in ["id", "requested_at"] { expect moved.text_at(field) == ride.text_at(field) }
+    expect ann.get("/rides/{ride.text_at("id")}").body == moved.body
+
+    kill()
+    start([])
+    expect ann.get("/rides").json_at("rides") == "[{moved.body}]"
+    _ = expect_offer(dan, 51.525, pickup: 51.53, seconds: 80)
+  })
+}
+
+test "a move withdraws an offer, which is neither declined nor lapsed, and the wait goes on" {
+  in_trial = each(false, true)
+  in_town((ann, dan) => {
+    di = sign_up_as("driver", "di")
+    trial = if in_trial { some(start_study_in(["town"])) } else { none }
+    move_clock(10m)
+    _ = (poll(dan, 51.505), poll(di, 51.54))
+    ride = request(ann, 51.51)
+    withdrawn = expect_offer(dan, 51.505, pickup: 51.51, seconds: 80)
+    expect move(ann, ride, 51.53).status() == 200
+    for action in ["accept", "decline", "pickup"] {
+      expect answer(dan, withdrawn, action).status() == 404
+    }
+
+    expect_no_offer(dan, 51.505)
+    offer = expect_offer(di, 51.54, pickup: 51.53, seconds: 160)
+
+    study = trial else return
+    expect answer(di, offer, "accept").status() == 200
+    set_clock(moment(ride.text_at("requested_at")) + 200s)
+    expect answer(di, offer, "pickup").status() == 204
+    expect study.get("/requests").int_at("requests.size") == 1
+    expect_fields(
+      study.get("/requests"),
+      "requests.0",
+      `{"status": "picked_up", "wait_seconds": 200, "offers": 2, "declined": 0, "lapsed": 0}`,
+    )
+    expect_fields(
+      study.get("/results"),
+      "nearest",
+      `{"requests": 1, "picked_up": 1, "canceled": 0, "mean_wait_seconds": 200}`,
+    )
+  })
+}
+
+test "a move to the same point changes nothing, and one to another asks a driver again" {
+  in_town((ann, dan) => {
+    _ = poll(dan, 51.505)
+    ride = request(ann, 51.51)
+    first = expect_offer(dan, 51.505, pickup: 51.51, seconds: 80)
+    polled = poll(dan, 51.505)
+    rows = lasting_rows()
+    expect move(ann, ride, 51.51).status() == 200 and lasting_rows() == rows
+    expect poll(dan, 51.505).body == polled.body
+
+    expect answer(dan, first, "decline").status() == 204
+    expect move(ann, ride, 51.51).status() == 200
+    expect_no_offer(dan, 51.505, for_seconds: 5)
+    expect move(ann, ride, 51.52).status() == 200
+    expect expect_offer(dan, 51.505, pickup: 51.52, seconds: 240) != first
+  })
+}
+
+test "moving back doesn't bring a withdrawn offer back" {
+  in_town((ann, dan) => {
+    ride = request(ann, 51.51)
+    first = expect_offer(dan, 51.505, pickup: 51.51, seconds: 80)
+    _ = (move(ann, ride, 51.52), move(ann, ride, 51.51))
+    latest = expect_offer(dan, 51.505, pickup: 51.51, seconds: 80)
+    expect answer(dan, first, "accept").status() == 404
+    expect answer(dan, latest, "accept").status() == 200
+  })
+}
+
+test "a moved ride keeps its place in line, and its ten minutes don't start over" {
+  in_town((ann, dan) => {
+    bo = sign_up("bo")
+    (anns, bos) = (request(ann, 51.51), request(bo, 51.52))
+    _ = move(ann, anns, 51.53)
+    offer = expect_offer(dan, 51.52, pickup: 51.53, seconds: 160)
+    expect answer(dan, offer, "accept").status() == 200
+
+    set_clock(moment(bos.text_at("requested_at")) + 9m)
+    expect move(bo, bos, 51.51).text_at("status") == "waiting"
+    wait(65s)
+    expect status_of(bo) == "unserved" and refusal(move(bo, bos, 51.52)) == "409 ended"
+  })
+}
+
+test "a refused move gets the first refusal that applies, and changes nothing" {
+  in_town((ann, dan) => {
+    add_zone("north", 51.56, 51.60)
+    (root, bo, ride) = (log_in("root"), sign_up("bo"), request(ann, 51.51))
+    offer = expect_offer(dan, 51.505, pickup: 51.51, seconds: 80)
+    polled = poll(dan, 51.505)
+    var rows = lasting_rows()
+    for lat in [51.56, 51.70] { expect refusal(move(ann, ride, lat)) == "422 outside_zone" }
+    for rider in [ann, bo] { expect move(rider, ride, 91.0).status() == 400 }
+    for body in ["", `{}`, `{"pickup":null}`, `{"pickup":{"lat":51.52}}`] {
+      expect ann.post("/rides/{ride.text_at("id")}/move", body).status() == 400
+    }
+
+    for lat in [51.52, 51.70] { expect move(bo, ride, lat).status() == 404 }
+    expect ann.post("/rides/unknown/move", `{"pickup":{"lat":0,"lon":0}}`).status() == 404
+    for lat in [51.52, 91.0] {
+      expect move(dan, ride, lat).status() == 403 and move(root, ride, lat).status() == 403
+    }
+
+    expect lasting_rows() == rows and poll(dan, 51.505).body == polled.body
+
+    expect answer(dan, offer, "accept").status() == 200
+    rows = lasting_rows()
+    for lat in [51.52, 51.51, 51.70] { expect refusal(move(ann, ride, lat)) == "409 has_driver" }
+    expect move(bo, ride, 51.52).status() == 404 and lasting_rows() == rows
+    expect answer(dan, offer, "decline").status() == 204
+    expect move(ann, ride, 51.52).status() == 200
+
+    _ = ann.post("/rides/{ride.text_at("id")}/cancel", "")
+    expect root.delete("/zones/town").status() == 204
+    for lat in [51.52, 51.51, 51.70] { expect refusal(move(ann, ride, lat)) == "409 ended" }
+  })
+}
+
+test "a move that withdraws an offer after the ten minutes ends the ride there and then" {
+  in_town((ann, dan) => {
+    study = start_study_in(["town"])
+    study.skip_to(10m)
+    ride = request(ann, 51.51)
+    move_clock(595s)
+    offer = expect_offer(dan, 51.505, pickup: 51.51, seconds: 80)
+    study.skip_to(10m + 603s)
+    expect move(ann, ride, 51.51).text_at("status") == "waiting"
+
+    moved = move(ann, ride, 51.52)
+    expect moved.status() == 200 and moved.text_at("status") == "unserved"
+    expect moved.json_at("pickup") == point(51.52) and answer(dan, offer, "accept").status() == 404
+    expect study.get("/results").int_at("nearest.unserved") == 1
+    expect_fields(
+      study.get("/requests"),
+      "requests.0",
+      `{"status": "unserved", "wait_seconds": 603, "offers": 1, "declined": 0, "lapsed": 0}`,
+    )
+  })
+}
+
+test "a withdrawn offer's driver is free at once, unless they had just let it lapse" {
+  silence = each(12s, 15s)
+  in_town((ann, dan) => {
+    ride = request(ann, 51.51)
+    _ = expect_offer(dan, 51.505, pickup: 51.51, seconds: 80)
+    move_clock(silence)
+    _ = move(ann, ride, 51.52)
+    wait(50ms)
+    expect (poll(dan, 51.505).json_at("offer") == "null") == (silence == 15s)
+  })
+}
+
+test "a batched ride is still batched when it moves after a switch, and can't hold its batch open" {
+  in_town((ann, dan) => {
+    start_study_in(["town"]).skip_to(90m - 2s)
+    ride = request(ann, 51.51)
+    for lat in [51.53, 51.54, 51.52] {
+      expect_no_offer(dan, 51.505, for_seconds: 3)
+      expect move(ann, ride, lat).status() == 200
+    }
+
+    _ = expect_offer(dan, 51.505, pickup: 51.52, seconds: 240)
+
+    // Once its offer is withdrawn, it waits for a batch as a new request would.
+    wait(5s)
+    _ = move(ann, ride, 51.51)
+    expect_no_offer(dan, 51.505, for_seconds: 9)
+    _ = expect_offer(dan, 51.505, pickup: 51.51, seconds: 80)
+  })
+}
