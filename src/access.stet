@@ -1,12 +1,14 @@
 // Who may do what.
+import codec
 import error
-import server/http { SignedIn, Staff }
+import sha256
+import server/http { Request, SignedIn, Staff }
 import server/members
 import server/rules
 import server/saved_state { Tx }
 import server/verbs { NoDatabase }
 import ./ride { Offer, Ride }
-import ./state { State }
+import ./state { KeyHash, State }
 
 // The position of a role in this list is the number that's saved with a member, so add only at the
 // end. Economists and admins are the staff.
@@ -53,6 +55,13 @@ pub Driver is verbs.Caller<Text> {
 // `State.use_key` instead.
 pub fn without_key(caller: SignedIn<Text>) -> rules.Actor<Text> {
   rules.caller(caller).ignore_idempotency_key()
+}
+
+// The key for `State.use_key`. The same header is another key in another `scope`. An empty header
+// is no key, or an app that always sent one would be heard only once.
+pub fn key_of(request: Request, scope: Str = "") -> KeyHash? {
+  key = try request.header_bytes("idempotency-key")
+  if key.is_empty() { none } else { KeyHash(codec.hex(sha256.sha256(concat([scope, key])))) }
 }
 
 // A caller is admitted before their change has its turn, and the library only stops the change if

@@ -1,9 +1,7 @@
 // The drivers' routes. Each handler only passes on what a function of the State returns, since
 // that's what privacy.stet can make claims about.
-import codec
 import error
 import json { Json }
-import sha256
 import server/http { Request, Response }
 import server/verbs { Verbs }
 import ./access { Driver }
@@ -24,14 +22,8 @@ pub fn add_routes(edit router: http.Router<Text>) {
   router.write("POST /offers/:id/pickup", pick_up)
 }
 
-// An empty header is no key, or an app that always sent one would be heard only once.
-fn key_of(request: Request) -> KeyHash? {
-  key = try request.header_bytes("idempotency-key")
-  if key.is_empty() { none } else { KeyHash(codec.hex(sha256.sha256(key))) }
-}
-
 fn poll(driver: Driver, request: Request, position: Point) -> Response {
-  key = key_of(request)
+  key = access.key_of(request)
   database.write(request, access.without_key(driver.caller), (state, tx) => {
     access.confirm_role(tx, :driver)
     report_position(edit state, tx.user_id, key, position, tx.now)
@@ -39,7 +31,7 @@ fn poll(driver: Driver, request: Request, position: Point) -> Response {
 }
 
 fn leave(driver: Driver, request: Request) -> Response {
-  key = key_of(request)
+  key = access.key_of(request)
   database.write(
     request,
     access.without_key(driver.caller),

@@ -9,7 +9,7 @@ import ./geo { Point }
 import ./matching
 import ./paging { Paging }
 import ./ride { Arrival, Ride }
-import ./state { database, State }
+import ./state { database, KeyHash, State }
 import ./views { RiderView }
 
 // Any of them may go back to waiting, and a batch has to have room for them all.
@@ -43,9 +43,10 @@ fn show(rider: Rider, request: Request, id: Str) -> RiderView {
 }
 
 fn move(rider: Rider, request: Request, id: Str, body: PickupBody) -> Response {
+  key = access.key_of(request, scope: id)
   database.write(request, access.without_key(rider.caller), (state, tx) => {
     access.confirm_role(tx, :rider)
-    move_ride(edit state, tx.user_id, id, body.pickup, tx.now)
+    move_ride(edit state, tx.user_id, key, id, body.pickup, tx.now)
   })
 }
 
@@ -115,16 +116,26 @@ pub fn show_ride(state: State, rider: Str, id: Str) -> RiderView {
   views.for_rider(id, access.own_ride(state, rider, id))
 }
 
-pub fn move_ride(edit state: State, rider: Str, id: Str, pickup: Point, now: Moment) -> Response {
+pub fn move_ride(
+  edit state: State,
+  rider: Str,
+  key: KeyHash?,
+  id: Str,
+  pickup: Point,
+  now: Moment,
+) -> Response {
+  if state.use_key(rider, :move, key) { move_pickup(edit state, rider, id, pickup, now) }
+  http.json_of(200, show_ride(state, rider, id))
+}
+
+fn move_pickup(edit state: State, rider: Str, id: Str, pickup: Point, now: Moment) {
   ride = access.own_ride(state, rider, id)
   check_move(state, ride, pickup)
-  if pickup != ride.arrival.pickup {
-    // Time-outs can run late, and a driver who let an offer lapse gets no more until they poll.
-    if ride.status is :offered(offer) and ride.due_at() <= now { state.shifts.remove(offer.driver) }
-    state.save_ride(id, ride.moved_to(pickup, now), now)
-  }
+  if pickup == ride.arrival.pickup { return }
 
-  http.json_of(200, show_ride(state, rider, id))
+  // Time-outs can run late, and a driver who let an offer lapse gets no more until they poll.
+  if ride.status is :offered(offer) and ride.due_at() <= now { state.shifts.remove(offer.driver) }
+  state.save_ride(id, ride.moved_to(pickup, now), now)
 }
 
 fn check_move(state: State, ride: Ride, pickup: Point) {

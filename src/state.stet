@@ -26,7 +26,7 @@ pub type State {
   pub shifts: store.Table<Text, Shift, store.InMemory, ShiftIndexes> = store.Table(),  // by driver
   // by zone
   pub rounds: store.Table<Text, NextRound, store.InMemory, RoundIndexes> = store.Table(),
-  // By driver and route.
+  // By member and route.
   pub readonly recent_keys: store.Table<(Text, Text), RecentKeys> = store.Table(),
   // Nothing reads this. `clock_watch.mark_time` says why it's saved.
   pub clock_read_at: Moment? = none,

@@ -1,7 +1,9 @@
 // Riders who move their pickups. Every point here is on one meridian, and is given by its latitude.
 import json
 import server/scenarios { Reply, TestClient, kill, move_clock, start, wait }
-import ./helpers { answer, lasting_rows, log_in, sign_up, sign_up_as, status_of, with_server }
+import ./helpers {
+  answer, lasting_rows, log_in, sign_up, sign_up_as, status_of, under_key, with_server,
+}
 import ./study { expect_fields, moment, set_clock, start_study_in }
 
 with scenarios
@@ -231,5 +233,54 @@ test "a batched ride is still batched when it moves after a switch, and can't ho
     _ = move(ann, ride, 51.51)
     expect_no_offer(dan, 51.505, for_seconds: 9)
     _ = expect_offer(dan, 51.505, pickup: 51.51, seconds: 80)
+  })
+}
+
+test "a late repeat of a move doesn't undo a later one, and shows the ride as it is now" {
+  first = each(51.51, 51.52)
+  in_town((ann, dan) => {
+    (ride, phone) = (request(ann, 51.51), under_key(ann, "k1"))
+    expect move(phone, ride, first).status() == 200
+    expect move(under_key(ann, "k2"), ride, 51.53).status() == 200
+    kill()
+    start([])
+    offer = expect_offer(dan, 51.525, pickup: 51.53, seconds: 80)
+    for is_accepted in [false, true] {
+      if is_accepted { expect answer(dan, offer, "accept").status() == 200 }
+      rows = lasting_rows()
+      for lat in [first, 51.54] {
+        repeat = move(phone, ride, lat)
+        expect repeat.status() == 200 and repeat.body == ann.get("/rides").json_at("rides.0")
+      }
+
+      expect lasting_rows() == rows
+    }
+  })
+}
+
+test "a move's key isn't used up by a refusal, or by another ride" {
+  in_town((ann, _) => {
+    phone = under_key(ann, "k1")
+    for _ in 0..2 {
+      ride = request(ann, 51.51)
+      rows = lasting_rows()
+      expect move(phone, ride, 51.70).status() == 422 and lasting_rows() == rows
+      expect move(phone, ride, 51.52).json_at("pickup") == point(51.52)
+      _ = ann.post("/rides/{ride.text_at("id")}/cancel", "")
+    }
+  })
+}
+
+test "moving over and over under new keys soon stores no more" {
+  in_town((ann, _) => {
+    ride = request(ann, 51.51)
+    var sizes = List<Int>()
+    for at in 0..60 {
+      lat = [51.52, 51.53][at % 2]
+      expect move(under_key(ann, "k{at}"), ride, lat).json_at("pickup") == point(lat)
+      sizes.push(lasting_rows().sum(row => row.key.size + row.value.size))
+    }
+
+    expect sizes.all(size => size <= sizes[19])
   })
 }
