@@ -2,8 +2,9 @@
 import tasks
 import server/scenarios { Reply, TestClient, becomes_true, move_clock, wait }
 import ./helpers {
-  add_trial, answer, batched_first, driver_at, nearest_first, next_offer, offer_to, poll,
-  request_ride, set_role, set_up_town, sign_up, sign_up_as, status_of, with_server,
+  add_trial, answer, batched_first, driver_at, move_ride, nearest_first, next_offer, offer_to,
+  point_at, poll, request_ride, set_role, set_up_town, sign_up, sign_up_as, status_of, under_key,
+  with_server,
 }
 
 with scenarios
@@ -51,6 +52,44 @@ test "of a pickup and a cancellation that race, one happens and is counted" {
     results = root.get("/trials/{trial}/results")
     expect results.int_at("nearest.requests") == 1 and results.int_at("nearest.{ending}") == 1
     expect root.get("/trials/{trial}/requests").text_at("requests.0.status") == ending
+  })
+}
+
+test "of an acceptance and a move that race, just one happens" {
+  with_server(() => {
+    _ = set_up_town()
+    (ann, dan) = (sign_up("ann"), driver_at("dan", 0))
+    ride = request_ride(ann, 40).text_at("id")
+    offer = next_offer(dan, 0)
+    statuses = simulate(only: [], () => tasks.map_index(2, i => {
+      reply = if i == 0 { answer(dan, offer, "accept") } else { move_ride(ann, ride, 60) }
+      reply.status()
+    }))
+
+    is_accepted = status_of(ann) == "accepted"
+    expect statuses == if is_accepted { [200, 409] } else { [404, 200] }
+    place = if is_accepted { 40 } else { 60 }
+    expect ann.get("/rides/{ride}").json_at("pickup") == point_at(place)
+    expect (next_offer(dan, 0) == offer) == is_accepted and offer_to(dan, 0) == place
+  })
+}
+
+test "whatever fails, an acknowledged move is kept, and its old offer is gone" {
+  set_time_limit(5m)
+  with_server(() => {
+    _ = set_up_town()
+    (ann, dan) = (sign_up("ann"), driver_at("dan", 0))
+    ride = request_ride(ann, 40).text_at("id")
+    offer = next_offer(dan, 0)
+    phone = under_key(ann, "k")
+    reply = simulate(() => move_ride(phone, ride, 60))
+    if reply.end is not :status(200) { expect move_ride(phone, ride, 60).status() == 200 }
+    expect ann.get("/rides/{ride}").json_at("pickup") == point_at(60)
+    expect answer(dan, offer, "accept").status() == 404
+
+    // Dan may have let the new offer lapse while the server recovered.
+    di = sign_up_as("driver", "di")
+    expect becomes_true(2m, () => offer_to(di, 0) == 60)
   })
 }
 

@@ -2,19 +2,21 @@
 // what the riders themselves were told. It works from the spec, with none of the server's code.
 import json
 import time
-import server/scenarios { TestClient, kill, move_clock, start, wait }
+import server/scenarios { Reply, TestClient, kill, move_clock, start, wait }
 import ./helpers {
-  add_trial, answer, batched_first, driver_at, poll, request_ride, set_up_town, sign_up,
-  with_server,
+  add_trial, answer, batched_first, driver_at, move_ride, point_at, poll, request_ride, set_up_town,
+  sign_up, status_of, with_server,
 }
 
 with scenarios
 
 type Who = Int where 0 <= it <= 2
+type Spot = Int where 1 <= it <= 3
 type Minutes = Int where 1 <= it <= 6
 
 type Action =
   | request(Who)
+  | move(Who, Spot)
   | cancel(Who)
   | accept(Who)
   | decline(Who)
@@ -34,6 +36,17 @@ fn reply_to_offer(driver: TestClient, actions: [Str]) {
 fn play(action: Action, riders: [TestClient], drivers: [TestClient]) {
   match action {
     :request(who) => expect [201, 409].has(request_ride(riders[who], 10 + who).status())
+    :move(who, spot) => {
+      own = riders[who].get("/rides")
+      if own.int_at("rides.size") > 0 {
+        moved = move_ride(riders[who], own.text_at("rides.0.id"), 10 * spot + who)
+        if moved.status() == 200 {
+          expect own.text_at("rides.0.status") == "waiting"
+        } else {
+          expect moved.status() == 409 and status_of(riders[who]) != "waiting"
+        }
+      }
+    }
     :cancel(who) => {
       own = riders[who].get("/rides")
       if own.int_at("rides.size") > 0 {
@@ -108,6 +121,13 @@ fn expect_results_from_records(root: TestClient, trial: Str) {
   }
 }
 
+// An offer is for where some rider's latest ride is now, and is timed to there.
+fn expect_current_pickup(polled: Reply, riders: [TestClient]) {
+  pickup = polled.json_at("offer.pickup")
+  expect pickup == point_at(polled.int_at("offer.pickup_seconds"))
+  expect riders.any(rider => rider.get("/rides?limit=1").body.contains(pickup))
+}
+
 test "the results agree with what riders saw, and no two drivers hold one ride" (actions: Actions) {
   with_server(() => {
     root = set_up_town()
@@ -123,6 +143,7 @@ test "the results agree with what riders saw, and no two drivers hold one ride" 
       polls =
         drivers.map(driver => poll(driver, 0)).filter(reply => reply.json_at("offer") != "null")
       expect Set.of(polls.map(reply => reply.json_at("offer.pickup"))).size == polls.size
+      for polled in polls { expect_current_pickup(polled, riders) }
     }
 
     move_clock(1h)

@@ -1,5 +1,6 @@
-// Runs the built server through the largest trial and one batch. The riders all leave one stadium
-// and so want the same drivers, which is the slowest case for the search.
+// Runs the built server through the largest trial and one batch, and another once every rider has
+// moved. They all leave one stadium and so want the same drivers, which is the slowest case for the
+// search.
 import codec
 import exec
 import json
@@ -98,6 +99,24 @@ fn poll_all(drivers: [web.Client], lon: F64) -> (List<Text>, Duration) {
   )
 }
 
+// Each rider has a point of their own.
+fn pickup_near(lat: F64, lon: F64, rider: Int) -> Text {
+  json.object().object("pickup", point(lat + F64(rider) * 1e-7, lon)).finish()
+}
+
+fn await_offers(drivers: [web.Client], lon: F64, rider_count: Size) {
+  deadline = Clock.monotonic() + 60s
+  var slowest = 0s
+  loop {
+    (pickups, longest) = poll_all(drivers, lon)
+    slowest = max(slowest, longest)
+    if pickups.size == rider_count and Set.of(pickups).size == rider_count { break }
+    if Clock.monotonic() > deadline { panic("each rider should have been offered to one driver") }
+  }
+
+  Console.print("the slowest poll, which waited for the batch, took {slowest}")
+}
+
 fn make_driver(root: web.Client, name: Str) {
   _ = root.request("/members/{name}/role", web.Request {
     method: "PUT",
@@ -124,24 +143,18 @@ pub fn run(rider_count: Size, driver_count: Size, is_at_limits: Bool) {
   (riders, drivers) = (people[..rider_count], people[rider_count..])
   (trial, lon) = start_largest_trial(root)
   _ = poll_all(drivers, lon)
-  _ = tasks.map_index(rider_count, max_tasks: callers_at_once, at => {
-    post(
-      riders[at],
-      "/rides",
-      json.object().object("pickup", point(0.5 + F64(at) * 1e-7, lon)).finish(),
-    )
+  rides = tasks.map_index(rider_count, max_tasks: callers_at_once, at => {
+    post(riders[at], "/rides", pickup_near(0.5, lon, at)).at("id").text()
   })
 
-  deadline = Clock.monotonic() + 60s
-  var slowest = 0s
-  loop {
-    (pickups, longest) = poll_all(drivers, lon)
-    slowest = max(slowest, longest)
-    if pickups.size == rider_count and Set.of(pickups).size == rider_count { break }
-    if Clock.monotonic() > deadline { panic("each rider should have been offered to one driver") }
-  }
+  await_offers(drivers, lon, rider_count)
+  started = Clock.monotonic()
+  _ = tasks.map_index(rider_count, max_tasks: callers_at_once, at => {
+    post(under_new_key(riders[at]), "/rides/{rides[at]}/move", pickup_near(0.501, lon, at))
+  })
 
-  Console.print("the slowest poll, which waited for the batch, took {slowest}")
+  Console.print("{rider_count} moves took {Clock.monotonic() - started}")
+  await_offers(drivers, lon, rider_count)
 
   if is_at_limits {
     late = sign_in(url, "/join", "late", 0)
