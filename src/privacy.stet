@@ -78,6 +78,25 @@ pub fn Twins.agree_on_show(edit self, rider: Str, id: Str) -> ProofOnly<Bool> {
   @agree_on(state => http.json_of(200, rides.show_ride(state, rider, id)))
 }
 
+pub fn Twins.agree_on_move(
+  edit self,
+  rider: Str,
+  key: KeyHash?,
+  id: Str,
+  pickup: Point,
+  now: Moment,
+) -> ProofOnly<Bool> {
+  proved require @are_valid()
+  claim succeeds and result
+  claim @look_alike()
+
+  prove @one.is_repeat(rider, :move, key) == @other.is_repeat(rider, :move, key)
+  prove identical(without_enrollment(@one.rides.row(id)), without_enrollment(@other.rides.row(id)))
+  prove identical(@one.rides.row(id)?.status, @other.rides.row(id)?.status)
+
+  @agree_on(state => rides.move_ride(edit state, rider, key, id, pickup, now))
+}
+
 pub fn Twins.agree_on_cancel(edit self, rider: Str, id: Str, now: Moment) -> ProofOnly<Bool> {
   proved require @are_valid()
   claim succeeds and result

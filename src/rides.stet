@@ -124,11 +124,27 @@ pub fn move_ride(
   pickup: Point,
   now: Moment,
 ) -> Response {
+  claim if (old state).is_repeat(rider, :move, key) { identical(state, old state) }
+  claim if succeeds and key is not none { state.is_repeat(rider, :move, key) }
+
   if state.use_key(rider, :move, key) { move_pickup(edit state, rider, id, pickup, now) }
   http.json_of(200, show_ride(state, rider, id))
 }
 
 fn move_pickup(edit state: State, rider: Str, id: Str, pickup: Point, now: Moment) {
+  claim if fails or (old state).rides.row(id)?.arrival.pickup == pickup {
+    identical(state, old state)
+  }
+
+  claim if succeeds {
+    state.rides.differs_only_at((old state).rides, id)
+      and (old state).rides.row(id) is some(was)
+      and was.arrival.rider == rider
+      and state.rides.row(id) is some(moved)
+      and moved.arrival.pickup == pickup
+      and moved.search_ends_at == was.search_ends_at
+  }
+
   ride = access.own_ride(state, rider, id)
   check_move(state, ride, pickup)
   if pickup == ride.arrival.pickup { return }

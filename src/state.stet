@@ -156,6 +156,12 @@ pub spec fn State.has_withdrawn(self, before: State, member: Str, now: Moment) -
 // they asked for is canceled.
 pub fn State.withdraw(edit self, member: Str, now: Moment) {
   claim @has_withdrawn(old self, member, now)
+  claim every id: Text {
+    if @rides.row(id) is some(ride) and ride.record_key() is some(key) {
+      identical(@rides.row(id), (old self).rides.row(id))
+        or (@records.row(key) is some(record) and record.describes(ride))
+    }
+  }
 
   @shifts.remove(member)
   serving = @ride_held_by(member)
