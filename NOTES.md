@@ -42,7 +42,8 @@ None.
 - Zones don't overlap or cross the 180th meridian. One has its south and west edges, but not the
   other two.
 - A zone can't be edited. It can be deleted when it has no open ride and no unfinished trial.
-- A zone is in one trial at a time. Outside a trial it uses the nearest driver, and nothing's counted.
+- A zone is in one trial at a time. Outside a trial it uses the nearest driver, and nothing's
+  counted.
 - A trial starts within the coming year, and never in the past. Once it's stopped, new requests are
   outside it, and the earlier ones carry on and are counted.
 - A schedule depends on the seed and on the set of zones, but not on the order they're listed in.
@@ -83,7 +84,8 @@ None.
   15 seconds were already up, it has lapsed as usual.
 - A move doesn't put off an open batch. A batched ride whose offer it withdraws waits for another
   batch, as after a decline.
-- If the 10 minutes are up but the ride hasn't ended yet, a move gets 200, and ends it as `unserved`.
+- If the 10 minutes are up but the ride hasn't ended yet, a move gets 200, and ends it as
+  `unserved`.
 - A move to the point that a waiting ride already has gets 200, and changes nothing about the ride.
 - A move under a key that recently succeeded for that ride is a repeat, even if its point differs or
   the first one went nowhere. An empty key is no key.

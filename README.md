@@ -44,6 +44,8 @@ is lost, log in.
   a restart. A repeat under one of those changes nothing: a poll gets 200 with the offer that the
   driver holds now, or null, and going off shift gets 204. An older key runs again. Give each new
   poll a new key, since a repeat doesn't keep a driver available.
+- Moving a pickup remembers a rider's **last 20 keys** in the same way. A repeat for the same ride
+  changes nothing, and gets 200 with the ride as it is now. Give each new move a new key.
 - Canceling and accepting ignore the key, and just run again.
 
 | Who | Route | Body, or what it does |
@@ -61,10 +63,15 @@ is lost, log in.
 | | `GET /trials/:id/requests` | The record of each request, and how many are `missing`. Takes `?zone=` |
 | Rider | `POST /rides` | `pickup` (`lat`, `lon`) |
 | | `GET /rides`, `/rides/:id` | `status` is `waiting`, `accepted`, `picked_up`, `canceled` or `unserved` |
+| | `POST /rides/:id/move` | `pickup` (`lat`, `lon`). Moves a `waiting` ride within its zone, and returns it. It keeps its place in line |
 | | `POST /rides/:id/cancel` | |
 | Driver | `POST /driver/poll` | `lat`, `lon`. Returns the `offer` that they hold, or null |
 | | `POST /offers/:id/accept`, `/decline`, `/pickup` | |
 | | `DELETE /driver/shift` | Goes off shift, and gives up any offer |
+
+A move gets the first of these refusals that applies: 403 for a member who isn't a rider, 400 for a
+bad point, 404 for an unknown ride or someone else's, 409 `has_driver` or `ended`, and 422
+`outside_zone`.
 
 ## Reading the results
 
@@ -94,6 +101,8 @@ Economists should beware of these:
 - **Blocks under 10 minutes can favor batching.** A batch has its earliest rider's place in line. So
   one batched rider whom nobody can reach lets the next batched block's riders go ahead of the
   nearest-driver ones in between.
+- **A moved ride's wait runs from its request,** and not from the move. Its record doesn't show that
+  it moved. An offer that a move withdrew counts in `offers`, but not as `declined` or `lapsed`.
 - **Outages count as unserved.** The results don't leave out a time when the server was down, or the
   requests that ran out in it.
 - **Waits that span a setting back of the clock read short.** The true time can't be known. A wait
@@ -140,7 +149,10 @@ The proofs take the store's library at its word, and cover calls that don't pani
   search misses none, and which blocks have settling minutes, are only tested.
 - Nothing changes a request's policy, block or time of arrival, edits a ride that has ended, or
   changes a trial's plan other than by stopping it.
-- The stored tallies move only with the rides. Each request in a trial is counted once, in its own
+- A pickup moves only within its ride's zone, and only while its rider sees `waiting`. No offer
+  outlasts a move, and a ride is accepted only under the offer that it has. That answering a
+  withdrawn offer gets 404 is only tested.
+ with the rides. Each request in a trial is counted once, in its own
   trial, zone and block: as left out if it arrived in the settling minutes, and otherwise under its
   status, with its wait and pickup time. Deleting a ride leaves its tally as it was. This is proved
   of each change, so it doesn't vouch for tallies that an earlier release saved.
@@ -172,6 +184,16 @@ The proofs take the store's library at its word, and cover calls that don't pani
 - The search for deadlines that a set-back clock has left far off misses no round, unanswered offer,
   waiting rider or shift, and changes none if it finds none. That it runs every second, and starts
   over those that it finds, is only tested.
+
+**Proved of moves**
+- A move that goes through is of the caller's own ride. It gives that ride the new pickup, leaves
+  the end of its 10 minutes alone, and changes no other ride. That it ends a ride whose 10 minutes
+  are up, lets every driver be asked again and doesn't put off a batch are only tested.
+- A move that's refused, or is to the point that the ride already has, changes nothing but the
+  rider's remembered keys. That a refusal leaves those alone too, and which moves get which refusal,
+  are only tested.
+- A move that succeeds under a key has it remembered, and one under a remembered key changes
+  nothing. Working that key out from the header and the ride is only tested.
 
 **Proved of drivers' retries**
 - A poll or a going off shift under one of that driver's remembered keys for that route changes
@@ -214,13 +236,14 @@ The proofs take the store's library at its word, and cover calls that don't pani
 - The list of records, `missing`, that a record names nobody, and starting on the previous release's
   data.
 - That a rider and a driver are sent the same bytes under either policy, from the request through an
-  offer to a pickup, a decline, a lapse or a cancellation. The scene has both offers made at one
-  time.
+  offer to a pickup, a move, a decline, a lapse or a cancellation. The scene has both offers made at
+  one time.
 - That a call which a rider or a driver repeats doesn't store more each time, and that a repeat of
   any of a driver's recent calls changes nothing, whatever came between.
 - That setting the clock back, by anything from a second to 400 days, delays an offer or a lapse by
   at most 65 seconds. The clock in these tests is simulated.
 - Callers who race, and crashes and disk faults.
 - The built server, by test/run.stet. slow/full_size.stet runs the largest batch, of 1,000 riders
-  and 2,000 drivers, which held up other writes for 0.1 to 0.3 s on four cores.
+  and 2,000 drivers, which held up other writes for 0.1 to 0.3 s on four cores. All of those riders
+  then move, which took 0.1 s in all.
   test/many_records.stet times the reads of 200,000 records, which it writes straight to the store.
