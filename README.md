@@ -138,7 +138,13 @@ blocks, the results took 0.25 s, and 50 MB more while they were worked out.
 
 ## What's proved, checked and tested
 
-The proofs take the store's library at its word, and cover calls that don't panic.
+The proofs take the store's library at its word, and cover calls that don't panic. Those under the
+first heading cover every change that's saved. The others cover the functions that do the work. That
+each route calls its function with the right caller, key and body, and sends the answer as it is, is
+only tested.
+
+A *tally* is the stored counts and total times of one zone's block, which the results are worked out
+from. A *round* is one try at matching a zone's waiting riders with its free drivers.
 
 **Proved of every route and job,** whatever the clock says
 - No driver holds two offers, and no zone is in two trials at once. These hold of a new server, and
@@ -150,9 +156,10 @@ The proofs take the store's library at its word, and cover calls that don't pani
 - Nothing changes a request's policy, block or time of arrival, edits a ride that has ended, or
   changes a trial's plan other than by stopping it.
 - A pickup moves only within its ride's zone, and only while its rider sees `waiting`. No offer
-  outlasts a move, and a ride is accepted only under the offer that it has. That answering a
-  withdrawn offer gets 404 is only tested.
- with the rides. Each request in a trial is counted once, in its own
+  outlasts a move, and a ride is accepted only under the offer that it has. That an answer has to
+  come from that offer's driver, and name that offer, is only tested. That check is what stops a
+  late answer to a withdrawn offer from accepting the new pickup.
+- The tallies change only along with the rides. Each request in a trial is counted once, in its own
   trial, zone and block: as left out if it arrived in the settling minutes, and otherwise under its
   status, with its wait and pickup time. Deleting a ride leaves its tally as it was. This is proved
   of each change, so it doesn't vouch for tallies that an earlier release saved.
@@ -167,9 +174,11 @@ The proofs take the store's library at its word, and cover calls that don't pani
 **Proved of dispatch**
 - A round takes all of its zone's waiting riders, in order of their ids, and all of its free
   drivers. It saves each offer that it plans on that rider's request, for that driver, and changes
-  no other ride. That rounds come when they should is only tested.
+  no other ride. That the ids are in order of arrival, and that rounds come when they should, are
+  only tested.
 - Each offer is for a driver who is in reach and isn't listed as having passed that ride up, and
-  nobody is in two. Keeping that list, and the pickup time between two points, are only tested.
+  nobody is in two. Keeping that list is only tested. So is working out a pickup's seconds, and
+  whether they're within the zone's `max_pickup_seconds`, which is what "in reach" means.
 - A nearest-driver rider gets a nearest driver of those whom nobody ahead in line took or is
   keeping, if there's one in reach. An open batch keeps just the drivers that it would use if it
   closed.
@@ -179,43 +188,44 @@ The proofs take the store's library at its word, and cover calls that don't pani
   tested. Setting the clock back can also start a wait over.
 - Each pair of a zone's blocks has one of each policy. That the seed decides their order is only
   tested.
-- A time-out never leaves its ride or shift overdue, and a round leaves the zone's next one, if it
-  has one, within a second. What a ride becomes when it times out is only tested.
-- The search for deadlines that a set-back clock has left far off misses no round, unanswered offer,
-  waiting rider or shift, and changes none if it finds none. That it runs every second, and starts
-  over those that it finds, is only tested.
+- Once a ride or a shift has been timed out, it's no longer overdue. What the ride becomes is only
+  tested.
+- If a round schedules another for its zone, that one is due within a second.
+- After the clock is set back, a search finds any round, unanswered offer, waiting rider or shift
+  that now seems to be in the future. If there's none, it changes none of them. That it runs every
+  second, and starts over those that it finds, is only tested.
 
 **Proved of moves**
-- A move that goes through is of the caller's own ride. It gives that ride the new pickup, leaves
-  the end of its 10 minutes alone, and changes no other ride. That it ends a ride whose 10 minutes
-  are up, lets every driver be asked again and doesn't put off a batch are only tested.
-- A move that's refused, or is to the point that the ride already has, changes nothing but the
-  rider's remembered keys. That a refusal leaves those alone too, and which moves get which refusal,
-  are only tested.
-- A move that succeeds under a key has it remembered, and one under a remembered key changes
-  nothing. Working that key out from the header and the ride is only tested.
+- A move that's carried out is of the caller's own ride. It gives that ride the new pickup, leaves
+  the end of its 10 minutes alone, and changes no other ride.
+- A move that's refused, or is to the point that the ride already has, changes no ride, offer or
+  record.
+- The rest is only tested: which moves get which refusal, and that any other move is carried out
+  unless it's a repeat. So is that a move ends a ride whose 10 minutes are up, lets every driver be
+  asked again and doesn't put off a batch.
 
-**Proved of drivers' retries**
-- A poll or a going off shift under one of that driver's remembered keys for that route changes
-  nothing, and such a poll isn't refused for a full zone. One that succeeds under a new key has it
-  remembered, among exactly the last 20, and that disturbs no other driver's or route's keys. This
-  is proved of the function behind each route. Reading the key from the header, what a repeat is
-  sent, and that a refusal leaves its key unused are only tested.
+**Proved of retries,** for a poll, going off shift and a move
+- A call under one of the caller's remembered keys for that route changes nothing, and such a poll
+  isn't refused for a full zone. What a repeat is sent is only tested.
+- A call that succeeds under a new key has it remembered. Remembering a key keeps exactly the last
+  20, and disturbs no other member's or route's keys. That a refusal leaves its key unused is only
+  tested.
 
 **Proved of what's sent**
-- A rider's or a driver's reply or refusal is the same whatever the trials, the tallies, the records
-  and a request's policy are, and none of their calls leaves a policy where a later one could show
-  it. This is proved of the function behind each route, in src/privacy.stet. That the handlers add
-  nothing is only tested. It doesn't cover timing, an offer's `expires_at` or which offers are made,
-  since a policy decides those. A driver can work the policy out from them, which is accepted.
+- On the riders' and drivers' routes, a reply or a refusal is the same whatever the trials, the
+  tallies, the records and a request's policy are. None of those calls leaves a policy where a later
+  one could show it. That riders and drivers are kept out of the economists' routes is only tested.
+- That proof doesn't cover timing, an offer's `expires_at` or which offers are made, since a policy
+  decides those. A driver can work the policy out from them, which is accepted.
 - For `GET /rides`, it's only proved that each item is the caller's own ride, shown without regard
   to its policy. Which ones are on a page is only tested.
 - A rider's view of a ride doesn't change when it's offered, or when that offer is declined.
-- Without `?settling_minutes=`, the pairs that a trial's results compare have each zone's stored
-  tally for each block, under the policy that the zone had then. Which pairs are finished, the
-  means, percentiles, rates and differences, and the list of a zone's blocks are only tested.
-- By another settling time, a new record is left out just if a trial that was planned with it would
-  have left that request out. That it stays so, and adding the records up, are only tested.
+- Without `?settling_minutes=`, a whole trial's results start from each zone's tally for each block,
+  under the policy that the zone had then. Which pairs are finished, the means, percentiles, rates
+  and differences, and the results for a single zone are only tested.
+- With `?settling_minutes=`, a request is left out exactly when a trial that was planned with that
+  number would have left it out. This is proved of its record as it's first saved. That later edits
+  keep it true, and adding the records up, are only tested.
 
 **Checked on every call**
 - A batch serves as many riders as possible, with the least total pickup seconds, from the drivers
