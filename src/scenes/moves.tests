@@ -1,58 +1,14 @@
-// Riders who move their pickups. Every point here is on one meridian, and is given by its latitude.
-import json
-import server/scenarios { Reply, TestClient, kill, move_clock, start, wait }
+// Riders who move their pickups.
+import server/scenarios { kill, move_clock, start, wait }
 import ./helpers {
   answer, lasting_rows, log_in, sign_up, sign_up_as, status_of, under_key, with_server,
 }
 import ./study { expect_fields, moment, set_clock, start_study_in }
+import ./town {
+  add_zone, expect_no_offer, expect_offer, in_town, move, point, poll, refusal, request,
+}
 
 with scenarios
-
-fn add_zone(name: Str, south: F64, north: F64) {
-  area = json.object().put("south", south).put("west", -0.15).put("north", north).put("east", -0.10)
-  zone = json.object().put("name", name).object("area", area)
-  expect log_in("root").post("/zones", zone.finish()).status() == 201
-}
-
-// Gives the scene the rider Ann, and the driver Dan, who hasn't polled yet.
-fn in_town(scene: fn(TestClient, TestClient)) {
-  with_server(() => {
-    add_zone("town", 51.50, 51.56)
-    scene(sign_up("ann"), sign_up_as("driver", "dan"))
-  })
-}
-
-fn point(lat: F64) -> Text { json.object().put("lat", lat).put("lon", -0.12).finish() }
-
-fn request(rider: TestClient, lat: F64) -> Reply {
-  rider.post("/rides", "\{\"pickup\":{point(lat)}\}")
-}
-
-// `ride` is the reply to its request.
-fn move(rider: TestClient, ride: Reply, lat: F64) -> Reply {
-  rider.post("/rides/{ride.text_at("id")}/move", "\{\"pickup\":{point(lat)}\}")
-}
-
-fn poll(driver: TestClient, lat: F64) -> Reply { driver.post("/driver/poll", point(lat)) }
-
-fn expect_no_offer(driver: TestClient, lat: F64, for_seconds: Int = 1) {
-  for _ in 0..for_seconds {
-    wait(1s)
-    expect poll(driver, lat).json_at("offer") == "null"
-  }
-}
-
-// Polls, and again a second later. Returns the offer's id.
-fn expect_offer(driver: TestClient, lat: F64, pickup: F64, seconds: Int) -> Text {
-  _ = poll(driver, lat)
-  wait(1_050ms)
-  polled = poll(driver, lat)
-  expect polled.json_at("offer.pickup") == point(pickup)
-  expect polled.int_at("offer.pickup_seconds") == seconds
-  polled.text_at("offer.id")
-}
-
-fn refusal(reply: Reply) -> Text { "{reply.status()} {reply.text_at("error")}" }
 
 test "a moved ride is the same ride at its new pickup, even after a crash" {
   in_town((ann, dan) => {
