@@ -3,6 +3,7 @@
 import json
 import server/scenarios { Reply, TestClient, wait }
 import ./helpers { log_in, sign_up, sign_up_as, with_server }
+import ./study { Study, resume_study }
 
 pub fn add_zone(name: Str, south: F64, north: F64) {
   area = json.object().put("south", south).put("west", -0.15).put("north", north).put("east", -0.10)
@@ -18,6 +19,13 @@ pub fn in_town(scene: fn(TestClient, TestClient)) {
   })
 }
 
+// Starts a trial whose first hour uses the nearest driver, and has no settling minutes.
+pub fn start_trial() -> Study {
+  plan = `{"zones":["town"],"seed":2,"blocks":4,"block_minutes":60,"settling_minutes":0}`
+  expect log_in("root").post("/trials", plan).status() == 201
+  resume_study()
+}
+
 pub fn point(lat: F64) -> Text { json.object().put("lat", lat).put("lon", -0.12).finish() }
 
 pub fn request(rider: TestClient, lat: F64) -> Reply {
@@ -27,6 +35,10 @@ pub fn request(rider: TestClient, lat: F64) -> Reply {
 // `ride` is the reply to its request.
 pub fn move(rider: TestClient, ride: Reply, lat: F64) -> Reply {
   rider.post("/rides/{ride.text_at("id")}/move", "\{\"pickup\":{point(lat)}\}")
+}
+
+pub fn cancel(rider: TestClient, ride: Reply) -> Reply {
+  rider.post("/rides/{ride.text_at("id")}/cancel", "")
 }
 
 pub fn poll(driver: TestClient, lat: F64) -> Reply { driver.post("/driver/poll", point(lat)) }
