@@ -1,5 +1,6 @@
 // Each address's allowance of new rides.
-import server/scenarios { TestClient, start, wait }
+import tasks
+import server/scenarios { TestClient, move_clock, set_disk_fault, start, wait }
 import ./helpers { sign_up, under_key }
 import ./town { cancel, in_town, move, refusal, request, start_trial }
 
@@ -33,5 +34,98 @@ test "an address's accounts share an allowance, which only new rides use" {
 
     wait(9h)
     expect request(ann, 51.51).status() == 201 and refusal(request(bo, 51.51)) == "429 too_many"
+  })
+}
+
+// The last two are in one IPv6 /48, and so count as one.
+table Address | ip: Str           | allowance: Size {
+  home        | "192.0.2.1"       | 0
+  next_door   | "192.0.2.2"       | 1
+  office      | "2001:db8:1:1::1" | 2
+  upstairs    | "2001:db8:1:2::9" | 2
+}
+
+type Who = Int where 0 <= it <= 2
+type Tries = Int where 1 <= it <= 8
+type Hours = Int where 1 <= it <= 30
+type Days = Int where -2 <= it <= 2
+
+type Step =
+  | ride(Who, Address, Tries)
+  | ask_outside_town(Who, Address)
+  | ask_on_full_disk(Who, Address)
+  | pause(Hours)
+  | set_clock(Days)
+
+type Steps = List<Step> where it.size <= 12
+
+// With an allowance of 3, a ride costs 8 hours, and an address can save up 24.
+fn play(steps: Steps) {
+  in_town((ann, _) => {
+    restart_with_allowance(3)
+    riders = [ann, sign_up("bo"), sign_up("cy")]
+    var hours_saved = List.filled(3, 24)
+    for at, step in steps {
+      match step {
+        :ride(who, address, tries) => for try_number in 0..tries {
+          rider = under_key(calling_from(address.ip, riders[who]), "k{at}-{try_number}")
+          ride = request(rider, 51.51)
+          if hours_saved[address.allowance] < 8 {
+            expect ride.status() == 429
+          } else {
+            hours_saved[address.allowance] -= 8
+            expect cancel(rider, ride).status() == 200 and request(rider, 51.51).body == ride.body
+          }
+        }
+        :ask_outside_town(who, address) => {
+          expect request(calling_from(address.ip, riders[who]), 51.70).status() == 422
+        }
+        :ask_on_full_disk(who, address) => {
+          set_disk_fault(:full, optional: true)
+          expect request(calling_from(address.ip, riders[who]), 51.51).status()
+            == if hours_saved[address.allowance] < 8 { 429 } else { 507 }
+          set_disk_fault(:ok)
+        }
+        :pause(hours) => {
+          wait(1h * hours, jumps: 10)
+          for edit saved in hours_saved { saved = min(saved + hours, 24) }
+        }
+        :set_clock(days) => {
+          move_clock(24h * days)
+          wait(2s)
+        }
+      }
+    }
+  })
+}
+
+test "whoever calls and whatever the clock says, an address gets just its allowance" (
+  steps: Steps,
+) {
+  play(steps)
+}
+
+test "a spent allowance comes back only with time, and never past its size" {
+  between = each(
+    Step.pause(7),
+    :pause(8),
+    :pause(30),
+    :set_clock(2),
+    :set_clock(-2),
+    :ask_on_full_disk(0, :home),
+  )
+
+  play([:ride(0, :office, 4), between, :ride(1, :upstairs, 4), :pause(8), :ride(2, :office, 2)])
+}
+
+test "riders who all call at once get the whole allowance, and no more" {
+  in_town((ann, _) => {
+    restart_with_allowance(3)
+    riders = [ann, sign_up("bo"), sign_up("cy"), sign_up("di")]
+    statuses = simulate(only: [], () => tasks.map_index(12, i => {
+      request(riders[i % 4], if i < 4 { 51.70 } else { 51.51 }).status()
+    }))
+
+    expect statuses.sorted() == [201, 201, 201, 409, 409, 409, 422, 422, 422, 422, 429, 429]
   })
 }
