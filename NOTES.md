@@ -16,7 +16,7 @@ None.
    settling minutes after a switch.
 7. A ride that has ended stays as it ended, and nothing that was acknowledged is lost in a crash.
 8. A repeat of a driver's recent keyed poll or going off shift changes nothing, and nobody can fill
-   the store by repeating calls.
+   the store by repeating calls, other than by joining endlessly or calling from many addresses.
 9. Whatever the clock does, a request keeps its policy and block, and no driver holds two offers.
 10. No ride adds a negative wait or pickup time to the results, and no record has a negative time.
 11. Each request that arrives in a trial gets one record at once, under that trial's next number. A
@@ -26,6 +26,7 @@ None.
 13. A record holds no rider, driver, ride id or place finer than its zone.
 14. A driver can only accept an offer that was made for the pickup which the ride has now.
 15. A refused move changes nothing.
+16. While the server runs, no address gets more new rides than its allowance.
 
 ## Other rules
 **People**
@@ -115,6 +116,8 @@ None.
 **Limits**
 - A zone has up to 1,000 open rides and 2,000 available drivers, and a rider has up to 1,000 rides
   that haven't been deleted yet. One more gets 429.
+- An address's allowance is a request's last check, so any other refusal comes first. Setting the
+  clock neither refills it nor holds it back.
 - There are up to 1,000 zones and 10,000 trials. A trial has up to 100 zones, and 2,000 blocks of up
   to a week each. A batch waits up to 60 seconds, and a zone's longest pickup is up to an hour.
 - Trials are never deleted, so those that have ended count toward the limit.

@@ -32,6 +32,31 @@ call $root GET /trials/$trial/results
 call $root GET /trials/$trial/requests
 ```
 
+## Strangers and proxies
+
+Each address has an allowance of new rides, which all of its accounts share: **2,000 at once,
+refilling evenly over 24 hours.** Past it, `POST /rides` gets 429 `too_many`. A refused request uses
+none, and a keyed repeat still gets its first reply. A restart refills every allowance.
+`RIDES_PER_ADDRESS` sets another number, and the server won't start unless it's a positive integer.
+
+As for joining, an address is an IPv4 address or a whole IPv6 /48. An office or a mobile carrier can
+put many riders behind one, and any of them can use up the others' allowance.
+
+**Behind a proxy, set `STET_BEHIND_PROXY`,** or everyone shares the proxy's allowance. Use `https`
+or `http`, as callers reach the proxy, and have it add each caller's address to the end of
+`x-forwarded-for`. For two proxies in a row, use `https,2`. The header is believed only from this
+machine or a private address. If the nearest proxy has a public one, use `https,1,public`, and let
+nobody else reach the port.
+
+A stranger can still fill the store, and other people's writes then get 507:
+- **With many addresses.** Each has its own allowance. About 255,000 rides fill a server that has
+  `STET_MEMORY=256M`, which is 128 addresses' worth at once. Given months, two or three would do,
+  since rides stay for 30 days and records for 365.
+- **By joining endlessly.** An address may join 600 times at once and 600 more each hour, and
+  members are never deleted.
+
+Even one address can take all 1,000 of a zone's open rides, until its allowance is spent.
+
 ## Routes
 
 Bodies are JSON, and a `?` marks a field that may be left out. An error is `{"error", "message"}`.

@@ -4,6 +4,7 @@ import codec
 import server/http
 import server/jobs
 import server/saved_state { Tx }
+import ./allowance
 import ./matching { Pair }
 import ./ride { Offer, Ride }
 import ./round { FreeDriver }
@@ -19,6 +20,9 @@ pub fn add_jobs(edit router: http.Router<Text>) {
   router.background(() => jobs.when_due(database, s => s.rides.times(it => it.due), time_out_ride))
   router.background(() => jobs.when_due(database, s => s.shifts.times(it => it.due), end_shift))
   router.background(() => jobs.when_due(database, s => s.records.times(it => it.due), drop_record))
+  router.background(
+    () => jobs.when_due(database, s => s.allowances.times(it => it.due), drop_allowance)
+  )
 }
 
 fn run_round(edit state: State, edit tx: Tx, zone_name: Str) {
@@ -202,4 +206,8 @@ fn drop_record(edit state: State, edit _tx: Tx, key: (Text, Int)) {
   claim state.records.row(key) is none
 
   state.delete_record(key)
+}
+
+fn drop_allowance(edit state: State, edit tx: Tx, address: u64) {
+  allowance.forget_if_full(edit state.allowances, address, tx.now)
 }

@@ -10,6 +10,7 @@ import server/members
 import server/saved_state
 import ./access { Role }
 import ./accounts
+import ./allowance
 import ./clock_watch
 import ./dispatch
 import ./drivers
@@ -50,7 +51,8 @@ fn main() {
 
   // Check the settings first, since opening the data may upgrade it, and that can't be undone.
   http_config.validate(host)
-  with saved_state.Store = database.open() {
+  ride_limit = allowance.limit_from_env()
+  with saved_state.Store = database.open(), settings.Given = settings.give(ride_limit) {
     members.add_admin_from_env("ADMIN_NAME", "ADMIN_PASSWORD", database, role: Int(Role.admin))
     cores.each(config.core_count(port), _ => {
       http.serve(

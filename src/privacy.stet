@@ -4,6 +4,7 @@
 // It doesn't cover dispatch.stet, since which offers are made, and when, is what a policy decides.
 import error
 import server/http { Response }
+import ./allowance { Origin }
 import ./drivers
 import ./geo { Point }
 import ./ride { Arrival, Ride }
@@ -24,6 +25,7 @@ spec fn Twins.look_alike(self) -> Bool {
   identical(@one.zones, @other.zones)
     and identical(@one.shifts, @other.shifts)
     and identical(@one.recent_keys, @other.recent_keys)
+    and identical(@one.allowances, @other.allowances)
     and every id: Text {
       identical(without_enrollment(@one.rides.row(id)), without_enrollment(@other.rides.row(id)))
     }
@@ -59,6 +61,7 @@ inline fn Twins.agree_on(
 pub fn Twins.agree_on_request(
   edit self,
   rider: Str,
+  origin: Origin,
   id: Str,
   pickup: Point,
   now: Moment,
@@ -67,7 +70,7 @@ pub fn Twins.agree_on_request(
   claim succeeds and result
   claim @look_alike()
 
-  @agree_on(state => rides.request_ride(edit state, rider, id, pickup, now))
+  @agree_on(state => rides.request_ride(edit state, rider, origin, id, pickup, now))
 }
 
 pub fn Twins.agree_on_show(edit self, rider: Str, id: Str) -> ProofOnly<Bool> {

@@ -5,6 +5,7 @@ import json { Json }
 import server/http { Created, Reply, Request, Response }
 import server/verbs { Verbs }
 import ./access { Rider }
+import ./allowance { Origin }
 import ./geo { Point }
 import ./matching
 import ./paging { Paging }
@@ -27,10 +28,11 @@ pub fn add_routes(edit router: http.Router<Text>) {
 data PickupBody is Json { pickup: Point }
 
 fn create(rider: Rider, request: Request, body: PickupBody) -> Response {
+  origin = allowance.origin_of(request)
   database.write(request, rider.caller, (state, tx) => {
     access.confirm_role(tx, :rider)
     id = tx.new_id()
-    request_ride(edit state, tx.user_id, id, body.pickup, tx.now)
+    request_ride(edit state, tx.user_id, origin, id, body.pickup, tx.now)
   })
 }
 
@@ -61,6 +63,7 @@ fn cancel(rider: Rider, request: Request, id: Str) -> Response {
 pub fn request_ride(
   edit state: State,
   rider: Str,
+  origin: Origin,
   id: Str,
   pickup: Point,
   now: Moment,
@@ -74,6 +77,7 @@ pub fn request_ride(
   zone = state.zone_at(pickup)
     else fail error.new(422, "That pickup isn't in any zone.", code: "no_service")
   check_room(state, rider, zone)
+  allowance.spend(edit state.allowances, origin, now)
   enrollment = state.enrollment(zone, now)
   ride = Ride(Arrival { rider, zone, pickup, at: now, enrollment })
   if state.rides.has(id) { panic("a new id isn't in use") }

@@ -4,6 +4,7 @@ part pickup_rules, record_rules, recording, retries, schedule_rules, tally_rules
 
 import server/saved_state { Tx }
 import server/store
+import ./allowance { Allowances }
 import ./geo { Point }
 import ./record { Record }
 import ./ride { Arrival, Enrollment, Ride }
@@ -28,6 +29,7 @@ pub type State {
   pub rounds: store.Table<Text, NextRound, store.InMemory, RoundIndexes> = store.Table(),
   // By member and route.
   pub readonly recent_keys: store.Table<(Text, Text), RecentKeys> = store.Table(),
+  pub allowances: Allowances = store.Table(),
   // Nothing reads this. `clock_watch.mark_time` says why it's saved.
   pub clock_read_at: Moment? = none,
 }
@@ -231,6 +233,7 @@ pub State is saved_state.Stored {
       shifts: _,
       rounds: _,
       recent_keys: _,
+      allowances: _,
       clock_read_at: _,
     } = after
 

@@ -1,6 +1,9 @@
 // Each address's allowance of new rides.
 import tasks
-import server/scenarios { TestClient, move_clock, set_disk_fault, start, wait }
+import server/scenarios {
+  DiskFault, TestClient, move_clock, run_command, set_disk_fault, start, wait,
+}
+import ../main
 import ./helpers { sign_up, under_key }
 import ./town { cancel, in_town, move, refusal, request, start_trial }
 
@@ -127,5 +130,38 @@ test "riders who all call at once get the whole allowance, and no more" {
     }))
 
     expect statuses.sorted() == [201, 201, 201, 409, 409, 409, 422, 422, 422, 422, 429, 429]
+  })
+}
+
+test "a failing disk doesn't refill an allowance" {
+  fault = each(DiskFault.error, :error_after(1), :error_after(2))
+  in_town((ann, _) => {
+    restart_with_allowance(3)
+    (study, others) = (start_trial(), ["bo", "cy", "di"].map(name => sign_up(name)))
+    for _ in 0..2 { _ = cancel(ann, request(ann, 51.51)) }
+    set_disk_fault(fault, optional: true)
+    _ = request(ann, 51.51)
+    wait(5s)
+    set_disk_fault(:ok)
+    wait(1m)
+    for rider in others { _ = request(rider, 51.51) }
+    expect study.get("/requests").int_at("requests.size") == 3
+  })
+}
+
+test "the server starts only if RIDES_PER_ADDRESS is a positive integer" {
+  value = each("0", "-1", "1.5", "lots")
+  scenarios.run(main.main, autostart: false, settings: ["RIDES_PER_ADDRESS={value}"], () => {
+    ended = run_command("")
+    expect ended.exit_code == 2 and ended.stderr.contains("RIDES_PER_ADDRESS")
+  })
+}
+
+test "an allowance may be as small as one, or as large as an Int" {
+  rides = each(1, Int.max_value())
+  in_town((ann, _) => {
+    restart_with_allowance(rides)
+    _ = cancel(ann, request(ann, 51.51))
+    expect request(ann, 51.51).status() == if rides == 1 { 429 } else { 201 }
   })
 }
