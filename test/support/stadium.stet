@@ -12,7 +12,7 @@ import web
 const zone_count = 100
 const callers_at_once = 16
 
-pub fn start() -> exec.Child {
+pub fn start(more_settings: List<exec.Variable> = []) -> exec.Child {
   program = settings.program("PROGRAM") else panic("PROGRAM isn't set")
   options = exec.Start {
     output: :pipe,
@@ -21,7 +21,7 @@ pub fn start() -> exec.Child {
       exec.Variable { name: "ADMIN_NAME", value: "root" },
       exec.Variable { name: "ADMIN_PASSWORD", value: "a long password" },
       exec.Variable { name: "STET_BEHIND_PROXY", value: "http" },
-    ],
+    ] + more_settings,
   }
 
   :started(server) = exec.start(program, options) else panic("the server didn't start")
@@ -38,7 +38,7 @@ pub fn sign_in(url: Url, path: Url, name: Str, number: Int) -> web.Client {
   client
 }
 
-fn post(client: web.Client, path: Url, body: Str) -> json.Doc {
+pub fn post(client: web.Client, path: Url, body: Str) -> json.Doc {
   json.parse(client.post(path, :json(body)).body)
 }
 
@@ -117,7 +117,7 @@ fn await_offers(drivers: [web.Client], lon: F64, rider_count: Size) {
   Console.print("the slowest poll, which waited for the batch, took {slowest}")
 }
 
-fn make_driver(root: web.Client, name: Str) {
+pub fn make_driver(root: web.Client, name: Str) {
   _ = root.request("/members/{name}/role", web.Request {
     method: "PUT",
     body: :json(`{"role":"driver"}`),
