@@ -2,6 +2,7 @@ import tasks
 import server/scenarios { TestClient }
 import ../access { Role }
 import ./helpers { add_zone, log_in, poll, set_role, sign_up, sign_up_as, with_server }
+import ./study { start_study }
 
 with scenarios
 
@@ -64,5 +65,25 @@ test "one admin is left, even if two dismiss each other and themselves at once" 
 
     expect statuses.sorted() == [200, 403, 403, 403]
     expect admins.count(admin => powers(admin)[3]) == 1
+  })
+}
+
+test "a member can be given a role whatever their name is" {
+  name = each("dan@example.com", "dan@home", "dan@", "@dan", "d n+1;?#%2F", "dän@exämple.com")
+  with_server(() => {
+    dan = sign_up_as("driver", name.percent_encode().replace("%40", "@"))
+    expect poll(dan, 0).status() == 200
+  })
+}
+
+test "an email address is found however it's spelled, and is refused as any other name is" {
+  with_server(() => {
+    (study, dan) = (start_study(), sign_up("dan@example.com"))
+    expect set_role(study.root, "DAN%40example.com", "economist").status() == 200
+    expect dan.get("/trials/{study.id}/results").status() == 200
+    expect set_role(study.root, "nobody@example.com", "driver").status() == 404
+
+    eve = sign_up_as("admin", "eve@example.com")
+    expect set_role(eve, "eve@example.com", "rider").status() == 403
   })
 }
