@@ -34,6 +34,9 @@ call $root GET /trials/$trial/requests
 
 ## Strangers and proxies
 
+**Nobody checks who owns a name, even an email address.** Anyone can join as `dan@example.com`, so
+before you give a name a role, ask the person whether that account is theirs.
+
 Each address has an allowance of new rides, which all of its accounts share: **2,000 at once,
 refilling evenly over 24 hours.** Past it, `POST /rides` gets 429 `too_many`. A refused request uses
 none, and a keyed repeat still gets its first reply. A restart refills every allowance.

@@ -38,7 +38,8 @@ data Appointment is Json { role: Role }
 fn appoint(caller: Staff<Text>, request: Request, name: Str, body: Appointment) -> Response {
   access.require_admin(caller)
   database.write(request, caller, (state, tx) => {
-    member = error.found(tx.members.by_name(name))
+    // `by_name` skips an email address that hasn't been confirmed, and nothing here confirms one.
+    member = error.found(tx.members.any_by_name(name))
     permission = access.may_appoint(caller, member.id)
     members.set_role(edit tx, member.id, Int(body.role), permission, database)
     if member.role != Int(body.role) { state.withdraw(member.id, tx.now) }
