@@ -1,11 +1,12 @@
 // Riders who move their pickups.
+import tasks
 import server/scenarios { kill, move_clock, start, wait }
 import ./helpers {
   answer, lasting_rows, log_in, sign_up, sign_up_as, status_of, under_key, with_server,
 }
 import ./study { expect_fields, moment, set_clock, start_study_in }
 import ./town {
-  add_zone, expect_no_offer, expect_offer, in_town, move, point, poll, refusal, request,
+  add_zone, cancel, expect_no_offer, expect_offer, in_town, move, point, poll, refusal, request,
 }
 
 with scenarios
@@ -238,5 +239,61 @@ test "moving over and over under new keys soon stores no more" {
     }
 
     expect sizes.all(size => size <= sizes[19])
+  })
+}
+
+test "a ride moves five times at most, so that its rider can't tie up a driver" {
+  in_town((ann, dan) => {
+    _ = poll(dan, 51.505)
+    ride = request(ann, 51.51)
+    _ = request(sign_up("bo"), 51.505)
+    for at, lat in [51.511, 51.512, 51.513, 51.514, 51.515] {
+      for _ in 0..5 {
+        wait(1s)
+        _ = poll(dan, 51.505)
+      }
+
+      // Only the first of these counts.
+      phone = under_key(ann, "k{at}")
+      expect move(phone, ride, lat).status() == 200 and move(phone, ride, 51.52).status() == 200
+      expect move(ann, ride, lat).status() == 200 and move(ann, ride, 51.70).status() == 422
+    }
+
+    offer = expect_offer(dan, 51.505, pickup: 51.515, seconds: 160)
+    rows = lasting_rows()
+    sixth = move(under_key(ann, "k5"), ride, 51.516)
+    expect sixth.status() == 429 and sixth.text_at("error") == "too_many_moves"
+    expect refusal(move(ann, ride, 51.70)) == "422 outside_zone"
+    for reply in [move(ann, ride, 51.515), move(under_key(ann, "k0"), ride, 51.511)] {
+      expect reply.status() == 200 and reply.json_at("pickup") == point(51.515)
+    }
+
+    expect lasting_rows() == rows and poll(dan, 51.505).text_at("offer.id") == offer
+    wait(15s)
+    _ = expect_offer(dan, 51.505, pickup: 51.505, seconds: 0)
+
+    kill()
+    start([])
+    expect refusal(move(ann, ride, 51.516)) == "429 too_many_moves"
+    expect cancel(ann, ride).status() == 200 and refusal(move(ann, ride, 51.516)) == "409 ended"
+    expect move(ann, request(ann, 51.51), 51.516).status() == 200
+  })
+}
+
+test "moves that race get five in all, and a driver who backs out gives none back" {
+  in_town((ann, dan) => {
+    ride = request(ann, 51.51)
+    statuses = simulate(only: [], () => tasks.map_index(7, i => {
+      move(ann, ride, 51.511 + 0.001 * F64(i)).status()
+    }))
+
+    expect statuses.sorted() == [200, 200, 200, 200, 200, 429, 429]
+    _ = poll(dan, 51.505)
+    wait(2s)
+    offer = poll(dan, 51.505).text_at("offer.id")
+    expect answer(dan, offer, "accept").status() == 200
+    expect refusal(move(ann, ride, 51.52)) == "409 has_driver"
+    expect answer(dan, offer, "decline").status() == 204
+    expect refusal(move(ann, ride, 51.52)) == "429 too_many_moves"
   })
 }
