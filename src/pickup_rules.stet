@@ -10,6 +10,15 @@ inline fn moves_are_allowed(before: State, after: State) -> Bool {
   })
 }
 
+// A MoveCount stops at five, so this is all that it takes to limit them.
+inline fn moves_are_counted(before: State, after: State) -> Bool {
+  after.rides.all_changes(before.rides, (_, was, now) => {
+    (some(earlier), some(later)) = (was, now) else return true
+    later.moves
+      == earlier.moves + if later.arrival.pickup == earlier.arrival.pickup { 0 } else { 1 }
+  })
+}
+
 // No offer outlasts a move, and the only one that can be accepted is the one that the ride has.
 inline fn offers_keep_their_pickups(before: State, after: State) -> Bool {
   after.rides.all_changes(before.rides, (_, was, now) => {

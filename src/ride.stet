@@ -16,6 +16,11 @@ pub const max_lateness = 30m
 // How long a ride is kept once it has ended.
 pub const retention = 24h * 30
 
+// Each move withdraws an offer and asks every driver again, so endless ones would tie a driver up.
+pub const max_moves = 5
+
+pub type MoveCount = Int where 0 <= it <= max_moves
+
 // Where in a trial a request arrived.
 pub data Enrollment {
   trial: Text,
@@ -73,6 +78,7 @@ pub data Ride {
   since: Moment,  // when it took that status, or when clock_watch started it over
   search_ends_at: Moment,
   passed_by: Set<Text> = Set(),  // the drivers who are not to be asked again
+  moves: MoveCount = 0,
 }
 
 pub fn Ride.new(take arrival: Arrival) -> Ride {

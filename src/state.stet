@@ -290,6 +290,10 @@ pub State is saved_state.Stored {
     )
     proved require kept_offers_keep_their_pickups
 
+    kept_moves_are_counted =
+      tx.keeps_rule("each move uses one of its ride's five", moves_are_counted(before, after))
+    proved require kept_moves_are_counted
+
     endings_are_final = rides.all_changes(before.rides, (_, was, now) => match was {
       none => true
       some(earlier) => earlier.is_open() == (now is not none)

@@ -170,6 +170,7 @@ test "the store has no room for a driver's second offer, or a rider's second ope
 
 fn Ride.at_latitude(take self, lat: Latitude) -> Ride {
   @arrival.pickup.lat = lat
+  @moves += 1
   self
 }
 
@@ -199,6 +200,19 @@ test "an offer is held and accepted only for the pickup that it was made for" {
 
   before.save(moved)
   expect refusal(before, state => state.save(accepted.at_latitude(0.6))) == rule
+}
+
+test "each move uses one of its ride's five" {
+  moved = ride_for("ann").at_latitude(0.6)
+  var before = state_with(moved)
+  before.zones.put("town", town)
+  expect is_allowed(before, state => state.save(moved.at_latitude(0.7)))
+  wrong = each(
+    Ride { ..moved.at_latitude(0.7), moves: 1 },
+    Ride { ..moved, moves: 0 },
+    Ride { ..moved, moves: 2 },
+  )
+  expect refusal(before, state => state.save(wrong)) == "each move uses one of its ride's five"
 }
 
 test "a pickup is timed from its acceptance" {
