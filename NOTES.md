@@ -27,6 +27,7 @@ None.
 14. A driver can only accept an offer that was made for the pickup which the ride has now.
 15. A refused move changes nothing.
 16. While the server runs, no address gets more new rides than its allowance.
+17. No ride moves more than five times.
 
 ## Other rules
 **People**
@@ -88,6 +89,8 @@ None.
 - If the 10 minutes are up but the ride hasn't ended yet, a move gets 200, and ends it as
   `unserved`.
 - A move to the point that a waiting ride already has gets 200, and changes nothing about the ride.
+- Only a move that changes the pickup counts toward the five, and nothing gives one back. A ride
+  from an earlier release starts with all five.
 - A move under a key that recently succeeded for that ride is a repeat, even if its point differs or
   the first one went nowhere. An empty key is no key.
 

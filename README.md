@@ -91,15 +91,17 @@ is lost, log in.
 | | `GET /trials/:id/requests` | The record of each request, and how many are `missing`. Takes `?zone=` |
 | Rider | `POST /rides` | `pickup` (`lat`, `lon`) |
 | | `GET /rides`, `/rides/:id` | `status` is `waiting`, `accepted`, `picked_up`, `canceled` or `unserved` |
-| | `POST /rides/:id/move` | `pickup` (`lat`, `lon`). Moves a `waiting` ride within its zone, and returns it. It keeps its place in line |
+| | `POST /rides/:id/move` | `pickup` (`lat`, `lon`). Moves a `waiting` ride within its zone, and returns it. It keeps its place in line. A ride can move five times |
 | | `POST /rides/:id/cancel` | |
 | Driver | `POST /driver/poll` | `lat`, `lon`. Returns the `offer` that they hold, or null |
 | | `POST /offers/:id/accept`, `/decline`, `/pickup` | |
 | | `DELETE /driver/shift` | Goes off shift, and gives up any offer |
 
 A move gets the first of these refusals that applies: 403 for a member who isn't a rider, 400 for a
-bad point, 404 for an unknown ride or someone else's, 409 `has_driver` or `ended`, and 422
-`outside_zone`.
+bad point, 404 for an unknown ride or someone else's, 409 `has_driver` or `ended`, 422
+`outside_zone`, and 429 `too_many_moves` for a sixth. A keyed repeat, or a move to the same point,
+doesn't count and still gets 200. Releases from before moves were counted can't open data that has
+a counted move.
 
 ## Reading the results
 

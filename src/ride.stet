@@ -135,9 +135,10 @@ pub fn Ride.released(take self, now: Moment) -> Ride {
 // Moves the pickup, which withdraws any offer and lets every driver be asked again. The search
 // doesn't start over, so the ride ends if that has run out.
 pub fn Ride.moved_to(take self, pickup: Point, now: Moment) -> Ride {
-  require @status is :waiting | :offered(_)
+  require @status is :waiting | :offered(_), @moves < max_moves
 
   @arrival.pickup = pickup
+  @moves += 1
   @passed_by = Set()
   if now >= @search_ends_at { return @with_status(:unserved, now) }
 

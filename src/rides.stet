@@ -9,7 +9,7 @@ import ./allowance { Origin }
 import ./geo { Point }
 import ./matching
 import ./paging { Paging }
-import ./ride { Arrival, Ride }
+import ./ride { Arrival, max_moves, Ride }
 import ./state { database, KeyHash, State }
 import ./views { RiderView }
 
@@ -152,6 +152,9 @@ fn move_pickup(edit state: State, rider: Str, id: Str, pickup: Point, now: Momen
   ride = access.own_ride(state, rider, id)
   check_move(state, ride, pickup)
   if pickup == ride.arrival.pickup { return }
+  if ride.moves == max_moves {
+    fail error.new(429, "That ride can't be moved again.", code: "too_many_moves")
+  }
 
   // Time-outs can run late, and a driver who let an offer lapse gets no more until they poll.
   if ride.status is :offered(offer) and ride.due_at() <= now { state.shifts.remove(offer.driver) }

@@ -33,15 +33,19 @@ fn reply_to_offer(driver: TestClient, actions: [Str]) {
   for action in actions { _ = answer(driver, polled.text_at("offer.id"), action) }
 }
 
-fn play(action: Action, riders: [TestClient], drivers: [TestClient]) {
+fn play(action: Action, riders: [TestClient], drivers: [TestClient], edit moves: Map<Text, Int>) {
   match action {
     :request(who) => expect [201, 409].has(request_ride(riders[who], 10 + who).status())
     :move(who, spot) => {
       own = riders[who].get("/rides")
       if own.int_at("rides.size") > 0 {
-        moved = move_ride(riders[who], own.text_at("rides.0.id"), 10 * spot + who)
-        if moved.status() == 200 {
+        (id, place) = (own.text_at("rides.0.id"), 10 * spot + who)
+        is_elsewhere = own.json_at("rides.0.pickup") != point_at(place)
+        is_sixth = is_elsewhere and moves.get(id) == 5
+        moved = move_ride(riders[who], id, place)
+        if moved.status() == if is_sixth { 429 } else { 200 } {
           expect own.text_at("rides.0.status") == "waiting"
+          if is_elsewhere and not is_sixth { moves.increment(id) }
         } else {
           expect moved.status() == 409 and status_of(riders[who]) != "waiting"
         }
@@ -135,8 +139,9 @@ test "the results agree with what riders saw, and no two drivers hold one ride" 
     riders = ["ann", "bo", "cy"].map(name => sign_up(name))
     move_clock(1m * (actions.size % 12))
     drivers = ["dan", "di", "dot"].map(name => driver_at(name, 0))
+    var moves = Map<Text, Int>()  // by ride
     for action in actions {
-      play(action, riders, drivers)
+      play(action, riders, drivers, edit moves)
       expect_results_from_records(root, trial.text_at("id"))
 
       // Each rider has a pickup point of their own.

@@ -1,7 +1,7 @@
 // This release, started on data from before records were kept.
 import server/scenarios { move_clock, start }
 import ../main
-import ./helpers { log_in, sign_up }
+import ./helpers { log_in, move_ride, sign_up }
 import ./study { expect_fields, moment, pick_up_at, resume_study, serve_after }
 
 with scenarios
@@ -38,5 +38,15 @@ test "requests from before records were kept get none, and the results say so" {
     }
 
     expect study.get("/results?settling_minutes=0").status() == 409
+  })
+}
+
+test "a ride from before moves were counted has all five" {
+  scenarios.run(main.main, autostart: false, files: [("data/state.1", journal)], () => {
+    move_clock(7m + 10s)
+    start([])
+    bo = log_in("bo")
+    id = bo.get("/rides").text_at("rides.0.id")
+    expect List.filled_by(6, at => move_ride(bo, id, at).status()) == [200, 200, 200, 200, 200, 429]
   })
 }
