@@ -1,6 +1,6 @@
 // The stored data, and the rules that it follows. Rows are kept in memory, and each change is
 // synced to a log on disk before its response is sent.
-part pickup_rules, record_rules, recording, retries, schedule_rules, tally_rules
+part deadline_rules, pickup_rules, record_rules, recording, retries, schedule_rules, tally_rules
 
 import server/saved_state { Tx }
 import server/store
@@ -326,6 +326,18 @@ pub State is saved_state.Stored {
     kept_records_follow_rides =
       tx.keeps_rule("a record agrees with its ride", records_follow_rides(before, after))
     proved require kept_records_follow_rides
+
+    kept_deadlines_count = tx.keeps_rule(
+      "a ride that has run out ends as unserved, at its deadline",
+      run_out_rides_are_unserved(before, after, tx.now),
+    )
+    proved require kept_deadlines_count
+
+    kept_lapses_end_shifts = tx.keeps_rule(
+      "a driver whose offer lapsed has to poll again",
+      lapses_end_shifts(before, after, tx.now),
+    )
+    proved require kept_lapses_end_shifts
 
     records_are_final = records.all_changes(before.records, (_, was, now) => match was {
       none => true

@@ -24,8 +24,8 @@ const short_trial = Trial {
 }
 
 // The name of the first rule that the edit breaks.
-fn refusal(before: State, make_edit: fn(edit State)) -> Text? {
-  var after = copy before, tx = saved_state.fake_tx("ann", Moment.epoch())
+fn refusal(before: State, make_edit: fn(edit State), at: Moment = Moment.epoch()) -> Text? {
+  var after = copy before, tx = saved_state.fake_tx("ann", at)
   make_edit(edit after)
   saved_state.run_rules(before, after, edit tx)
   tx.broken_rule.map(rule => "{rule.text()}")
@@ -373,4 +373,40 @@ test "a record has to end before it's deleted, and then can't change" {
   before.save(ride_numbered(1).with_status(:canceled, Moment.epoch()))
   expect is_allowed(before, state => state.delete_record(first_record))
   expect refusal(before, state => state.records.put(first_record, open)) == rule
+}
+
+test "a ride that has run out ends as unserved, at its deadline" {
+  rule = "a ride that has run out ends as unserved, at its deadline"
+  (waiting, deadline) = (ride_numbered(1), Moment.epoch() + 10m)
+  (canceled, unserved) =
+    (waiting.with_status(:canceled, deadline), waiting.with_status(:unserved, deadline))
+  var before = state_in_trial()
+  before.save(waiting)
+  expect refusal(before, state => state.save(canceled), at: deadline - 1ms) is none
+  expect refusal(before, state => state.save(unserved), at: deadline) is none
+  for wrong in [canceled, unserved.at_latitude(0.6)] {
+    expect refusal(before, state => state.save(wrong), at: deadline) == rule
+  }
+
+  expect refusal(before, state => {
+    state.save(unserved)
+    _ = state.records.update(first_record, record => { record.wait_ms = 720_000 })
+  }, at: deadline + 2m) == rule
+}
+
+test "a driver whose offer lapsed has to poll again" {
+  (waiting, lapse) = (ride_for("ann"), Moment.epoch() + 15s)
+  before = state_with(waiting.with_status(:offered(dans_offer), Moment.epoch()))
+  (at, polled_at) = (each(lapse - 1ms, lapse), each(lapse - 1ms, lapse))
+  shift = Shift { zone: "town", position: waiting.arrival.pickup, ends_at: polled_at + 30s }
+  broken = refusal(before, state => {
+    state.save(waiting)
+    state.shifts.put("dan", shift)
+  }, at)
+
+  if at == lapse and polled_at < lapse {
+    expect broken == "a driver whose offer lapsed has to poll again"
+  } else {
+    expect broken is none
+  }
 }

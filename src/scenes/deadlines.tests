@@ -1,6 +1,7 @@
 // Calls that come after a deadline has passed, but before the server has been able to act on it.
-import server/scenarios { TestClient, set_disk_fault, wait }
-import ./helpers { answer, set_role, sign_up }
+import json
+import server/scenarios { TestClient, move_clock, set_disk_fault, stored_rows, wait }
+import ./helpers { answer, set_role, sign_up, sign_up_as }
 import ./study { expect_fields }
 import ./town { cancel, expect_offer, in_town, move, poll, refusal, request, start_trial }
 
@@ -18,7 +19,18 @@ fn prompt_offer(driver: TestClient) -> Text {
   poll(driver, 51.505).text_at("offer.id")
 }
 
-type Call = cancel | move | move_nowhere | request | dismiss_rider | leave | dismiss_driver
+type Call =
+  | cancel
+  | move
+  | move_nowhere
+  | request
+  | dismiss_rider
+  | poll
+  | accept
+  | decline
+  | pickup
+  | leave
+  | dismiss_driver
 
 test "a request that ran out in an outage is unserved, whatever its rider does next" {
   call = each(Call.cancel, :move, :move_nowhere, :request, :dismiss_rider)
@@ -89,5 +101,81 @@ test "a driver whose offer lapsed in an outage gets no more until they poll" {
     wait(3s)
     expect study.get("/requests").int_at("requests.1.offers") == 0
     _ = expect_offer(dan, 51.505, pickup: 51.51, seconds: 80)
+  })
+}
+
+// When a ride is offered, if it is, and how long after that the next call comes.
+table Plight     | offered_after: Duration? | is_accepted: Bool | silence: Duration {
+  still_waiting  | none                     | false             | 599s
+  never_offered  | none                     | false             | 12m
+  still_offered  | some(0s)                 | false             | 8s
+  lapsed         | some(0s)                 | false             | 20s
+  lapsed_and_out | some(0s)                 | false             | 12m
+  in_overtime    | some(595s)               | false             | 10s
+  lapsed_late    | some(595s)               | false             | 20s
+  driver_late    | some(0s)                 | true              | 31m
+  stood_up       | some(0s)                 | true              | 40m
+}
+
+data Aftermath {
+  status: Int,
+  shows_offer: Bool,
+  is_driver_available: Bool,
+  record: List<Text>,
+  wait_seconds: F64?,
+}
+
+// Plays one ride, with a trial, a rider and a driver of its own.
+fn aftermath(plight: Plight, call: Call, has_outage: Bool) -> Aftermath {
+  (rider, driver) = ("ann-{has_outage}", "dan-{has_outage}")
+  (study, ann, dan) = (start_trial(), sign_up(rider), sign_up_as("driver", driver))
+  ride = request(ann, 51.51)
+  var offer = "none"
+  if plight.offered_after is some(delay) {
+    move_clock(delay)
+    offer = expect_offer(dan, 51.505, pickup: 51.51, seconds: 80)
+    if plight.is_accepted { _ = answer(dan, offer, "accept") }
+  }
+
+  if has_outage { set_disk_fault(:full, optional: true) }
+  move_clock(plight.silence - 3s)
+  wait(3s)
+  set_disk_fault(:ok)
+  reply = match call {
+    :cancel => cancel(ann, ride)
+    :move => move(ann, ride, 51.52)
+    :move_nowhere => move(ann, ride, 51.51)
+    :request => request(ann, 51.52)
+    :dismiss_rider => set_role(study.root, rider, "economist")
+    :poll => poll(dan, 51.505)
+    :accept | :decline | :pickup => answer(dan, offer, call.name)
+    :leave => dan.delete("/driver/shift")
+    :dismiss_driver => set_role(study.root, driver, "economist")
+  }
+
+  wait(3s)
+  record = json.parse(study.get("/requests").json_at("requests.0"))
+  found = Aftermath {
+    status: reply.status(),
+    shows_offer: reply.contains("expires_at"),
+    is_driver_available: not stored_rows("shifts").is_empty(),
+    record: ["status", "had_driver", "offers", "declined", "lapsed"].map(
+      name => "{name} {record.at(name).json()}"
+    ),
+    wait_seconds: record.at("wait_seconds").opt_float().map(seconds => seconds.round()),
+  }
+
+  for name in [rider, driver] { _ = set_role(study.root, name, "economist") }
+  _ = study.root.post("/trials/{study.id}/stop", "")
+  found
+}
+
+test "every call does the same whether or not the server has noticed a deadline" {
+  set_time_limit(2m)
+  (plight, call) = (each(Plight.all), each(Call.all))
+  in_town((_, _) => {
+    usual = aftermath(plight, call, has_outage: false)
+    late = aftermath(plight, call, has_outage: true)
+    expect late == usual
   })
 }

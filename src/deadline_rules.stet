@@ -1,0 +1,34 @@
+// The rules that a deadline counts from when it passes, whichever change is the first to find that
+// it has. They work the deadlines out without `Ride.due_at`, so that a mistake can't be in both.
+part of state
+
+// When a ride runs out, if nobody does anything more about it.
+pub fn runs_out_at(ride: Ride) -> Moment? {
+  match ride.status {
+    :waiting => max(ride.search_ends_at, ride.since)
+    :offered(_) => max(ride.search_ends_at, ride.since + 15s)
+    :accepted(offer) => ride.since + 1s * Int(offer.pickup_seconds) + 30m
+    :picked_up | :canceled | :unserved => none
+  }
+}
+
+inline fn run_out_rides_are_unserved(before: State, after: State, time: Moment) -> Bool {
+  after.rides.all_changes(before.rides, (_, was, now) => {
+    (some(earlier), some(later)) = (was, now) else return true
+    deadline = runs_out_at(earlier) else return true
+    if time < deadline { return true }
+    if later.status is not :unserved or later.moves != earlier.moves { return false }
+    key = later.record_key() else return true
+    after.records.get(key)?.wait_ms == max(deadline.ms() - later.arrival.at.ms(), 0)
+  })
+}
+
+inline fn lapses_end_shifts(before: State, after: State, time: Moment) -> Bool {
+  after.rides.all_changes(before.rides, (_, was, _) => {
+    earlier = was else return true
+    :offered(offer) = earlier.status else return true
+    shift = after.shifts.get(offer.driver) else return true
+    (lapses_at, polled_at) = (earlier.since + 15s, shift.ends_at - 30s)
+    time < lapses_at or lapses_at <= polled_at
+  })
+}
