@@ -28,6 +28,8 @@ None.
 15. A refused move changes nothing.
 16. While the server runs, no address gets more new rides than its allowance.
 17. No ride moves more than five times.
+18. A ride that has run out ends as `unserved`, with its wait running to its deadline, whatever call
+    comes next.
 
 ## Other rules
 **People**
@@ -75,6 +77,9 @@ None.
 - A request is `unserved` if nobody has taken it in 10 minutes, which start over when a driver backs
   out after accepting. So is one whose driver is 30 minutes late. An offer that's out when the 10
   minutes end still gets its 15 seconds, unless the pickup moves.
+- A deadline counts from when it passes, for every call by a rider or a driver that writes, and for
+  a change of role. So a ride that has run out doesn't stand in a new request's way, and a poll
+  doesn't show an offer whose time is up. Reads, and deleting a zone, go by what has been noticed.
 - A request that runs out in an outage counts as unserved. Its wait runs to its deadline, and its
   ride's 30 days and its record's 365 run from the restart.
 - A ride is deleted 30 days after it ends. The results keep their counts.
@@ -86,8 +91,8 @@ None.
   15 seconds were already up, it has lapsed as usual.
 - A move doesn't put off an open batch. A batched ride whose offer it withdraws waits for another
   batch, as after a decline.
-- If the 10 minutes are up but the ride hasn't ended yet, a move gets 200, and ends it as
-  `unserved`.
+- If the 10 minutes are up but an offer still has some of its 15 seconds, a move gets 200, and ends
+  the ride as `unserved`. Once a ride has run out, any new move gets 409 `ended`.
 - A move to the point that a waiting ride already has gets 200, and changes nothing about the ride.
 - Only a move that changes the pickup counts toward the five, and nothing gives one back. A ride
   from an earlier release starts with all five.

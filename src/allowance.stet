@@ -50,8 +50,6 @@ pub fn spend(edit allowances: Allowances, origin: Origin, now: Moment) {
 
 // Frees an address's memory. If the clock was set forward, it may be too soon for that.
 pub fn forget_if_full(edit allowances: Allowances, address: u64, now: Moment) {
-  claim if allowances.row(address) is some(kept) { now < kept.check_at }
-
   bucket = allowances.get(address)?.bucket else panic("a row that's due is there")
   if bucket.is_full(settings.Given<BucketLimit>.get(), Clock.monotonic()) {
     allowances.remove(address)

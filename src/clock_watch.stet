@@ -3,9 +3,8 @@
 import tasks
 import server/rules
 import ./dispatch { round_interval }
-import ./drivers { shift_time }
 import ./ride { Ride }
-import ./state { database, NextRound, Shift, State }
+import ./state { database, NextRound, Shift, shift_time, State }
 
 // Other writers wait for a change.
 const max_rows_per_change = 1_000
@@ -46,6 +45,12 @@ fn restart_rides(edit state: State, now: Moment) -> Bool {
   claim result or every id: Text {
     if state.rides.row(id) is some(ride) and ride.status is :waiting | :offered(_) {
       ride.since <= now
+    }
+  }
+
+  claim every id: Text {
+    if (old state).rides.row(id) is some(ride) and ride.since <= now {
+      identical(state.rides.row(id), some(ride))
     }
   }
 

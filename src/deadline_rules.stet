@@ -3,7 +3,7 @@
 part of state
 
 // When a ride runs out, if nobody does anything more about it.
-pub fn runs_out_at(ride: Ride) -> Moment? {
+fn runs_out_at(ride: Ride) -> Moment? {
   match ride.status {
     :waiting => max(ride.search_ends_at, ride.since)
     :offered(_) => max(ride.search_ends_at, ride.since + 15s)

@@ -178,14 +178,14 @@ fn free_drivers(state: State, zone: Str, now: Moment) -> List<FreeDriver> {
   })
 }
 
-fn time_out_ride(edit state: State, edit tx: Tx, id: Str) {
+pub fn time_out_ride(edit state: State, edit tx: Tx, id: Str) {
   claim if state.rides.row(id) is some(after) { tx.now < after.due_at() }
 
   ride = state.rides.get(id) else panic("a row that's due is there")
   match ride.status {
     :waiting | :accepted(_) => state.save_ride(id, ride.with_status(:unserved, tx.now), tx.now)
-    :offered(offer) => {
-      state.shifts.remove(offer.driver)  // They may be gone, so they get no more until they poll.
+    :offered(_) => {
+      state.end_lapsed_shift(ride, tx.now)
       if tx.now < ride.search_ends_at {
         state.save_ride(id, ride.released(tx.now), tx.now)
       } else {
@@ -209,5 +209,7 @@ fn drop_record(edit state: State, edit _tx: Tx, key: (Text, Int)) {
 }
 
 fn drop_allowance(edit state: State, edit tx: Tx, address: u64) {
+  claim if state.allowances.row(address) is some(kept) { tx.now < kept.check_at }
+
   allowance.forget_if_full(edit state.allowances, address, tx.now)
 }

@@ -6,11 +6,8 @@ import server/http { Request, Response }
 import server/verbs { Verbs }
 import ./access { Driver }
 import ./geo { Point }
-import ./state { database, KeyHash, Shift, State }
+import ./state { database, KeyHash, Shift, shift_time, State }
 import ./views { DriverView }
-
-// How long a poll keeps a driver available.
-pub const shift_time = 30s
 
 const max_per_zone = 2_000
 
@@ -76,20 +73,24 @@ pub fn report_position(
   claim if (old state).is_repeat(driver, :poll, key) { succeeds and identical(state, old state) }
   claim if succeeds and key is not none { state.is_repeat(driver, :poll, key) }
 
-  held = state.ride_held_by(driver)
+  offer = current_offer(state, driver, now)
   if state.use_key(driver, :poll, key) {
     state.shifts.remove(driver)
     if state.zone_at(position) is some(zone) {
       if state.shifts.count_by(it => it.zone, zone) < max_per_zone {
         state.shifts.insert(driver, Shift { zone, position, ends_at: now + shift_time })
-      } else if held is none {
+      } else if offer is none {
         fail error.new(429, "This zone has too many drivers.", code: "zone_full")
       }
     }
   }
 
-  offer = if held is some((_, ride)) { views.for_driver(ride) } else { none }
   http.json_of(200, Polled { offer })
+}
+
+fn current_offer(state: State, driver: Str, now: Moment) -> DriverView? {
+  (_, ride) = try state.ride_held_by(driver)
+  if now < ride.due_at() { views.for_driver(ride) } else { none }
 }
 
 pub fn leave_shift(edit state: State, driver: Str, key: KeyHash?, now: Moment) -> Response {

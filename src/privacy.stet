@@ -128,6 +128,9 @@ pub fn Twins.agree_on_leave(edit self, driver: Str, key: KeyHash?, now: Moment) 
   claim @look_alike()
 
   prove @one.is_repeat(driver, :leave, key) == @other.is_repeat(driver, :leave, key)
+  prove if @one.open_ride_of(driver) returns own and @other.open_ride_of(driver) returns twin {
+    own?.0 == twin?.0 and identical(own?.1.status, twin?.1.status) and own?.1.since == twin?.1.since
+  }
 
   @agree_on(state => drivers.leave_shift(edit state, driver, key, now))
 }

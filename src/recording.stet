@@ -19,6 +19,14 @@ fn State.last_number(self, trial: Str) -> Int { @last_numbers.get(trial) else 0 
 // Records that a ride which was `before` is now `after`. `before` is none for a new request.
 fn State.update_record(edit self, before: Ride?, after: Ride) {
   claim identical(self, State { ..old self, records: @records, last_numbers: @last_numbers })
+  claim if after.record_key() is some(key) {
+    @records.differs_only_at(old @records, key)
+      and if before is some(was) and was != after and was.arrival == after.arrival {
+        @records.row(key) is some(record) and is_kept_up(record, before, after)
+      }
+  } else {
+    identical(self, old self)
+  }
 
   (trial, number) = after.record_key() else return
   if before is some(was) {

@@ -3,9 +3,11 @@
 import error
 import json { Json }
 import server/http { Created, Reply, Request, Response }
+import server/rules
 import server/verbs { Verbs }
 import ./access { Rider }
 import ./allowance { Origin }
+import ./dispatch
 import ./geo { Point }
 import ./matching
 import ./paging { Paging }
@@ -28,6 +30,7 @@ pub fn add_routes(edit router: http.Router<Text>) {
 data PickupBody is Json { pickup: Point }
 
 fn create(rider: Rider, request: Request, body: PickupBody) -> Response {
+  make_room(rider.caller.id, body.pickup)
   origin = allowance.origin_of(request)
   database.write(request, rider.caller, (state, tx) => {
     access.confirm_role(tx, :rider)
@@ -94,9 +97,43 @@ fn check_room(state: State, rider: Str, zone: Str) {
     fail error.new(429, "You've made too many requests this month.", code: "too_many")
   }
 
-  if state.rides.count_by(it => it.open_in, zone) >= max_open_per_zone {
+  if is_full(state, zone) {
     fail error.new(429, "This zone has too many rides under way.", code: "zone_full")
   }
+}
+
+fn is_full(state: State, zone: Str) -> Bool {
+  state.rides.count_by(it => it.open_in, zone) >= max_open_per_zone
+}
+
+// Runs the late time-outs that `check_room` would otherwise refuse a request for. If they can't be
+// saved, the request goes on, since a keyed repeat can still be answered.
+fn make_room(rider: Str, pickup: Point) {
+  while ride_in_the_way(database.state(), rider, pickup, Clock.now()) is not none {
+    has_ended_one = database.change(rules.no_caller(), (state, tx) => {
+      id = ride_in_the_way(state, rider, pickup, tx.now) else return false
+      dispatch.time_out_ride(edit state, edit tx, id)
+      true
+    }) catch _ {
+      false
+    }
+
+    if not has_ended_one { return }
+  }
+}
+
+// The id of a ride that has run out, and is the rider's own or is keeping the pickup's zone full.
+fn ride_in_the_way(state: State, rider: Str, pickup: Point, now: Moment) -> Text? {
+  if state.open_ride_of(rider) is some((id, own)) and own.has_run_out(now) { return id }
+
+  zone = try state.zone_at(pickup)
+  if not is_full(state, zone) { return none }
+  for row in state.rides.all_by(it => it.due.index).through(now) {
+    ride = row.value()
+    if ride.arrival.zone == zone and ride.has_run_out(now) { return row.key() }
+  }
+
+  none
 }
 
 pub data RideList is Json { rides: List<RiderView>, next: Text? }
@@ -150,23 +187,22 @@ fn move_pickup(edit state: State, rider: Str, id: Str, pickup: Point, now: Momen
   }
 
   ride = access.own_ride(state, rider, id)
-  check_move(state, ride, pickup)
+  check_move(state, ride, pickup, now)
   if pickup == ride.arrival.pickup { return }
   if ride.moves == max_moves {
     fail error.new(429, "That ride can't be moved again.", code: "too_many_moves")
   }
 
-  // Time-outs can run late, and a driver who let an offer lapse gets no more until they poll.
-  if ride.status is :offered(offer) and ride.due_at() <= now { state.shifts.remove(offer.driver) }
+  state.end_lapsed_shift(ride, now)
   state.save_ride(id, ride.moved_to(pickup, now), now)
 }
 
-fn check_move(state: State, ride: Ride, pickup: Point) {
+fn check_move(state: State, ride: Ride, pickup: Point, now: Moment) {
+  if not ride.is_open() or ride.has_run_out(now) { fail already_ended() }
   if ride.status is :accepted(_) {
     fail error.conflict("A driver is already on the way.", code: "has_driver")
   }
 
-  if not ride.is_open() { fail already_ended() }
   zone = state.zones.get(ride.arrival.zone) else panic("a zone outlasts its open rides")
   if not zone.area.contains(pickup) {
     fail error.new(422, "That pickup is outside the ride's zone.", code: "outside_zone")
@@ -179,7 +215,8 @@ fn already_ended() -> error.Error {
 
 pub fn cancel_ride(edit state: State, rider: Str, id: Str, now: Moment) -> Response {
   var ride = access.own_ride(state, rider, id)
-  if ride.is_open() {
+  if ride.is_open() and not ride.has_run_out(now) {
+    state.end_lapsed_shift(ride, now)
     ride = ride.with_status(:canceled, now)
     state.save_ride(id, ride, now)
   } else if ride.status is not :canceled {

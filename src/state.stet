@@ -73,6 +73,9 @@ pub RideIndexes is store.Indexes<Text, Ride> {
   }
 }
 
+// How long a poll keeps a driver available.
+pub const shift_time = 30s
+
 // A driver who has polled lately, and so can be sent offers.
 pub data Shift { zone: Text, position: Point, ends_at: Moment }
 pub data ShiftIndexes { zone: store.Index<Text>, due: store.Due }
@@ -111,10 +114,27 @@ pub fn State.save_ride(edit self, id: Str, take ride: Ride, now: Moment) {
   @rides.put(id, ride)
 }
 
+// A driver who let an offer lapse may be gone, so they get no more unless they've polled since.
+pub fn State.end_lapsed_shift(edit self, ride: Ride, now: Moment) {
+  :offered(offer) = ride.status else return
+  shift = @shifts.get(offer.driver) else return
+  if shift.ends_at - shift_time < ride.due_at() <= now { @shifts.remove(offer.driver) }
+}
+
 pub fn State.delete_ride(edit self, id: Str) { @rides.remove(id) }
 
 pub fn State.ride_held_by(self, driver: Str) -> (Text, Ride)? {
   @rides.find(it => it.held_by, driver)
+}
+
+pub fn State.open_ride_of(self, rider: Str) -> (Text, Ride)? {
+  claim if result is some((id, ride)) { identical(@rides.row(id), some(ride)) }
+  claim every id: Text {
+    (result?.0 == id)
+      == (@rides.row(id) is some(ride) and ride.is_open() and ride.arrival.rider == rider)
+  }
+
+  @rides.find(it => it.open_for, rider)
 }
 
 pub spec fn State.holder_of(self, id: Str) -> Text? { @rides.row(id)?.offer()?.driver }
@@ -138,10 +158,10 @@ pub proof fn new_state_has_one_offer_each() { claim State {}.has_one_offer_each(
 
 spec fn is_withdrawn(was: Ride, ride: Ride, member: Str, now: Moment) -> Bool {
   is_held = was.offer() is some(offer) and offer.driver == member
-  if is_held and not (was.released(now) returns _) { return false }
-  freed = if is_held { was.released(now) } else { was }
-  is_theirs = was.is_open() and was.arrival.rider == member
-  identical(ride, if is_theirs { freed.with_status(:canceled, now) } else { freed })
+  if is_held and not (was.left_by_driver(now) returns _) { return false }
+  freed = if is_held { was.left_by_driver(now) } else { was }
+  is_theirs = freed.is_open() and was.arrival.rider == member
+  identical(ride, if is_theirs { freed.left_by_rider(now) } else { freed })
 }
 
 pub spec fn State.has_withdrawn(self, before: State, member: Str, now: Moment) -> Bool {
@@ -154,27 +174,45 @@ pub spec fn State.has_withdrawn(self, before: State, member: Str, now: Moment) -
   }
 }
 
-// Takes someone out of dispatch. A ride that they were to serve goes back in line, and one that
-// they asked for is canceled.
+spec fn is_kept_up(record: Record, before: Ride?, after: Ride) -> Bool {
+  record.describes(after)
+    and if before is some(was)
+        and runs_out_at(was) is some(deadline)
+        and deadline <= after.since
+        and after.status is :unserved {
+          record.wait_ms == max(deadline.ms() - after.arrival.at.ms(), 0)
+        }
+}
+
+// Takes someone out of dispatch.
 pub fn State.withdraw(edit self, member: Str, now: Moment) {
+  if @open_ride_of(member) is some((_, own)) { @end_lapsed_shift(own, now) }
+  @shifts.remove(member)
+  @give_up_rides(member, now)
+}
+
+// A ride that they were to serve goes back in line, and one that they asked for is canceled, unless
+// it has run out.
+fn State.give_up_rides(edit self, member: Str, now: Moment) {
   claim @has_withdrawn(old self, member, now)
+  claim tallies_follow_rides(old self, self)
   claim every id: Text {
     if @rides.row(id) is some(ride) and ride.record_key() is some(key) {
       identical(@rides.row(id), (old self).rides.row(id))
-        or (@records.row(key) is some(record) and record.describes(ride))
+        or (@records.row(key) is some(record)
+          and is_kept_up(record, (old self).rides.row(id), ride))
     }
   }
 
-  @shifts.remove(member)
   serving = @ride_held_by(member)
-  if serving is some((id, held)) { @save_ride(id, held.released(now), now) }
+  if serving is some((id, held)) { @save_ride(id, held.left_by_driver(now), now) }
   if @rides.find(it => it.open_for, member) is some((id, own)) {
     // A proof starts from any stored rows, so it doesn't know that numbers differ.
     if serving is some((held_id, held)) and held_id != id and own.record_key() is some(key) {
       if held.record_key() == key { panic("no two rides share a record") }
     }
 
-    @save_ride(id, own.with_status(:canceled, now), now)
+    @save_ride(id, own.left_by_rider(now), now)
   }
 }
 

@@ -179,3 +179,22 @@ test "every call does the same whether or not the server has noticed a deadline"
     expect late == usual
   })
 }
+
+test "rides that ran out in an outage don't keep their zone full" {
+  set_time_limit(2m)
+  in_town((ann, _) => {
+    var riders = List<TestClient>()
+    for at in 0..1_000 {
+      if at == 500 { wait(1h) }  // One address can't join any faster.
+      riders.push(sign_up("rider{at}"))
+    }
+
+    for rider in riders { _ = request(rider, 51.51) }
+    expect refusal(request(ann, 51.51)) == "429 zone_full"
+    set_disk_fault(:full)
+    move_clock(12m)
+    wait(3s)
+    set_disk_fault(:ok)
+    expect request(ann, 51.51).status() == 201
+  })
+}
