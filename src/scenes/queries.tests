@@ -1,7 +1,8 @@
 // Cursors and query names that are mistyped.
-import server/scenarios { TestClient, kill, start }
-import ./study { Study }
-import ./town { cancel, in_town, request, start_trial }
+import server/scenarios { Reply, TestClient, kill, move_clock, start, wait }
+import ./helpers { log_in, sign_up }
+import ./study { Study, start_study_in }
+import ./town { add_zone, cancel, in_town, request, start_trial }
 
 with scenarios
 
@@ -48,5 +49,104 @@ test "a real cursor outlasts a restart, and a mistyped query gets 400" {
     ] {
       expect study.get(path).status() == status
     }
+  })
+}
+
+// `path` ends where a query's next name can go, and `items` is the field that has the page.
+data Listing { reader: TestClient, path: Text, items: Text }
+
+fn Listing.get(self, query: Str) -> Reply { @reader.get("{@path}{query}") }
+
+// Gives the scene each kind of list, and two of a kind where there can be. Each has a second page.
+fn with_listings(scene: fn([Listing])) {
+  in_town((ann, _) => {
+    add_zone("north", 51.56, 51.60)
+    (root, bo) = (log_in("root"), sign_up("bo"))
+    var listings = [ann, bo].map(reader => Listing { reader, path: "/rides?", items: "rides" })
+    listings.push(Listing { reader: root, path: "/trials?", items: "trials" })
+    for _ in 0..2 {
+      id = start_study_in(["north", "town"]).id
+      request_and_cancel(ann, 2)
+      for _ in 0..2 { _ = cancel(bo, request(bo, 51.57)) }
+      _ = root.post("/trials/{id}/stop", "")
+      for filter in ["", "zone=north&", "zone=town&"] {
+        listings.push(Listing {
+          reader: root,
+          path: "/trials/{id}/requests?{filter}",
+          items: "requests",
+        })
+      }
+    }
+
+    scene(listings)
+  })
+}
+
+test "a cursor goes on in its own list, and in no other" {
+  with_listings(listings => {
+    for i, own in listings {
+      next = own.get("limit=1").text_at("next")
+      expect own.get("from={next}").json_at("{own.items}.0") == own.get("").json_at("{own.items}.1")
+      for j, other in listings {
+        expect other.get("from={next}").status() == if i == j { 200 } else { 400 }
+      }
+    }
+  })
+}
+
+test "a cursor that's cut short, or has any character lost, added or changed, gets 400" {
+  with_listings(listings => {
+    listing = listings[each(0..listings.size)]
+    next = listing.get("limit=1").text_at("next")
+    for at in 0..next.size {
+      (head, tail) = (next[..at], next[at + 1..])
+      other = if next[at] == '0' { "1" } else { "0" }
+      damaged: List<Text> = [head, "{head}{tail}", "{head}{other}{tail}", "{next[..at + 1]}0{tail}"]
+      for from in damaged {
+        expect listing.get("from={from}").status() == if from.is_empty() { 200 } else { 400 }
+      }
+    }
+  })
+}
+
+test "a cursor still works once its ride has been deleted" {
+  in_town((ann, _) => {
+    request_and_cancel(ann, 2)
+    next = ann.get("/rides?limit=1").text_at("next")
+    move_clock(24h * 31)
+    wait(3s)
+    returning = log_in("ann")
+    request_and_cancel(returning, 1)
+    expect returning.get("/rides?from={next}").body == `{"rides":[]}`
+  })
+}
+
+test "each list and each route for results takes its own query names, and no others" {
+  in_town((ann, _) => {
+    Study { root, id, .. } = start_trial()
+    routes: List<(TestClient, Text, List<Text>)> = [
+      (ann, "/rides", ["from=", "limit=1"]),
+      (root, "/trials", ["from=", "limit=1"]),
+      (root, "/trials/{id}/requests", ["from=", "limit=1", "zone=town"]),
+      (root, "/trials/{id}/results", ["settling_minutes=3"]),
+      (root, "/trials/{id}/results/town", ["settling_minutes=3"]),
+    ]
+
+    real: List<Text> = ["from=", "limit=1", "zone=town", "settling_minutes=3"]
+    for (reader, path, taken) in routes {
+      for query in real + ["Limit=1", "limit%20=1", "limit[]=1", "next=", "x", "=3", "%ff=1"] {
+        is_taken = taken.has(query)
+        expect reader.get("{path}?{query}").status() == if is_taken { 200 } else { 400 }
+        if not is_taken {
+          expect reader.get("{path}?{taken.join("&")}&{query}").status() == 400
+        }
+      }
+
+      expect reader.get("{path}?{taken.join("&")}&").status() == 200
+    }
+
+    // A name that's escaped is still read.
+    request_and_cancel(ann, 2)
+    expect ann.get("/rides?%6cimit=1").int_at("rides.size") == 1
   })
 }
