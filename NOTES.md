@@ -109,6 +109,7 @@ None.
   matter to it, but any in the route's zones make `?settling_minutes=` get 409.
 - An empty `?settling_minutes=` gets 400, and an empty `?zone=` gets 404.
 - As in the other lists, `limit` is 50 unless it's given, and the last page has no `next`.
+- An unknown query name gets its 400 before any 404. A bad `from` gets its 400 after.
 
 **When the clock is set back**
 - However far it goes, a waiting rider's offer, or an unanswered offer's lapse, is at most 65

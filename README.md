@@ -65,6 +65,10 @@ Even one address can take all 1,000 of a zone's open rides, until its allowance 
 Bodies are JSON, and a `?` marks a field that may be left out. An error is `{"error", "message"}`.
 The lists of rides, trials and records take `?limit=`, and `?from=` with the last page's `next`. A
 page has up to 200 rides or trials, or 1,000 records.
+- An empty `from` is the first page. A real one still works after a restart, or its item's deletion.
+- One that's damaged, from another list, or from a release that didn't check them gets 400. Each
+  rider's rides are a list of their own, as are each trial's records, and each `?zone=` of them.
+- On those lists and both routes for results, a query name that the route doesn't take gets 400.
 
 A signed-in write may be retried safely under an `idempotency-key` header. If the reply to `/join`
 is lost, log in.

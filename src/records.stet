@@ -3,6 +3,8 @@ import error
 import json { Json }
 import server/http { Request, Staff }
 import server/verbs { Verbs }
+import ./paging { Listing }
+import ./query
 import ./record { Record }
 import ./state { database }
 import ./trial { Policy }
@@ -59,21 +61,22 @@ Wanted is http.Query { null_is_none = false }
 data RecordList is Json { requests: List<RecordView>, missing: Int, next: Text? }
 
 fn list(_: Staff<Text>, request: Request, id: Str, wanted: Wanted) -> RecordList {
+  query.allow_only(request, ["from", "limit", "zone"])
   database.read(request, state => {
     trial = error.found(state.trials.get(id))
     zones = trial.zones.filter(name => wanted.zone is none or wanted.zone == name)
     if zones.is_empty() { fail error.not_found() }
+    listing = Listing.records(id, wanted.zone)
+    cursor = listing.cursor(wanted.from)
     page = if wanted.zone is some(zone) {
       state.records
         .all_with_key(it => it.in_zone, (id, zone))
-        .page(wanted.from, wanted.limit, (key, record) => view(key.1, record))
+        .page(cursor, wanted.limit, (key, record) => view(key.1, record))
     } else {
-      state.records.all()
-        .under(id)
-        .page(wanted.from, wanted.limit, (key, record) => view(key.1, record))
+      state.records.all().under(id).page(cursor, wanted.limit, (key, record) => view(key.1, record))
     }
 
     missing = zones.sum(zone => state.missing_records(id, zone))
-    RecordList { requests: page.items, missing, next: page.next }
+    RecordList { requests: page.items, missing, next: listing.next(page.next) }
   })
 }

@@ -5,6 +5,7 @@ import json { Json }
 import server/http { Request, Staff }
 import server/verbs { Verbs }
 import ./comparison { BlockPair, Comparison, Measures, Sample }
+import ./query
 import ./state { database, State }
 import ./tally { Tally }
 import ./trial { Policy, SettlingMinutes, Trial }
@@ -157,6 +158,7 @@ fn Options.apply(
 }
 
 fn for_trial(_: Staff<Text>, request: Request, id: Str, options: Options) -> Comparison {
+  query.allow_only(request, ["settling_minutes"])
   now = Clock.now()
   database.read(request, state => {
     planned = error.found(state.trials.get(id))
@@ -182,6 +184,7 @@ fn for_zone(
   zone: ZoneName,
   options: Options,
 ) -> ZoneResults {
+  query.allow_only(request, ["settling_minutes"])
   now = Clock.now()
   database.read(request, state => {
     planned = error.found(state.trials.get(id))

@@ -10,7 +10,8 @@ import ./allowance { Origin }
 import ./dispatch
 import ./geo { Point }
 import ./matching
-import ./paging { Paging }
+import ./paging { Listing, Paging }
+import ./query
 import ./ride { Arrival, max_moves, Ride }
 import ./state { database, KeyHash, State }
 import ./views { RiderView }
@@ -40,6 +41,7 @@ fn create(rider: Rider, request: Request, body: PickupBody) -> Response {
 }
 
 fn list(rider: Rider, request: Request, paging: Paging) -> RideList {
+  query.allow_only(request, ["from", "limit"])
   database.read(request, state => list_rides(state, rider.caller.id, paging))
 }
 
@@ -140,17 +142,21 @@ pub data RideList is Json { rides: List<RiderView>, next: Text? }
 
 pub fn list_rides(state: State, rider: Str, paging: Paging) -> RideList {
   // A proof can't tell which rows are on a page, so privacy.stet leaves this one out.
-  claim every view in result.rides {
-    any id: Text {
-      state.rides.row(id) is some(ride)
-        and ride.arrival.rider == rider
-        and identical(view, views.for_rider(id, ride))
+  claim if succeeds {
+    every view in result.rides {
+      any id: Text {
+        state.rides.row(id) is some(ride)
+          and ride.arrival.rider == rider
+          and identical(view, views.for_rider(id, ride))
+      }
     }
   }
 
+  listing = Listing.rides(rider)
   own = state.rides.all_with_key(it => it.rider, rider).reversed()
-  page = own.page(paging.from, paging.limit, (id, ride) => views.for_rider(id, ride))
-  RideList { rides: page.items, next: page.next }
+  page =
+    own.page(listing.cursor(paging.from), paging.limit, (id, ride) => views.for_rider(id, ride))
+  RideList { rides: page.items, next: listing.next(page.next) }
 }
 
 pub fn show_ride(state: State, rider: Str, id: Str) -> RiderView {

@@ -3,7 +3,8 @@ import error
 import json { Json }
 import server/http { Created, Reply, Request, Response, Staff }
 import server/verbs { Verbs }
-import ./paging { Paging }
+import ./paging { Listing, Paging }
+import ./query
 import ./state { database }
 import ./trial {
   BatchSeconds, BlockCount, BlockMinutes, Policy, SettlingMinutes, Trial, TrialZones,
@@ -92,10 +93,11 @@ fn create(caller: Staff<Text>, request: Request, new: NewTrial) -> Response {
 data TrialList is Json { trials: List<TrialView>, next: Text? }
 
 fn list(_: Staff<Text>, request: Request, paging: Paging) -> TrialList {
+  query.allow_only(request, ["from", "limit"])
+  cursor = Listing.trials.cursor(paging.from)
   database.read(request, state => {
-    page =
-      state.trials.all().reversed().page(paging.from, paging.limit, (id, trial) => view(id, trial))
-    TrialList { trials: page.items, next: page.next }
+    page = state.trials.all().reversed().page(cursor, paging.limit, (id, trial) => view(id, trial))
+    TrialList { trials: page.items, next: Listing.trials.next(page.next) }
   })
 }
 
