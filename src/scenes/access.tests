@@ -19,6 +19,10 @@ fn with_trial(scene: fn()) {
   })
 }
 
+fn read_second_page(reader: TestClient, path: Str) {
+  expect reader.get("{path}?from={reader.get("{path}?limit=1").text_at("next")}").status() == 200
+}
+
 // A customer is a rider and the driver who serves them. They pass through each status of a ride.
 // Each is out of the others' reach, since any driver nearby may rightly be offered a ride.
 fn set_up_customer(name: Str) -> Customer {
@@ -40,9 +44,15 @@ fn set_up_customer(name: Str) -> Customer {
   (spare, economist) = (log_in(name), sign_up_as("economist", "{name}-economist"))
   plan = `{"zones":["port","hill"],"seed":1,"blocks":2,"block_minutes":1,"settling_minutes":0}`
   _ = economist.post("/trials/{economist.post("/trials", plan).text_at("id")}/stop", "")
+  read_second_page(rider, "/rides")
+  root = log_in("root")
+  read_second_page(root, "/trials")
+  trials = root.get("/trials")
+  in_town = trials.text_at("trials.{trials.int_at("trials.size") - 1}.id")
+  read_second_page(root, "/trials/{in_town}/requests")
   Customer {
     people: [rider, driver, mover],
-    staff: [log_in("root"), economist],
+    staff: [root, economist],
     staff_only: ["/zones/*", "/trials/*", "/members/*"],
     refused: [(rider, "/driver/*"), (rider, "/offers/*"), (driver, "/rides/*")],
     leavers: [(spare, spare.new_request("POST", "/logout", ""))],
