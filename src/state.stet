@@ -158,10 +158,12 @@ pub proof fn new_state_has_one_offer_each() { claim State {}.has_one_offer_each(
 
 spec fn is_withdrawn(was: Ride, ride: Ride, member: Str, now: Moment) -> Bool {
   is_held = was.offer() is some(offer) and offer.driver == member
-  if is_held and not (was.left_by_driver(now) returns _) { return false }
-  freed = if is_held { was.left_by_driver(now) } else { was }
-  is_theirs = freed.is_open() and was.arrival.rider == member
-  identical(ride, if is_theirs { freed.left_by_rider(now) } else { freed })
+  if is_held and was.has_run_out(now) { return identical(ride, was.with_status(:unserved, now)) }
+  if is_held and not (was.released(now) returns _) { return false }
+  freed = if is_held { was.released(now) } else { was }
+  is_theirs = was.is_open() and was.arrival.rider == member
+  ended = freed.with_status(if freed.has_run_out(now) { :unserved } else { :canceled }, now)
+  identical(ride, if is_theirs { ended } else { freed })
 }
 
 pub spec fn State.has_withdrawn(self, before: State, member: Str, now: Moment) -> Bool {
