@@ -32,6 +32,13 @@ call $root GET /trials/$trial/results
 call $root GET /trials/$trial/requests
 ```
 
+Whoever runs it should know that:
+- **`/healthz` doesn't show whether saving works.** It says `ok` while a full or failing disk has
+  every write refused, so watch for 503 and 507 too. Reads may lag in such an outage, and show a
+  ride as open after it has run out.
+- **A fast clock deletes data early, for good.** Rides and records that seem old enough go within
+  seconds, and putting the clock right doesn't bring them back.
+
 ## Strangers and proxies
 
 **Nobody checks who owns a name, even an email address.** Anyone can join as `dan@example.com`, so
@@ -107,6 +114,13 @@ bad point, 404 for an unknown ride or someone else's, 409 `has_driver` or `ended
 doesn't count and still gets 200. Releases from before moves were counted can't open data that has
 a counted move.
 
+A deadline counts from when it passes, even if an outage kept the server from noticing. Canceling or
+moving a ride that has run out gets 409 `ended`.
+
+A poll that's refused for a full zone, with 429 `zone_full`, leaves the driver where they were. They
+can get offers there until 30 seconds after their last poll that succeeded. Equally near drivers
+don't take turns, so the same one may get every offer.
+
 ## Reading the results
 
 Blocks come in pairs. In each pair a zone gets one block of each policy, in an order that's drawn
@@ -135,10 +149,16 @@ Economists should beware of these:
 - **Blocks under 10 minutes can favor batching.** A batch has its earliest rider's place in line. So
   one batched rider whom nobody can reach lets the next batched block's riders go ahead of the
   nearest-driver ones in between.
+- **Batches don't favor left-over riders, which can flatter batching's mean wait.** A rider who is
+  passed over for nearer ones until they're unserved isn't in the mean.
+- **Everyone's requests count in a trial,** even those of a stranger who only requests and cancels.
+  Records name nobody, so those can't be taken out afterward.
 - **A moved ride's wait runs from its request,** and not from the move. Its record doesn't show that
   it moved. An offer that a move withdrew counts in `offers`, but not as `declined` or `lapsed`.
 - **Outages count as unserved.** The results don't leave out a time when the server was down, or the
   requests that ran out in it.
+- **Outages lengthen recorded waits.** A pickup or a cancellation that had to wait for one to end is
+  timed from when it was saved.
 - **Waits that span a setting back of the clock read short.** The true time can't be known. A wait
   or a pickup time that would be below zero counts as zero, and the ride still counts as picked up.
   Totals that an earlier release saved stay as they are, even if they're negative.
@@ -193,6 +213,12 @@ from. A *round* is one try at matching a zone's waiting riders with its free dri
   outlasts a move, and a ride is accepted only under the offer that it has. That an answer has to
   come from that offer's driver, and name that offer, is only tested. That check is what stops a
   late answer to a withdrawn offer from accepting the new pickup.
+- No ride's pickup moves more than five times, not counting moves under an earlier release.
+- Once a ride has run out, the only change that can be saved ends it as `unserved` where it is, with
+  its record's wait running to its deadline. What the caller is told is only tested, as is when a
+  ride's 10 minutes begin.
+- A change to a ride whose offer has lapsed leaves that driver unavailable, unless they've polled
+  since the lapse.
 - The tallies change only along with the rides. Each request in a trial is counted once, in its own
   trial, zone and block: as left out if it arrived in the settling minutes, and otherwise under its
   status, with its wait and pickup time. Deleting a ride leaves its tally as it was. This is proved
@@ -203,7 +229,7 @@ from. A *round* is one try at matching a zone's waiting riders with its free dri
 - A record is added or edited only along with its ride. It then has the ride's zone, block, policy,
   time of arrival, settling flag and status, and after a pickup, the same wait and pickup time as
   the tallies count. A record that has ended never changes, and an open one is never deleted. Its
-  other fields, other waits, and when it's deleted are only tested.
+  other fields, a canceled ride's wait, and when it's deleted are only tested.
 
 **Proved of dispatch**
 - A round takes all of its zone's waiting riders, in order of their ids, and all of its free
@@ -235,8 +261,8 @@ from. A *round* is one try at matching a zone's waiting riders with its free dri
 - A move that's refused, or is to the point that the ride already has, changes no ride, offer or
   record.
 - The rest is only tested: which moves get which refusal, and that any other move is carried out
-  unless it's a repeat. So is that a move ends a ride whose 10 minutes are up, lets every driver be
-  asked again and doesn't put off a batch.
+  unless it's a repeat. So is that a move which withdraws an offer after the 10 minutes ends the
+  ride, and that a move lets every driver be asked again and doesn't put off a batch.
 
 **Proved of retries,** for a poll, going off shift and a move
 - A call under one of the caller's remembered keys for that route changes nothing, and such a poll
@@ -250,7 +276,8 @@ from. A *round* is one try at matching a zone's waiting riders with its free dri
   tallies, the records and a request's policy are. None of those calls leaves a policy where a later
   one could show it. That riders and drivers are kept out of the economists' routes is only tested.
 - That proof doesn't cover timing, an offer's `expires_at` or which offers are made, since a policy
-  decides those. A driver can work the policy out from them, which is accepted.
+  decides those. A driver can work the policy out from them, which is accepted. Nor does it cover
+  time-outs, including the late ones that a new request runs first.
 - For `GET /rides`, it's only proved that each item is the caller's own ride, shown without regard
   to its policy. Which ones are on a page is only tested.
 - A rider's view of a ride doesn't change when it's offered, or when that offer is declined.
@@ -277,6 +304,12 @@ from. A *round* is one try at matching a zone's waiting riders with its free dri
   planned settling time and three others, and their counts against a ledger of what riders saw.
 - Each block's counts, means and percentiles against its records, after each step of generated runs
   that include crashes.
+- That an address gets its allowance and no more, against a plain count through generated runs, and
+  with racing callers and a failing disk. test/stranger.stet tries 400 names on the built server.
+- That each call by a rider or a driver that writes, and a change of role, gets the same status and
+  leaves the same record just after an outage as it would without one.
+- Giving a role to odd names, and refusing unknown query names, another list's cursor and one with a
+  slip at any character.
 - The list of records, `missing`, that a record names nobody, and starting on the previous release's
   data.
 - That a rider and a driver are sent the same bytes under either policy, from the request through an
@@ -289,5 +322,5 @@ from. A *round* is one try at matching a zone's waiting riders with its free dri
 - Callers who race, and crashes and disk faults.
 - The built server, by test/run.stet. slow/full_size.stet runs the largest batch, of 1,000 riders
   and 2,000 drivers, which held up other writes for 0.1 to 0.3 s on four cores. All of those riders
-  then move, which took 0.1 s in all.
+  then move, which took 0.15 s in all.
   test/many_records.stet times the reads of 200,000 records, which it writes straight to the store.
