@@ -79,7 +79,8 @@ None.
   minutes end still gets its 15 seconds, unless the pickup moves.
 - A deadline counts from when it passes, for every call by a rider or a driver that writes, and for
   a change of role. So a ride that has run out doesn't stand in a new request's way, and a poll
-  doesn't show an offer whose time is up. Reads, and deleting a zone, go by what has been noticed.
+  doesn't show an offer whose time is up. Reads, deleting a zone, and a request that comes while
+  nothing can be saved go by what has been noticed.
 - A request that runs out in an outage counts as unserved. Its wait runs to its deadline, and its
   ride's 30 days and its record's 365 run from the restart.
 - A ride is deleted 30 days after it ends. The results keep their counts.

@@ -8,7 +8,7 @@ import ./allowance
 import ./matching { Pair }
 import ./ride { Offer, Ride }
 import ./round { FreeDriver }
-import ./state { database, NextRound, State }
+import ./state { database, NextRound, State, tallies_follow_rides }
 
 // A zone has a round as soon as a rider starts to wait, and then this often while any do.
 pub const round_interval = 1s
@@ -180,6 +180,7 @@ fn free_drivers(state: State, zone: Str, now: Moment) -> List<FreeDriver> {
 
 pub fn time_out_ride(edit state: State, edit tx: Tx, id: Str) {
   claim if state.rides.row(id) is some(after) { tx.now < after.due_at() }
+  claim tallies_follow_rides(old state, state)
 
   ride = state.rides.get(id) else panic("a row that's due is there")
   match ride.status {

@@ -16,6 +16,15 @@ pub RecordIndexes is store.Indexes<(Text, Int), Record> {
 
 fn State.last_number(self, trial: Str) -> Int { @last_numbers.get(trial) else 0 }
 
+// What the rules ask of the record of a ride which was `before` and is now `after`.
+spec fn is_kept_up(record: Record, before: Ride?, after: Ride) -> Bool {
+  if not record.describes(after) { return false }
+  was = before else return true
+  deadline = runs_out_at(was) else return true
+  if after.status is not :unserved or after.since < deadline { return true }
+  record.wait_ms == max(deadline.ms() - after.arrival.at.ms(), 0)
+}
+
 // Records that a ride which was `before` is now `after`. `before` is none for a new request.
 fn State.update_record(edit self, before: Ride?, after: Ride) {
   claim identical(self, State { ..old self, records: @records, last_numbers: @last_numbers })

@@ -176,16 +176,6 @@ pub spec fn State.has_withdrawn(self, before: State, member: Str, now: Moment) -
   }
 }
 
-spec fn is_kept_up(record: Record, before: Ride?, after: Ride) -> Bool {
-  record.describes(after)
-    and if before is some(was)
-        and runs_out_at(was) is some(deadline)
-        and deadline <= after.since
-        and after.status is :unserved {
-          record.wait_ms == max(deadline.ms() - after.arrival.at.ms(), 0)
-        }
-}
-
 // Takes someone out of dispatch.
 pub fn State.withdraw(edit self, member: Str, now: Moment) {
   if @open_ride_of(member) is some((_, own)) { @end_lapsed_shift(own, now) }

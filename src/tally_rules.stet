@@ -34,7 +34,7 @@ inline fn adds_up(before: State, after: State, field: readonly fn(Tally) -> Int)
 
 // Each tally moves by as much as its rides' shares. But a ride that's deleted leaves its share
 // behind, so a change that deletes one can't do anything else to the rides or the tallies.
-inline fn tallies_follow_rides(before: State, after: State) -> Bool {
+pub inline fn tallies_follow_rides(before: State, after: State) -> Bool {
   if after.rides.all_changes(before.rides, (_, _, now) => now is not none) {
     return adds_up(before, after, it => it.left_out)
       and adds_up(before, after, it => it.open)
