@@ -1,11 +1,10 @@
 # Notes
 
-## Open questions about the spec
-None.
-
 ## Rules that must always hold
-1. No driver holds two offers at once, and no request is offered to two drivers at once.
-2. A request gets the policy that its zone's schedule gives when it arrives, and keeps it.
+1. Whatever the clock does, no driver holds two offers at once, and no request is offered to two
+   drivers at once.
+2. A request gets the policy and the block that its zone's schedule gives when it arrives, and keeps
+   them whatever the clock does.
 3. No reply shows a rider or a driver a request's policy, the schedule, the results or anything from
    the records. It's accepted that the timing of offers gives the policy away, so nearest-driver
    offers aren't delayed to hide it.
@@ -13,23 +12,23 @@ None.
 5. Each zone gets as many blocks of one policy as of the other, and the same seed always gives the
    same schedule.
 6. The results count each request once, in the block where it arrived, unless it arrived in the
-   settling minutes after a switch.
-7. A ride that has ended stays as it ended, and nothing that was acknowledged is lost in a crash.
-8. A repeat of a driver's recent keyed poll or going off shift changes nothing, and nobody can fill
-   the store by repeating calls, other than by joining endlessly or calling from many addresses.
-9. Whatever the clock does, a request keeps its policy and block, and no driver holds two offers.
-10. No ride adds a negative wait or pickup time to the results, and no record has a negative time.
-11. Each request that arrives in a trial gets one record at once, under that trial's next number. A
-    number is never changed or reused.
-12. The records and the results never disagree. Where none is missing, every count, mean and
-    percentile of a block is what its records give, at every moment and after a crash.
-13. A record holds no rider, driver, ride id or place finer than its zone.
-14. A driver can only accept an offer that was made for the pickup which the ride has now.
-15. A refused move changes nothing.
-16. While the server runs, no address gets more new rides than its allowance.
-17. No ride moves more than five times.
-18. A ride that has run out ends as `unserved`, with its wait running to its deadline, whatever call
-    comes next.
+   settling minutes after a switch. Where no record is missing, every count, mean and percentile of
+   a block is what its records give, at every moment and after a crash.
+7. No ride adds a negative wait or pickup time to the results, and no record has a negative time.
+8. Each request that arrives in a trial gets one record at once, under that trial's next number. A
+   number is never changed or reused.
+9. A record holds no rider, driver, ride id or place finer than its zone.
+10. A ride that has ended stays as it ended, and nothing that was acknowledged is lost in a crash.
+11. A deadline counts from when it passes, even in an outage, for a change of role and for every
+    call by a rider or a driver that writes. So a ride that has run out ends as `unserved`, with its
+    wait running to its deadline, whatever call comes next. It doesn't stand in a new request's way,
+    and a poll doesn't show an offer whose time is up. Only reads, deleting a zone, and a request
+    that comes while nothing can be saved go by what the server has noticed.
+12. No ride moves more than five times, and a refused move changes nothing. A driver can only accept
+    an offer that was made for the pickup which the ride has now.
+13. A repeat of a driver's recent keyed poll or going off shift changes nothing.
+14. Nobody can fill the store by repeating calls, other than by joining endlessly or calling from
+    many addresses. While the server runs, no address gets more new rides than its allowance.
 
 ## Other rules
 **People**
@@ -77,13 +76,8 @@ None.
 - A request is `unserved` if nobody has taken it in 10 minutes, which start over when a driver backs
   out after accepting. So is one whose driver is 30 minutes late. An offer that's out when the 10
   minutes end still gets its 15 seconds, unless the pickup moves.
-- A deadline counts from when it passes, for every call by a rider or a driver that writes, and for
-  a change of role. So a ride that has run out doesn't stand in a new request's way, and a poll
-  doesn't show an offer whose time is up. Reads, deleting a zone, and a request that comes while
-  nothing can be saved go by what has been noticed.
-- A request that runs out in an outage counts as unserved. Its wait runs to its deadline, and its
-  ride's 30 days and its record's 365 run from the restart.
-- A ride is deleted 30 days after it ends. The results keep their counts.
+- A ride is deleted 30 days after it ends, and the results keep their counts. If it ran out in an
+  outage, those 30 days and its record's 365 run from the end of the outage.
 
 **Moving a pickup**
 - A moved ride is matched as a new request from that point would be. It keeps its policy, its place
