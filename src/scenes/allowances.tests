@@ -4,8 +4,11 @@ import server/scenarios {
   DiskFault, TestClient, move_clock, run_command, set_disk_fault, start, wait,
 }
 import ../main
-import ./helpers { sign_up, under_key }
-import ./town { cancel, in_town, move, refusal, request, start_trial }
+import ./helpers {
+  cancel_ride, in_town, move_ride, out_of_town, refusal, request_and_cancel, request_ride, sign_up,
+  under_key,
+}
+import ./study { set_clock, start_trial }
 
 with scenarios
 
@@ -21,22 +24,24 @@ test "an address's accounts share an allowance, which only new rides use" {
   in_town((ann, _) => {
     restart_with_allowance(3)
     (study, bo) = (start_trial(), sign_up("bo"))
-    expect request(ann, 51.70).status() == 422
-    for _ in 0..2 { expect cancel(ann, request(ann, 51.51)).status() == 200 }
-    bos = request(under_key(bo, "k"), 51.51)
+    expect request_ride(ann, out_of_town).status() == 422
+    for _ in 0..2 { request_and_cancel(ann) }
+    bos = request_ride(under_key(bo, "k"), 80)
     expect bos.status() == 201
-    refused = request(ann, 51.51)
+    refused = request_ride(ann, 80)
     expect refused.status() == 429 and refused.text_at("error") == "too_many"
     expect study.get("/requests").int_at("requests.size") == 3
-    expect request(ann, 51.70).status() == 422 and refusal(request(bo, 51.51)) == "409 has_ride"
+    expect request_ride(ann, out_of_town).status() == 422
+      and refusal(request_ride(bo, 80)) == "409 has_ride"
 
-    repeat = request(under_key(bo, "k"), 51.51)
+    repeat = request_ride(under_key(bo, "k"), 80)
     expect repeat.status() == 201 and repeat.body == bos.body
-    expect move(bo, bos, 51.52).status() == 200 and cancel(bo, bos).status() == 200
-    expect request(calling_from("192.0.2.1", sign_up("cy")), 51.51).status() == 201
+    id = bos.text_at("id")
+    expect move_ride(bo, id, 240).status() == 200 and cancel_ride(bo, id).status() == 200
+    expect request_ride(calling_from("192.0.2.1", sign_up("cy")), 80).status() == 201
 
     wait(9h)
-    expect request(ann, 51.51).status() == 201 and refusal(request(bo, 51.51)) == "429 too_many"
+    expect request_ride(ann, 80).status() == 201 and refusal(request_ride(bo, 80)) == "429 too_many"
   })
 }
 
@@ -72,20 +77,21 @@ fn play(steps: Steps) {
       match step {
         :ride(who, address, tries) => for try_number in 0..tries {
           rider = under_key(calling_from(address.ip, riders[who]), "k{at}-{try_number}")
-          ride = request(rider, 51.51)
+          reply = request_ride(rider, 80)
           if hours_saved[address.allowance] < 8 {
-            expect ride.status() == 429
+            expect reply.status() == 429
           } else {
             hours_saved[address.allowance] -= 8
-            expect cancel(rider, ride).status() == 200 and request(rider, 51.51).body == ride.body
+            expect cancel_ride(rider, reply.text_at("id")).status() == 200
+            expect request_ride(rider, 80).body == reply.body
           }
         }
         :ask_outside_town(who, address) => {
-          expect request(calling_from(address.ip, riders[who]), 51.70).status() == 422
+          expect request_ride(calling_from(address.ip, riders[who]), out_of_town).status() == 422
         }
         :ask_on_full_disk(who, address) => {
           set_disk_fault(:full, optional: true)
-          expect request(calling_from(address.ip, riders[who]), 51.51).status()
+          expect request_ride(calling_from(address.ip, riders[who]), 80).status()
             == if hours_saved[address.allowance] < 8 { 429 } else { 507 }
           set_disk_fault(:ok)
         }
@@ -126,7 +132,7 @@ test "riders who all call at once get the whole allowance, and no more" {
     restart_with_allowance(3)
     riders = [ann, sign_up("bo"), sign_up("cy"), sign_up("di")]
     statuses = simulate(only: [], () => tasks.map_index(12, i => {
-      request(riders[i % 4], if i < 4 { 51.70 } else { 51.51 }).status()
+      request_ride(riders[i % 4], if i < 4 { out_of_town } else { 80 }).status()
     }))
 
     expect statuses.sorted() == [201, 201, 201, 409, 409, 409, 422, 422, 422, 422, 429, 429]
@@ -138,13 +144,13 @@ test "a failing disk doesn't refill an allowance" {
   in_town((ann, _) => {
     restart_with_allowance(3)
     (study, others) = (start_trial(), ["bo", "cy", "di"].map(name => sign_up(name)))
-    for _ in 0..2 { _ = cancel(ann, request(ann, 51.51)) }
+    for _ in 0..2 { request_and_cancel(ann) }
     set_disk_fault(fault, optional: true)
-    _ = request(ann, 51.51)
+    _ = request_ride(ann, 80)
     wait(5s)
     set_disk_fault(:ok)
     wait(1m)
-    for rider in others { _ = request(rider, 51.51) }
+    for rider in others { _ = request_ride(rider, 80) }
     expect study.get("/requests").int_at("requests.size") == 3
   })
 }
@@ -161,7 +167,7 @@ test "an allowance may be as small as one, or as large as an Int" {
   rides = each(1, Int.max_value())
   in_town((ann, _) => {
     restart_with_allowance(rides)
-    _ = cancel(ann, request(ann, 51.51))
-    expect request(ann, 51.51).status() == if rides == 1 { 429 } else { 201 }
+    request_and_cancel(ann)
+    expect request_ride(ann, 80).status() == if rides == 1 { 429 } else { 201 }
   })
 }

@@ -1,6 +1,6 @@
 // A server whose clock is set back.
 import json
-import server/scenarios { TestClient, kill, move_clock, start, stored_rows, wait }
+import server/scenarios { TestClient, kill, move_clock, start, wait }
 import ./helpers {
   add_trial, answer, batched_first, driver_at, log_in, next_offer, offer_to, poll, request_ride,
   set_up_town, sign_up, sign_up_as, with_server,

@@ -1,9 +1,11 @@
 // Calls that come after a deadline has passed, but before the server has been able to act on it.
 import json
 import server/scenarios { TestClient, move_clock, set_disk_fault, stored_rows, wait }
-import ./helpers { answer, set_role, sign_up, sign_up_as }
-import ./study { expect_fields }
-import ./town { cancel, expect_offer, in_town, move, poll, refusal, request, start_trial }
+import ./helpers {
+  answer, cancel_ride, expect_offer, in_town, move_ride, poll, refusal, request_ride, set_role,
+  sign_up, sign_up_as,
+}
+import ./study { expect_fields, start_trial }
 
 with scenarios
 
@@ -16,7 +18,7 @@ fn fill_disk_for(time: Duration) {
 // The id of the offer that a driver gets at once.
 fn prompt_offer(driver: TestClient) -> Text {
   wait(50ms)
-  poll(driver, 51.505).text_at("offer.id")
+  poll(driver, 0).text_at("offer.id")
 }
 
 type Call =
@@ -35,13 +37,13 @@ type Call =
 test "a request that ran out in an outage is unserved, whatever its rider does next" {
   call = each(Call.cancel, :move, :move_nowhere, :request, :dismiss_rider)
   in_town((ann, _) => {
-    (study, ride) = (start_trial(), request(ann, 51.51))
+    (study, ride) = (start_trial(), request_ride(ann, 80).text_at("id"))
     fill_disk_for(12m)
     match call {
-      :cancel => expect refusal(cancel(ann, ride)) == "409 ended"
-      :move => expect refusal(move(ann, ride, 51.52)) == "409 ended"
-      :move_nowhere => expect refusal(move(ann, ride, 51.51)) == "409 ended"
-      :request => expect request(ann, 51.52).status() == 201
+      :cancel => expect refusal(cancel_ride(ann, ride)) == "409 ended"
+      :move => expect refusal(move_ride(ann, ride, 240)) == "409 ended"
+      :move_nowhere => expect refusal(move_ride(ann, ride, 80)) == "409 ended"
+      :request => expect request_ride(ann, 240).status() == 201
       else => expect set_role(study.root, "ann", "driver").status() == 200
     }
 
@@ -57,9 +59,9 @@ test "a request that ran out in an outage is unserved, whatever its rider does n
 
 test "one that outlasted the outage can still be canceled" {
   in_town((ann, _) => {
-    (study, ride) = (start_trial(), request(ann, 51.51))
+    (study, ride) = (start_trial(), request_ride(ann, 80).text_at("id"))
     fill_disk_for(9m)
-    expect cancel(ann, ride).status() == 200
+    expect cancel_ride(ann, ride).status() == 200
     expect_fields(
       study.get("/requests"),
       "requests.0",
@@ -71,13 +73,13 @@ test "one that outlasted the outage can still be canceled" {
 test "a ride whose driver became too late in an outage is unserved, whoever calls next" {
   call = each(Call.leave, :dismiss_driver, :cancel)
   in_town((ann, dan) => {
-    (study, _, ride) = (start_trial(), poll(dan, 51.505), request(ann, 51.51))
+    (study, _, ride) = (start_trial(), poll(dan, 0), request_ride(ann, 80).text_at("id"))
     expect answer(dan, prompt_offer(dan), "accept").int_at("pickup_seconds") == 80
     fill_disk_for(40m)
     match call {
       :leave => expect dan.delete("/driver/shift").status() == 204
       :dismiss_driver => expect set_role(study.root, "dan", "rider").status() == 200
-      else => expect refusal(cancel(ann, ride)) == "409 ended"
+      else => expect refusal(cancel_ride(ann, ride)) == "409 ended"
     }
 
     wait(5s)
@@ -92,15 +94,15 @@ test "a ride whose driver became too late in an outage is unserved, whoever call
 test "a driver whose offer lapsed in an outage gets no more until they poll" {
   in_town((ann, dan) => {
     (study, bo) = (start_trial(), sign_up("bo"))
-    (_, ride, _) = (poll(dan, 51.505), request(ann, 51.51), prompt_offer(dan))
+    (_, ride, _) = (poll(dan, 0), request_ride(ann, 80).text_at("id"), prompt_offer(dan))
     fill_disk_for(20s)
-    expect cancel(ann, ride).status() == 200
+    expect cancel_ride(ann, ride).status() == 200
     expect_fields(study.get("/requests"), "requests.0", `{"status": "canceled", "lapsed": 1}`)
 
-    _ = request(bo, 51.51)
+    _ = request_ride(bo, 80)
     wait(3s)
     expect study.get("/requests").int_at("requests.1.offers") == 0
-    _ = expect_offer(dan, 51.505, pickup: 51.51, seconds: 80)
+    _ = expect_offer(dan, 0, pickup: 80, seconds: 80)
   })
 }
 
@@ -129,11 +131,11 @@ data Aftermath {
 fn aftermath(plight: Plight, call: Call, has_outage: Bool) -> Aftermath {
   (rider, driver) = ("ann-{has_outage}", "dan-{has_outage}")
   (study, ann, dan) = (start_trial(), sign_up(rider), sign_up_as("driver", driver))
-  ride = request(ann, 51.51)
+  ride = request_ride(ann, 80).text_at("id")
   var offer = "none"
   if plight.offered_after is some(delay) {
     move_clock(delay)
-    offer = expect_offer(dan, 51.505, pickup: 51.51, seconds: 80)
+    offer = expect_offer(dan, 0, pickup: 80, seconds: 80)
     if plight.is_accepted { _ = answer(dan, offer, "accept") }
   }
 
@@ -142,12 +144,12 @@ fn aftermath(plight: Plight, call: Call, has_outage: Bool) -> Aftermath {
   wait(3s)
   set_disk_fault(:ok)
   reply = match call {
-    :cancel => cancel(ann, ride)
-    :move => move(ann, ride, 51.52)
-    :move_nowhere => move(ann, ride, 51.51)
-    :request => request(ann, 51.52)
+    :cancel => cancel_ride(ann, ride)
+    :move => move_ride(ann, ride, 240)
+    :move_nowhere => move_ride(ann, ride, 80)
+    :request => request_ride(ann, 240)
     :dismiss_rider => set_role(study.root, rider, "economist")
-    :poll => poll(dan, 51.505)
+    :poll => poll(dan, 0)
     :accept | :decline | :pickup => answer(dan, offer, call.name)
     :leave => dan.delete("/driver/shift")
     :dismiss_driver => set_role(study.root, driver, "economist")
@@ -189,12 +191,12 @@ test "rides that ran out in an outage don't keep their zone full" {
       riders.push(sign_up("rider{at}"))
     }
 
-    for rider in riders { _ = request(rider, 51.51) }
-    expect refusal(request(ann, 51.51)) == "429 zone_full"
+    for rider in riders { _ = request_ride(rider, 80) }
+    expect refusal(request_ride(ann, 80)) == "429 zone_full"
     set_disk_fault(:full)
     move_clock(12m)
     wait(3s)
     set_disk_fault(:ok)
-    expect request(ann, 51.51).status() == 201
+    expect request_ride(ann, 80).status() == 201
   })
 }

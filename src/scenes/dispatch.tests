@@ -1,8 +1,8 @@
 import json
 import server/scenarios { TestClient, checkpoint, kill, move_clock, start, wait }
 import ./helpers {
-  add_trial, add_zone, batched_first, driver_at, log_in, nearest_first, offer_to, point_in,
-  request_ride, set_up_town, sign_up, sign_up_as, with_server,
+  add_trial, add_zone, batched_first, driver_at, expect_offer, log_in, nearest_first, offer_to,
+  poll, request_ride, set_up_town, sign_up, sign_up_as, with_server,
 }
 
 with scenarios
@@ -149,12 +149,11 @@ test "each zone follows its own schedule, and a batch waits for its trial's batc
 
 // Returns how long a request goes without an offer, beside a driver who polls all the while.
 fn time_to_offer(rider: TestClient, driver: TestClient, west: Int) -> Duration {
-  here = point_in(west, 0)
-  _ = driver.post("/driver/poll", here)
-  id = rider.post("/rides", "\{\"pickup\":{here}\}").text_at("id")
+  _ = poll(driver, 0, west)
+  id = request_ride(rider, 0, west).text_at("id")
   began = checkpoint().at
   for _ in 0..700 {
-    if driver.post("/driver/poll", here).json_at("offer") != "null" { break }
+    if poll(driver, 0, west).json_at("offer") != "null" { break }
     wait(100ms)
   }
 
@@ -198,5 +197,14 @@ test "a zone's own speed and longest pickup decide its offers" {
     _ = (request_ride(sign_up("ann"), 102), request_ride(sign_up("bo"), 100))
     wait(50ms)
     expect offer_to(dan, 0) == 50
+  })
+}
+
+test "a zone's drivers go at 25 km/h unless it says otherwise" {
+  with_server(() => {
+    zone = `{"name":"town","area":{"south":0,"west":0,"north":1,"east":1}}`
+    expect log_in("root").post("/zones", zone).status() == 201
+    _ = request_ride(sign_up("ann"), 100)  // a kilometer along the road
+    _ = expect_offer(sign_up_as("driver", "dan"), 0, pickup: 100, seconds: 144)
   })
 }

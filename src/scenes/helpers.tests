@@ -1,7 +1,11 @@
 // What the scenes share. They run the real server on a simulated network, disk and clock.
+//
+// Their zones lie side by side, and each has one road, which runs north. A place is given by how
+// many seconds a driver takes to get there from the road's start, so a pickup's seconds are the
+// difference of two places. A place is in the zone "town", unless `west` gives another's west edge.
 import json
 import server/scenarios {
-  Reply, StoredRow, TestClient, anonymous, as_user, becomes_true, stored_rows,
+  Reply, StoredRow, TestClient, anonymous, as_user, becomes_true, stored_rows, wait,
 }
 import ../main
 
@@ -55,28 +59,43 @@ pub fn set_up_town() -> TestClient {
   root
 }
 
-// A point in the zone that has this west edge, on a road that runs north. It takes a driver this
-// many seconds to get there from the road's start.
-pub fn point_in(west: Int, seconds: Int) -> Text {
+// Runs a scene in town with the rider Ann, and the driver Dan, who hasn't polled yet.
+pub fn in_town(scene: fn(TestClient, TestClient)) {
+  with_server(() => {
+    _ = set_up_town()
+    scene(sign_up("ann"), sign_up_as("driver", "dan"))
+  })
+}
+
+// The point that's this many seconds along the road, in the zone that has this west edge.
+pub fn point_at(seconds: Int, west: Int = 0) -> Text {
   lat = 0.1 + F64(seconds) * 10.0 / 111_195.0
   json.object().put("lat", lat).put("lon", F64(west) + 0.5).finish()
 }
 
-// The same, in town.
-pub fn point_at(seconds: Int) -> Text { point_in(0, seconds) }
+pub const out_of_town = 20_000     // north of every zone
+pub const off_the_map = 1_011_000  // at latitude 91
 
-pub fn request_ride(rider: TestClient, at: Int) -> Reply {
-  rider.post("/rides", "\{\"pickup\":{point_at(at)}\}")
+pub fn request_ride(rider: TestClient, at: Int, west: Int = 0) -> Reply {
+  rider.post("/rides", "\{\"pickup\":{point_at(at, west)}\}")
 }
 
 pub fn move_ride(rider: TestClient, id: Str, to: Int) -> Reply {
   rider.post("/rides/{id}/move", "\{\"pickup\":{point_at(to)}\}")
 }
 
+pub fn cancel_ride(rider: TestClient, id: Str) -> Reply { rider.post("/rides/{id}/cancel", "") }
+
+pub fn request_and_cancel(rider: TestClient, west: Int = 0) {
+  expect cancel_ride(rider, request_ride(rider, 40, west).text_at("id")).status() == 200
+}
+
 // The status of the rider's latest ride.
 pub fn status_of(rider: TestClient) -> Text { rider.get("/rides").text_at("rides.0.status") }
 
-pub fn poll(driver: TestClient, at: Int) -> Reply { driver.post("/driver/poll", point_at(at)) }
+pub fn poll(driver: TestClient, at: Int, west: Int = 0) -> Reply {
+  driver.post("/driver/poll", point_at(at, west))
+}
 
 // Polls, and returns the pickup seconds of the driver's offer.
 pub fn offer_to(driver: TestClient, at: Int) -> Int? {
@@ -100,6 +119,23 @@ pub fn next_offer(driver: TestClient, at: Int) -> Text {
   poll(driver, at).text_at("offer.id")
 }
 
+// Polls, and again a second later. Returns the offer's id.
+pub fn expect_offer(driver: TestClient, at: Int, pickup: Int, seconds: Int) -> Text {
+  _ = poll(driver, at)
+  wait(1_050ms)
+  polled = poll(driver, at)
+  expect polled.json_at("offer.pickup") == point_at(pickup)
+  expect polled.int_at("offer.pickup_seconds") == seconds
+  polled.text_at("offer.id")
+}
+
+pub fn expect_no_offer(driver: TestClient, at: Int, for_seconds: Int = 1) {
+  for _ in 0..for_seconds {
+    wait(1s)
+    expect offer_to(driver, at) is none
+  }
+}
+
 pub fn answer(driver: TestClient, offer: Str, action: Str) -> Reply {
   driver.post("/offers/{offer}/{action}", "")
 }
@@ -107,6 +143,9 @@ pub fn answer(driver: TestClient, offer: Str, action: Str) -> Reply {
 pub fn under_key(client: TestClient, key: Str) -> TestClient {
   client.with_header("idempotency-key", key)
 }
+
+// A reply's status and error code, as in "409 ended".
+pub fn refusal(reply: Reply) -> Text { "{reply.status()} {reply.text_at("error")}" }
 
 // Rounds and the clock's readings are left out, since they go on by themselves.
 pub fn lasting_rows() -> List<StoredRow> {

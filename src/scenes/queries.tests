@@ -1,14 +1,9 @@
 // Cursors and query names that are mistyped.
 import server/scenarios { Reply, TestClient, kill, move_clock, start, wait }
-import ./helpers { log_in, sign_up }
-import ./study { Study, start_study_in }
-import ./town { add_zone, cancel, in_town, request, start_trial }
+import ./helpers { add_zone, in_town, log_in, request_and_cancel, sign_up }
+import ./study { Study, start_study_in, start_trial }
 
 with scenarios
-
-fn request_and_cancel(rider: TestClient, times: Int) {
-  for _ in 0..times { expect cancel(rider, request(rider, 51.51)).status() == 200 }
-}
 
 fn numbers_from(study: Study, from: Str) -> List<Int> {
   page = study.get("/requests?limit=2&from={from}")
@@ -18,10 +13,10 @@ fn numbers_from(study: Study, from: Str) -> List<Int> {
 test "a real cursor outlasts a restart, and a mistyped query gets 400" {
   in_town((ann, _) => {
     earlier = start_trial()
-    request_and_cancel(ann, 3)
+    for _ in 0..3 { request_and_cancel(ann) }
     _ = earlier.root.post("/trials/{earlier.id}/stop", "")
     study = start_trial()
-    request_and_cancel(ann, 5)
+    for _ in 0..5 { request_and_cancel(ann) }
     next = study.get("/requests?limit=2").text_at("next")
     expect numbers_from(study, "") == [1, 2] and numbers_from(study, next) == [3, 4]
     kill()
@@ -60,16 +55,16 @@ fn Listing.get(self, query: Str) -> Reply { @reader.get("{@path}{query}") }
 // Gives the scene each kind of list, and two of a kind where there can be. Each has a second page.
 fn with_listings(scene: fn([Listing])) {
   in_town((ann, _) => {
-    add_zone("north", 51.56, 51.60)
     (root, bo) = (log_in("root"), sign_up("bo"))
+    expect add_zone(root, "port", 1).status() == 201
     var listings = [ann, bo].map(reader => Listing { reader, path: "/rides?", items: "rides" })
     listings.push(Listing { reader: root, path: "/trials?", items: "trials" })
     for _ in 0..2 {
-      id = start_study_in(["north", "town"]).id
-      request_and_cancel(ann, 2)
-      for _ in 0..2 { _ = cancel(bo, request(bo, 51.57)) }
+      id = start_study_in(["port", "town"]).id
+      for _ in 0..2 { request_and_cancel(ann) }
+      for _ in 0..2 { request_and_cancel(bo, west: 1) }
       _ = root.post("/trials/{id}/stop", "")
-      for filter in ["", "zone=north&", "zone=town&"] {
+      for filter in ["", "zone=port&", "zone=town&"] {
         listings.push(Listing {
           reader: root,
           path: "/trials/{id}/requests?{filter}",
@@ -111,12 +106,12 @@ test "a cursor that's cut short, or has any character lost, added or changed, ge
 
 test "a cursor still works once its ride has been deleted" {
   in_town((ann, _) => {
-    request_and_cancel(ann, 2)
+    for _ in 0..2 { request_and_cancel(ann) }
     next = ann.get("/rides?limit=1").text_at("next")
     move_clock(24h * 31)
     wait(3s)
     returning = log_in("ann")
-    request_and_cancel(returning, 1)
+    request_and_cancel(returning)
     expect returning.get("/rides?from={next}").body == `{"rides":[]}`
   })
 }
@@ -146,7 +141,7 @@ test "each list and each route for results takes its own query names, and no oth
     }
 
     // A name that's escaped is still read.
-    request_and_cancel(ann, 2)
+    for _ in 0..2 { request_and_cancel(ann) }
     expect ann.get("/rides?%6cimit=1").int_at("rides.size") == 1
   })
 }

@@ -1,8 +1,8 @@
 import json
 import server/scenarios { Reply, stored_rows, wait }
 import ./helpers {
-  add_zone, answer, driver_at, log_in, next_offer, point_in, request_ride, set_role, sign_up,
-  sign_up_as, with_server,
+  add_zone, answer, driver_at, log_in, next_offer, request_ride, set_role, sign_up, sign_up_as,
+  with_server,
 }
 import ./study { expect_fields, start_study, start_study_in }
 
@@ -113,7 +113,7 @@ test "an offer that runs out across an outage or a setting back of the clock lap
 }
 
 fn request_in(west: Int, rider: Str) {
-  expect sign_up(rider).post("/rides", "\{\"pickup\":{point_in(west, 0)}\}").status() == 201
+  expect request_ride(sign_up(rider), 0, west).status() == 201
 }
 
 fn numbers(page: Reply) -> List<Int> {

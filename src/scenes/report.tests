@@ -4,7 +4,7 @@ import json
 import random
 import time
 import server/scenarios { TestClient, checkpoint, move_clock, wait }
-import ./helpers { add_zone, answer, log_in, point_in, sign_up, sign_up_as, with_server }
+import ./helpers { add_zone, answer, log_in, poll, request_ride, sign_up, sign_up_as, with_server }
 
 with scenarios
 
@@ -50,8 +50,7 @@ fn start_trial(root: TestClient, zones: [Str], seed: Int) -> Plan {
 // waiting out of the driver's reach. It takes under a minute, and then nobody is on shift.
 fn take_trip(edit rng: random.Rng, rider: TestClient, driver: TestClient) -> Trip {
   (west, luck) = (rng.below(3), rng.below(6))
-  pickup = point_in(west, if luck == 0 { 5_000 } else { 40 })
-  ride = rider.post("/rides", "\{\"pickup\":{pickup}\}")
+  ride = request_ride(rider, if luck == 0 { 5_000 } else { 40 }, west)
   requested_ms = ms_of(ride.text_at("requested_at"))
   trip = Trip { zone: zone_names[west], requested_ms, fate: :unserved }
   if luck == 0 { return trip }
@@ -60,9 +59,9 @@ fn take_trip(edit rng: random.Rng, rider: TestClient, driver: TestClient) -> Tri
     return Trip { ..trip, fate: :canceled }
   }
 
-  _ = driver.post("/driver/poll", point_in(west, 0))
+  _ = poll(driver, 0, west)
   wait(4s)
-  offer = driver.post("/driver/poll", point_in(west, 0)).text_at("offer.id")
+  offer = poll(driver, 0, west).text_at("offer.id")
   move_clock(1s * rng.below(10))
   accepted_ms = checkpoint().at
   expect answer(driver, offer, "accept").status() == 200

@@ -1,4 +1,4 @@
-import server/scenarios { day, move_clock, wait, stored_rows }
+import server/scenarios { day, move_clock, stored_rows, wait }
 import ./helpers { log_in, request_ride, set_up_town, sign_up, sign_up_as, status_of, with_server }
 
 with scenarios

@@ -39,6 +39,13 @@ pub fn start_study() -> Study {
   start_study_in(["town"])
 }
 
+// Starts a trial whose first hour uses the nearest driver, and has no settling minutes.
+pub fn start_trial() -> Study {
+  plan = `{"zones":["town"],"seed":2,"blocks":4,"block_minutes":60,"settling_minutes":0}`
+  expect log_in("root").post("/trials", plan).status() == 201
+  resume_study()
+}
+
 pub fn Study.get(self, path: Str) -> Reply { @root.get("/trials/{@id}{path}") }
 
 pub fn set_clock(time: Moment) { move_clock(Duration.from_ms(time.ms() - checkpoint().at)) }
