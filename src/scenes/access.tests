@@ -4,8 +4,9 @@ import server/request_search
 import server/scenarios { TestClient, fill_in_path, move_clock, served_routes, stored_rows, wait }
 import server/two_worlds
 import ./helpers {
-  add_trial, add_zone, answer, batched_first, driver_at, log_in, move_ride, nearest_first,
-  next_offer, point_at, poll, request_ride, set_up_town, sign_up, sign_up_as, with_server,
+  add_trial, add_zone, answer, batched_first, cancel_ride, driver_at, log_in, move_ride,
+  nearest_first, next_offer, out_of_town, point_at, poll, request_and_cancel, request_ride,
+  set_up_town, sign_up, sign_up_as, under_key, with_server,
 }
 
 with scenarios
@@ -33,7 +34,7 @@ fn set_up_customer(name: Str) -> Customer {
   _ = (answer(driver, served, "accept"), answer(driver, served, "pickup"))
   _ = (poll(driver, place), request_ride(rider, place))
   _ = answer(driver, next_offer(driver, place), "decline")
-  _ = rider.post("/rides/{rider.get("/rides").text_at("rides.0.id")}/cancel", "")
+  _ = cancel_ride(rider, rider.get("/rides").text_at("rides.0.id"))
   _ = request_ride(rider, place)
   _ = answer(driver, next_offer(driver, place), "accept")
 
@@ -82,7 +83,7 @@ test "no call that a rider or a driver can repeat stores more each time" {
     // The keys that make a retry safe are stored too, so each call has a new one.
     var rows = List<Size>()
     for at in 0..4 {
-      _ = caller.with_header("idempotency-key", "key-{at}").call(method, path, body)
+      _ = under_key(caller, "key-{at}").call(method, path, body)
       rows.push(stored_rows().size)
     }
 
@@ -110,7 +111,7 @@ test "a rider and a driver are sent the same under either policy" {
     expect move_ride(ann, ride, 50).status() == 200
     expect ann.post("/login", "name=ann&password=ann+password", :form).status() == 200
     expect ann.post("/login", "name=ann&password=wrong+password", :form).status() == 401
-    if not is_waiting { _ = ann.post("/rides/{ride}/cancel", "") }
+    if not is_waiting { _ = cancel_ride(ann, ride) }
   })
 }
 
@@ -141,11 +142,12 @@ test "from an offer to the end of a ride, both are still sent the same under eit
     )
 
     // An earlier ride gives her list a second page.
-    _ = ann.post("/rides/{request_ride(ann, 10).text_at("id")}/cancel", "")
+    request_and_cancel(ann)
     ride = request_ride(ann, 40).text_at("id")
     offer = skip_to_offer(dan)
     expect request_ride(ann, 40).status() == 409 and answer(dan, offer, "pickup").status() == 409
-    expect move_ride(ann, ride, 40).status() == 200 and move_ride(ann, ride, 20_000).status() == 422
+    expect move_ride(ann, ride, 40).status() == 200
+      and move_ride(ann, ride, out_of_town).status() == 422
     if ending is not :offered | :moved | :lapsed {
       expect answer(dan, offer, "accept").status() == 200
       expect move_ride(ann, ride, 50).status() == 409
@@ -157,13 +159,13 @@ test "from an offer to the end of a ride, both are still sent the same under eit
       :picked_up => expect answer(dan, offer, "pickup").status() == 204
       :declined => expect answer(dan, offer, "decline").status() == 204
       :lapsed => wait(16s)
-      :canceled => expect ann.post("/rides/{ride}/cancel", "").status() == 200
+      :canceled => expect cancel_ride(ann, ride).status() == 200
       :went_off_shift => expect dan.delete("/driver/shift").status() == 204
     }
 
     _ = (poll(dan, 0), ann.get("/rides?from={ann.get("/rides?limit=1").text_at("next")}"))
     for outsider in [ann, dan] { expect outsider.delete("/zones/town").status() == 403 }
     if ending is not :offered { _ = answer(dan, offer, "accept") }
-    if ending is :picked_up { expect ann.post("/rides/{ride}/cancel", "").status() == 409 }
+    if ending is :picked_up { expect cancel_ride(ann, ride).status() == 409 }
   })
 }

@@ -5,10 +5,10 @@ import server/scenarios {
 }
 import ../main
 import ./helpers {
-  cancel_ride, in_town, move_ride, out_of_town, refusal, request_and_cancel, request_ride, sign_up,
-  under_key,
+  cancel_ride, in_town, move_ride, out_of_town, refusal, request_and_cancel, request_ride,
+  set_clock, sign_up, under_key,
 }
-import ./study { set_clock, start_trial }
+import ./study { start_trial }
 
 with scenarios
 

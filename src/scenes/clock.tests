@@ -2,8 +2,8 @@
 import json
 import server/scenarios { TestClient, kill, move_clock, start, wait }
 import ./helpers {
-  add_trial, answer, batched_first, driver_at, log_in, next_offer, offer_to, poll, request_ride,
-  set_up_town, sign_up, sign_up_as, with_server,
+  add_trial, answer, batched_first, cancel_ride, driver_at, log_in, next_offer, offer_to, poll,
+  request_ride, set_up_town, sign_up, sign_up_as, with_server,
 }
 
 with scenarios
@@ -100,7 +100,7 @@ test "riders who come and go after the clock is set back don't keep an earlier o
     for turn in 1..=3 {
       wait(4s)
       next = request_ride(others[turn % 2], 5_000).text_at("id")
-      expect others[(turn - 1) % 2].post("/rides/{latest}/cancel", "").status() == 200
+      expect cancel_ride(others[(turn - 1) % 2], latest).status() == 200
       latest = next
     }
 

@@ -2,10 +2,10 @@
 import json
 import server/scenarios { TestClient, move_clock, set_disk_fault, stored_rows, wait }
 import ./helpers {
-  answer, cancel_ride, expect_offer, in_town, move_ride, poll, refusal, request_ride, set_role,
-  sign_up, sign_up_as,
+  answer, cancel_ride, expect_fields, expect_offer, in_town, move_ride, poll, refusal, request_ride,
+  set_role, sign_up, sign_up_as,
 }
-import ./study { expect_fields, start_trial }
+import ./study { start_trial }
 
 with scenarios
 

@@ -1,8 +1,8 @@
 import json
-import server/scenarios { TestClient, checkpoint, kill, move_clock, start, wait }
+import server/scenarios { TestClient, kill, move_clock, start, wait }
 import ./helpers {
-  add_trial, add_zone, batched_first, driver_at, expect_offer, log_in, nearest_first, offer_to,
-  poll, request_ride, set_up_town, sign_up, sign_up_as, with_server,
+  add_trial, add_zone, batched_first, cancel_ride, clock_time, driver_at, expect_offer, log_in,
+  nearest_first, offer_to, poll, request_ride, set_up_town, sign_up, sign_up_as, with_server,
 }
 
 with scenarios
@@ -98,7 +98,7 @@ test "a rider doesn't inherit the closing time of a batch that everyone has left
     (dan, ann, bo) = (driver_at("dan", 0), sign_up("ann"), sign_up("bo"))
     id = request_ride(ann, 40).text_at("id")
     wait(9_500ms)
-    _ = (ann.post("/rides/{id}/cancel", ""), request_ride(bo, 10))
+    _ = (cancel_ride(ann, id), request_ride(bo, 10))
     wait(9s)
     expect offer_to(dan, 0) is none
     wait(1_100ms)
@@ -151,14 +151,14 @@ test "each zone follows its own schedule, and a batch waits for its trial's batc
 fn time_to_offer(rider: TestClient, driver: TestClient, west: Int) -> Duration {
   _ = poll(driver, 0, west)
   id = request_ride(rider, 0, west).text_at("id")
-  began = checkpoint().at
+  began = clock_time()
   for _ in 0..700 {
     if poll(driver, 0, west).json_at("offer") != "null" { break }
     wait(100ms)
   }
 
-  waited = Duration.from_ms(checkpoint().at - began)
-  expect rider.post("/rides/{id}/cancel", "").status() == 200
+  waited = clock_time() - began
+  expect cancel_ride(rider, id).status() == 200
   waited
 }
 

@@ -2,9 +2,9 @@
 import tasks
 import server/scenarios { Reply, TestClient, becomes_true, move_clock, wait }
 import ./helpers {
-  add_trial, answer, batched_first, driver_at, move_ride, nearest_first, next_offer, offer_to,
-  point_at, poll, request_ride, set_role, set_up_town, sign_up, sign_up_as, status_of, under_key,
-  with_server,
+  add_trial, answer, batched_first, cancel_ride, driver_at, move_ride, nearest_first, next_offer,
+  offer_to, point_at, poll, request_ride, set_role, set_up_town, sign_up, sign_up_as, status_of,
+  under_key, with_server,
 }
 
 with scenarios
@@ -38,11 +38,7 @@ test "of a pickup and a cancellation that race, one happens and is counted" {
     offer = next_offer(dan, 0)
     _ = answer(dan, offer, "accept")
     statuses = simulate(only: [], () => tasks.map_index(2, i => {
-      reply = if i == 0 {
-        answer(dan, offer, "pickup")
-      } else {
-        ann.post("/rides/{ride}/cancel", "")
-      }
+      reply = if i == 0 { answer(dan, offer, "pickup") } else { cancel_ride(ann, ride) }
 
       reply.status()
     }))
@@ -93,9 +89,7 @@ test "whatever fails, an acknowledged move is kept, and its old offer is gone" {
   })
 }
 
-fn request_once(rider: TestClient) -> Reply {
-  request_ride(rider.with_header("idempotency-key", "k"), 40)
-}
+fn request_once(rider: TestClient) -> Reply { request_ride(under_key(rider, "k"), 40) }
 
 test "whatever fails, an acknowledged request is kept, counted once and offered" {
   set_time_limit(5m)

@@ -4,8 +4,10 @@
 // many seconds a driver takes to get there from the road's start, so a pickup's seconds are the
 // difference of two places. A place is in the zone "town", unless `west` gives another's west edge.
 import json
+import time
 import server/scenarios {
-  Reply, StoredRow, TestClient, anonymous, as_user, becomes_true, stored_rows, wait,
+  Reply, StoredRow, TestClient, anonymous, as_user, becomes_true, checkpoint, move_clock,
+  stored_rows, wait,
 }
 import ../main
 
@@ -140,12 +142,46 @@ pub fn answer(driver: TestClient, offer: Str, action: Str) -> Reply {
   driver.post("/offers/{offer}/{action}", "")
 }
 
+// Accepts the driver's next offer, and picks its rider up at that time.
+pub fn pick_up_at(at: Moment, driver: TestClient) {
+  offer = next_offer(driver, 0)
+  expect answer(driver, offer, "accept").status() == 200
+  set_clock(at)
+  expect answer(driver, offer, "pickup").status() == 204
+}
+
+// Takes a ride from its request to a pickup that long afterward.
+pub fn serve(rider: TestClient, driver: TestClient, after: Duration) {
+  _ = poll(driver, 0)
+  pick_up_at(moment(request_ride(rider, 40).text_at("requested_at")) + after, driver)
+}
+
 pub fn under_key(client: TestClient, key: Str) -> TestClient {
   client.with_header("idempotency-key", key)
 }
 
 // A reply's status and error code, as in "409 ended".
 pub fn refusal(reply: Reply) -> Text { "{reply.status()} {reply.text_at("error")}" }
+
+// Checks the fields that `wanted` has, in the object at that path. Seconds are right to within one.
+pub fn expect_fields(reply: Reply, path: Str, wanted: Str) {
+  (found, fields) = (json.parse(reply.json_at(path)), json.parse(wanted))
+  for json.Member { name, value } in fields.root().entries() {
+    if "{path}.{name}".contains("seconds")
+        and name != "pairs"
+        and value.as_float() is some(seconds) {
+      expect (found.at(name).float() - seconds).abs() < 1.0
+    } else {
+      expect (name, found.at(name).json()) == (name, value.json())
+    }
+  }
+}
+
+pub fn moment(text: Str) -> Moment { time.parse(text) else panic("it's a time") }
+
+pub fn clock_time() -> Moment { Moment.from_ms(checkpoint().at) }
+
+pub fn set_clock(to: Moment) { move_clock(to - clock_time()) }
 
 // Rounds and the clock's readings are left out, since they go on by themselves.
 pub fn lasting_rows() -> List<StoredRow> {

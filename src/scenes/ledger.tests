@@ -1,11 +1,10 @@
 // Plays generated actions through a whole trial, and checks the results against the records and
 // what the riders themselves were told. It works from the spec, with none of the server's code.
 import json
-import time
 import server/scenarios { Reply, TestClient, kill, move_clock, start, wait }
 import ./helpers {
-  add_trial, answer, batched_first, driver_at, move_ride, point_at, poll, request_ride, set_up_town,
-  sign_up, status_of, with_server,
+  add_trial, answer, batched_first, cancel_ride, driver_at, moment, move_ride, point_at, poll,
+  request_ride, serve, set_up_town, sign_up, status_of, with_server,
 }
 
 with scenarios
@@ -53,9 +52,7 @@ fn play(action: Action, riders: [TestClient], drivers: [TestClient], edit moves:
     }
     :cancel(who) => {
       own = riders[who].get("/rides")
-      if own.int_at("rides.size") > 0 {
-        _ = riders[who].post("/rides/{own.text_at("rides.0.id")}/cancel", "")
-      }
+      if own.int_at("rides.size") > 0 { _ = cancel_ride(riders[who], own.text_at("rides.0.id")) }
     }
     :accept(who) => reply_to_offer(drivers[who], ["accept"])
     :decline(who) => reply_to_offer(drivers[who], ["decline"])
@@ -68,8 +65,6 @@ fn play(action: Action, riders: [TestClient], drivers: [TestClient], edit moves:
     }
   }
 }
-
-fn moment(text: Str) -> Moment { time.parse(text) else panic("it's a time") }
 
 // Each request's block, and the count that it belongs in.
 fn ledger(riders: [TestClient], trial_start: Moment) -> List<(Int, Text)> {

@@ -2,11 +2,11 @@
 import tasks
 import server/scenarios { kill, move_clock, start, wait }
 import ./helpers {
-  add_zone, answer, cancel_ride, expect_no_offer, expect_offer, in_town, lasting_rows, log_in,
-  move_ride, off_the_map, out_of_town, point_at, poll, refusal, request_ride, sign_up, sign_up_as,
-  status_of, under_key,
+  add_zone, answer, cancel_ride, expect_fields, expect_no_offer, expect_offer, in_town,
+  lasting_rows, log_in, moment, move_ride, off_the_map, out_of_town, point_at, poll, refusal,
+  request_ride, set_clock, sign_up, sign_up_as, status_of, under_key,
 }
-import ./study { expect_fields, moment, set_clock, start_study_in }
+import ./study { start_study_in }
 
 with scenarios
 
@@ -143,7 +143,7 @@ test "a refused move gets the first refusal that applies, and changes nothing" {
     expect answer(dan, offer, "decline").status() == 204
     expect move_ride(ann, ride, 240).status() == 200
 
-    _ = ann.post("/rides/{ride}/cancel", "")
+    _ = cancel_ride(ann, ride)
     expect root.delete("/zones/town").status() == 204
     for place in [240, 80, out_of_town] {
       expect refusal(move_ride(ann, ride, place)) == "409 ended"
@@ -234,7 +234,7 @@ test "a move's key isn't used up by a refusal, or by another ride" {
       rows = lasting_rows()
       expect move_ride(phone, ride, out_of_town).status() == 422 and lasting_rows() == rows
       expect move_ride(phone, ride, 240).json_at("pickup") == point_at(240)
-      _ = ann.post("/rides/{ride}/cancel", "")
+      _ = cancel_ride(ann, ride)
     }
   })
 }

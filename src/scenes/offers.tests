@@ -1,9 +1,8 @@
 import sim
-import time
-import server/scenarios { Reply, checkpoint, move_clock, wait }
+import server/scenarios { move_clock, wait }
 import ./helpers {
-  add_zone, answer, driver_at, next_offer, offer_to, poll, request_ride, set_role, set_up_town,
-  sign_up, sign_up_as, status_of, with_server,
+  add_zone, answer, cancel_ride, driver_at, moment, next_offer, offer_to, poll, request_ride,
+  set_clock, set_role, set_up_town, sign_up, sign_up_as, status_of, with_server,
 }
 
 with scenarios
@@ -58,7 +57,7 @@ test "a cancellation takes the offer back, and frees the driver" {
     _ = request_ride(sign_up("bo"), 10)
     offer = next_offer(dan, 0)
     if is_accepted { _ = answer(dan, offer, "accept") }
-    expect ann.post("/rides/{id}/cancel", "").status() == 200
+    expect cancel_ride(ann, id).status() == 200
     expect answer(dan, offer, "accept").status() == 404
     wait(1s)
     expect offer_to(dan, 0) == 10
@@ -135,7 +134,7 @@ test "a driver who is no longer available doesn't hold up the next request" {
       :let_lapse => {
         id = request_ride(ann, 10).text_at("id")
         wait(16s)
-        expect ann.post("/rides/{id}/cancel", "").status() == 200
+        expect cancel_ride(ann, id).status() == 200
       }
       :zone_redrawn => {
         expect root.delete("/zones/town").status() == 204
@@ -162,10 +161,6 @@ test "declining an offer doesn't start a rider's ten minutes over" {
   })
 }
 
-fn time_at(reply: Reply, path: Str) -> Moment {
-  time.parse(reply.text_at(path)) else panic("it's a time")
-}
-
 test "a request ends even if its last offer lapses just as its search does" {
   with_server(() => {
     _ = set_up_town()
@@ -175,14 +170,14 @@ test "a request ends even if its last offer lapses just as its search does" {
     // A refusal takes a few milliseconds to become the next offer, so each try corrects the last.
     var lead = 0ms
     for _ in 0..20 {
-      search_ends_at = time_at(request_ride(ann, 40), "requested_at") + 10m
+      search_ends_at = moment(request_ride(ann, 40).text_at("requested_at")) + 10m
       move_clock(578s)
       offer = next_offer(dan, 0)
       _ = poll(di, 0)
-      move_clock(search_ends_at - 15s - lead - Moment.from_ms(checkpoint().at))
+      set_clock(search_ends_at - 15s - lead)
       _ = answer(dan, offer, "decline")
       wait(1s)
-      lapses_at = time_at(poll(di, 0), "offer.expires_at")
+      lapses_at = moment(poll(di, 0).text_at("offer.expires_at"))
 
       wait(15s)
       expect status_of(ann) == "unserved" and offer_to(di, 0) is none

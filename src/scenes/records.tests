@@ -1,10 +1,10 @@
 import json
 import server/scenarios { Reply, stored_rows, wait }
 import ./helpers {
-  add_zone, answer, driver_at, log_in, next_offer, request_ride, set_role, sign_up, sign_up_as,
-  with_server,
+  add_zone, answer, cancel_ride, driver_at, expect_fields, log_in, next_offer, request_ride,
+  set_role, sign_up, sign_up_as, with_server,
 }
-import ./study { expect_fields, start_study, start_study_in }
+import ./study { start_study, start_study_in }
 
 with scenarios
 
@@ -77,7 +77,7 @@ test "a record counts each offer once, however its driver gives it up" {
     offer = next_offer(flo, 0)
     for _ in 0..2 { expect answer(flo, offer, "accept").status() == 200 }
     study.skip_to(10m + 90s)
-    _ = ann.post("/rides/{ride}/cancel", "")
+    _ = cancel_ride(ann, ride)
     expect_fields(
       study.get("/requests"),
       "requests.0",
@@ -89,7 +89,7 @@ test "a record counts each offer once, however its driver gives it up" {
 
     unanswered = request_ride(bo, 40).text_at("id")
     _ = next_offer(flo, 0)
-    _ = bo.post("/rides/{unanswered}/cancel", "")
+    _ = cancel_ride(bo, unanswered)
     wait(1m)
     expect_fields(
       study.get("/requests"),

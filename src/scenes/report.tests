@@ -2,9 +2,11 @@
 // the trips. The figures are worked out from README.md, with none of the server's code.
 import json
 import random
-import time
-import server/scenarios { TestClient, checkpoint, move_clock, wait }
-import ./helpers { add_zone, answer, log_in, poll, request_ride, sign_up, sign_up_as, with_server }
+import server/scenarios { TestClient, move_clock, wait }
+import ./helpers {
+  add_zone, answer, cancel_ride, clock_time, log_in, moment, poll, request_ride, set_clock, sign_up,
+  sign_up_as, with_server,
+}
 
 with scenarios
 
@@ -24,8 +26,6 @@ data Plan {
 type Fate = picked_up(wait_ms: Int, pickup_ms: Int) | canceled | unserved
 data Trip { zone: Text, requested_ms: Int, fate: Fate }
 
-fn ms_of(text: Str) -> Int { (time.parse(text) else panic("it's a time")).ms() }
-
 fn start_trial(root: TestClient, zones: [Str], seed: Int) -> Plan {
   body = json.object()
     .put("zones", zones)
@@ -42,7 +42,8 @@ fn start_trial(root: TestClient, zones: [Str], seed: Int) -> Plan {
     schedules[zone.at("zone").text()] = zone.at("policies").list(f: policy => policy.text())
   }
 
-  (starts_ms, ends_ms) = (ms_of(made.text_at("starts_at")), ms_of(made.text_at("ends_at")))
+  (starts_ms, ends_ms) =
+    (moment(made.text_at("starts_at")).ms(), moment(made.text_at("ends_at")).ms())
   Plan { id, starts_ms, ends_ms, schedules }
 }
 
@@ -51,11 +52,11 @@ fn start_trial(root: TestClient, zones: [Str], seed: Int) -> Plan {
 fn take_trip(edit rng: random.Rng, rider: TestClient, driver: TestClient) -> Trip {
   (west, luck) = (rng.below(3), rng.below(6))
   ride = request_ride(rider, if luck == 0 { 5_000 } else { 40 }, west)
-  requested_ms = ms_of(ride.text_at("requested_at"))
+  requested_ms = moment(ride.text_at("requested_at")).ms()
   trip = Trip { zone: zone_names[west], requested_ms, fate: :unserved }
   if luck == 0 { return trip }
   if luck == 1 {
-    expect rider.post("/rides/{ride.text_at("id")}/cancel", "").status() == 200
+    expect cancel_ride(rider, ride.text_at("id")).status() == 200
     return Trip { ..trip, fate: :canceled }
   }
 
@@ -63,10 +64,10 @@ fn take_trip(edit rng: random.Rng, rider: TestClient, driver: TestClient) -> Tri
   wait(4s)
   offer = poll(driver, 0, west).text_at("offer.id")
   move_clock(1s * rng.below(10))
-  accepted_ms = checkpoint().at
+  accepted_ms = clock_time().ms()
   expect answer(driver, offer, "accept").status() == 200
   move_clock(1s * rng.below(40))
-  picked_up_ms = checkpoint().at
+  picked_up_ms = clock_time().ms()
   expect answer(driver, offer, "pickup").status() == 204
   Trip { ..trip, fate: :picked_up(picked_up_ms - requested_ms, picked_up_ms - accepted_ms) }
 }
@@ -208,8 +209,8 @@ fn expect_results(root: TestClient, plan: Plan, diary: [Trip], query: Str) {
     expect results.at("blocks").list(f: row => row.at("policy").text()) == policies
     for block, row in results.at("blocks").items() {
       expect row.at("block").int() == block
-      expect ms_of(row.at("starts_at").text()) == plan.start_of(block)
-      expect ms_of(row.at("counted_from").text()) == plan.counted_from(zone, block)
+      expect moment(row.at("starts_at").text()).ms() == plan.start_of(block)
+      expect moment(row.at("counted_from").text()).ms() == plan.counted_from(zone, block)
       expect_measures(row, plan.arrivals(diary, zone, block))
     }
   }
@@ -238,12 +239,13 @@ test "each figure in the results agrees with a diary, over several zones and tri
       }
 
       if minute == 117 {
-        plans[2].ends_ms = ms_of(root.post("/trials/{plans[2].id}/stop", "").text_at("ends_at"))
+        plans[2].ends_ms =
+          moment(root.post("/trials/{plans[2].id}/stop", "").text_at("ends_at")).ms()
       }
 
-      began = checkpoint().at
+      began = clock_time()
       diary.push(take_trip(edit rng, riders[minute % 11], driver))
-      move_clock(Duration.from_ms(began + 58_000 - checkpoint().at))
+      set_clock(began + 58s)
       wait(2s)
     }
 

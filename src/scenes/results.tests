@@ -1,50 +1,33 @@
-import server/scenarios { TestClient, checkpoint, move_clock }
+import server/scenarios { move_clock }
 import ./helpers {
-  add_trial, answer, driver_at, nearest_first, next_offer, poll, request_ride, set_up_town, sign_up,
-  with_server,
+  add_trial, clock_time, driver_at, nearest_first, request_and_cancel, serve, set_clock,
+  set_up_town, sign_up, with_server,
 }
 
 with scenarios
 
-// Moves the clock to that long after `start`, which is in milliseconds.
-fn skip_to(start: Int, offset: Duration) {
-  move_clock(Duration.from_ms(start - checkpoint().at) + offset)
-}
-
-fn serve(rider: TestClient, driver: TestClient, drive: Duration) {
-  _ = (poll(driver, 0), request_ride(rider, 40))
-  offer = next_offer(driver, 0)
-  _ = answer(driver, offer, "accept")
-  move_clock(drive)
-  expect answer(driver, offer, "pickup").status() == 204
-}
-
-fn give_up(rider: TestClient) {
-  id = request_ride(rider, 40).text_at("id")
-  expect rider.post("/rides/{id}/cancel", "").status() == 200
-}
-
+// Pickups come on the half second, so that the time which calls take doesn't change these.
 fn whole(number: Str) -> F64 { (number.to_float() else panic("it's a number")).floor() }
 
 test "results count requests in their block of arrival, apart from the minutes after a switch" {
   with_server(() => {
     (root, ann, dan) = (set_up_town(), sign_up("ann"), driver_at("dan", 0))
-    give_up(ann)  // before the trial
+    request_and_cancel(ann)  // before the trial
     id = add_trial(root, "town", nearest_first).text_at("id")
-    start = checkpoint().at
-    give_up(ann)  // as the trial settles
-    skip_to(start, 9m)
-    serve(ann, dan, 100s)  // It's picked up in the next block.
-    give_up(ann)           // as the first switch settles
-    skip_to(start, 12m)
-    serve(ann, dan, 60s)
-    give_up(ann)
+    began = clock_time()
+    request_and_cancel(ann)  // as the trial settles
+    set_clock(began + 9m)
+    serve(ann, dan, after: 100_500ms)  // It's picked up in the next block.
+    request_and_cancel(ann)            // as the first switch settles
+    set_clock(began + 12m)
+    serve(ann, dan, after: 70_500ms)  // Ten of those seconds are the wait for a batch.
+    request_and_cancel(ann)
     expect root.get("/trials/{id}/results").int_at("batched_minus_nearest.wait_seconds.pairs") == 0
 
-    skip_to(start, 20m)
-    give_up(ann)  // This block is batched like the last, so it needn't settle.
-    skip_to(start, 40m)
-    give_up(ann)  // after the trial
+    set_clock(began + 20m)
+    request_and_cancel(ann)  // This block is batched like the last, so it needn't settle.
+    set_clock(began + 40m)
+    request_and_cancel(ann)  // after the trial
 
     town = root.get("/trials/{id}/results/town")
     column = ["policy", "left_out", "requests", "picked_up", "canceled"].map(field => {
@@ -73,7 +56,7 @@ test "a pair that a stop cut short isn't compared" {
     id = add_trial(root, "town", nearest_first).text_at("id")
     for _ in 0..2 {
       move_clock(8m)
-      give_up(ann)
+      request_and_cancel(ann)
     }
 
     _ = root.post("/trials/{id}/stop", "")
@@ -89,8 +72,8 @@ test "a wait that the clock would make negative counts as zero, and its ride as 
     (root, dan) = (set_up_town(), driver_at("dan", 0))
     id = add_trial(root, "town", nearest_first).text_at("id")
     move_clock(3m)
-    serve(sign_up("bo"), dan, 60s)
-    serve(sign_up("ann"), dan, 40s - 5m)
+    serve(sign_up("bo"), dan, after: 60_500ms)
+    serve(sign_up("ann"), dan, after: 40s - 5m)
 
     town = root.get("/trials/{id}/results/town")
     expect town.int_at("blocks.0.picked_up") == 2

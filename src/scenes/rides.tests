@@ -1,5 +1,8 @@
 import server/scenarios { day, move_clock, stored_rows, wait }
-import ./helpers { log_in, request_ride, set_up_town, sign_up, sign_up_as, status_of, with_server }
+import ./helpers {
+  cancel_ride, log_in, request_and_cancel, request_ride, set_up_town, sign_up, sign_up_as,
+  status_of, under_key, with_server,
+}
 
 with scenarios
 
@@ -10,11 +13,9 @@ test "a rider has one open ride, which only they can see or cancel" {
     id = request_ride(ann, 0).text_at("id")
     expect request_ride(ann, 0).text_at("error") == "has_ride"
     expect bo.get("/rides/{id}").status() == 404 and bo.get("/rides").int_at("rides.size") == 0
-    expect bo.post("/rides/{id}/cancel", "").status() == 404
+    expect cancel_ride(bo, id).status() == 404
 
-    for _ in 0..2 {
-      expect ann.post("/rides/{id}/cancel", "").text_at("status") == "canceled"
-    }
+    for _ in 0..2 { expect cancel_ride(ann, id).text_at("status") == "canceled" }
 
     expect request_ride(ann, 0).text_at("status") == "waiting"
     expect ann.get("/rides").text_at("rides.1.id") == id
@@ -41,7 +42,7 @@ test "a request is unserved after ten minutes, and is deleted 30 days later" {
     expect status_of(ann) == "waiting"
     wait(61s)
     expect status_of(ann) == "unserved"
-    expect ann.post("/rides/{id}/cancel", "").text_at("error") == "ended"
+    expect cancel_ride(ann, id).text_at("error") == "ended"
 
     move_clock(day * 29)
     wait(5s)
@@ -57,10 +58,7 @@ test "a rider can make 1,000 requests in 30 days" {
   with_server(() => {
     _ = set_up_town()
     ann = sign_up("ann")
-    for _ in 0..1_000 {
-      _ = ann.post("/rides/{request_ride(ann, 0).text_at("id")}/cancel", "")
-    }
-
+    for _ in 0..1_000 { request_and_cancel(ann) }
     expect request_ride(ann, 0).status() == 429
   })
 }
@@ -69,12 +67,12 @@ test "canceling one ride over and over stores nothing more" {
   with_server(() => {
     _ = set_up_town()
     ann = sign_up("ann")
-    cancel = "/rides/{request_ride(ann, 0).text_at("id")}/cancel"
-    _ = ann.post(cancel, "")
+    id = request_ride(ann, 0).text_at("id")
+    _ = cancel_ride(ann, id)
     wait(2s)
     rows = stored_rows().size
     for at in 0..20 {
-      expect ann.with_header("idempotency-key", "key-{at}").post(cancel, "").status() == 200
+      expect cancel_ride(under_key(ann, "key-{at}"), id).status() == 200
     }
 
     expect stored_rows().size == rows

@@ -1,15 +1,13 @@
 // The trial that the scenes about records share. It has the one zone "town", and four blocks of 30
 // minutes with 5 settling minutes. They're nearest, batched, batched and nearest.
 import json
-import time
-import server/scenarios { Reply, TestClient, checkpoint, kill, move_clock, start, wait }
+import server/scenarios { Reply, TestClient, kill, start, wait }
 import ./helpers {
-  answer, log_in, next_offer, poll, request_ride, set_up_town, sign_up, sign_up_as,
+  answer, log_in, moment, next_offer, poll, request_ride, set_clock, set_up_town, sign_up,
+  sign_up_as,
 }
 
 pub data Study { root: TestClient, id: Text, starts_at: Moment }
-
-pub fn moment(text: Str) -> Moment { time.parse(text) else panic("it's a time") }
 
 // Logs in, and finds the latest trial.
 pub fn resume_study() -> Study {
@@ -48,23 +46,7 @@ pub fn start_trial() -> Study {
 
 pub fn Study.get(self, path: Str) -> Reply { @root.get("/trials/{@id}{path}") }
 
-pub fn set_clock(time: Moment) { move_clock(Duration.from_ms(time.ms() - checkpoint().at)) }
-
 pub fn Study.skip_to(self, offset: Duration) { set_clock(@starts_at + offset) }
-
-// Checks the fields that `wanted` has, in the object at that path. Seconds are right to within one.
-pub fn expect_fields(reply: Reply, path: Str, wanted: Str) {
-  (found, fields) = (json.parse(reply.json_at(path)), json.parse(wanted))
-  for json.Member { name, value } in fields.root().entries() {
-    if "{path}.{name}".contains("seconds")
-        and name != "pairs"
-        and value.as_float() is some(seconds) {
-      expect (found.at(name).float() - seconds).abs() < 1.0
-    } else {
-      expect (name, found.at(name).json()) == (name, value.json())
-    }
-  }
-}
 
 // Ann requests in the settling minutes. Dan accepts 3 seconds later, and picks her up after 40
 // more.
@@ -79,20 +61,6 @@ pub fn Study.serve_ann(self) -> Text {
   @skip_to(173s)
   expect answer(dan, offer, "pickup").status() == 204
   ride
-}
-
-// Picks a rider up that long after their request.
-pub fn serve_after(waited: Duration, rider: TestClient, driver: TestClient) {
-  _ = poll(driver, 0)
-  requested_at = moment(request_ride(rider, 40).text_at("requested_at"))
-  pick_up_at(requested_at + waited, driver)
-}
-
-pub fn pick_up_at(time: Moment, driver: TestClient) {
-  offer = next_offer(driver, 0)
-  expect answer(driver, offer, "accept").status() == 200
-  set_clock(time)
-  expect answer(driver, offer, "pickup").status() == 204
 }
 
 // Bo requests in the third block, with no driver about.

@@ -1,7 +1,7 @@
-import server/scenarios { checkpoint, move_clock, wait }
+import server/scenarios { move_clock, wait }
 import ./helpers {
-  add_trial, add_zone, answer, batched_first, driver_at, log_in, next_offer, offer_to, request_ride,
-  set_up_town, sign_up, with_server,
+  add_trial, add_zone, answer, batched_first, clock_time, driver_at, log_in, next_offer, offer_to,
+  request_ride, set_up_town, sign_up, with_server,
 }
 
 with scenarios
@@ -95,7 +95,7 @@ test "there's room for 10,000 trials" {
   set_time_limit(5m)
   with_server(() => {
     root = set_up_town()
-    first = Moment.from_ms(checkpoint().at) + 1h
+    first = clock_time() + 1h
     for at in 0..10_000 {
       body = plan(`["town"]`, "{usual},\"starts_at\":\"{first + 40m * at}\"")
       expect root.post("/trials", body).status() == 201

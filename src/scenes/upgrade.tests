@@ -1,8 +1,8 @@
 // This release, started on data from before records were kept.
 import server/scenarios { move_clock, start }
 import ../main
-import ./helpers { log_in, move_ride, sign_up }
-import ./study { expect_fields, moment, pick_up_at, resume_study, serve_after }
+import ./helpers { expect_fields, log_in, moment, move_ride, pick_up_at, serve, sign_up }
+import ./study { resume_study }
 
 with scenarios
 
@@ -17,7 +17,7 @@ test "requests from before records were kept get none, and the results say so" {
     (study, dan) = (resume_study(), log_in("dan"))
     pick_up_at(moment(log_in("bo").get("/rides").text_at("rides.0.requested_at")) + 120s, dan)
     study.skip_to(36m)
-    serve_after(30s, sign_up("cy"), dan)
+    serve(sign_up("cy"), dan, after: 30s)
 
     list = study.get("/requests")
     expect list.int_at("requests.size") == 1 and list.int_at("missing") == 2

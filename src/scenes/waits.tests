@@ -1,7 +1,9 @@
 // The figures that the results take from the records.
 import server/scenarios { move_clock }
-import ./helpers { request_ride, sign_up, sign_up_as, with_server }
-import ./study { Study, expect_fields, moment, serve_after, start_study }
+import ./helpers {
+  cancel_ride, expect_fields, moment, request_ride, serve, sign_up, sign_up_as, with_server,
+}
+import ./study { Study, start_study }
 
 with scenarios
 
@@ -9,14 +11,14 @@ test "the median and the p90 are over the same riders as the mean" {
   with_server(() => {
     (study, ann, dan) = (start_study(), sign_up("ann"), sign_up_as("driver", "dan"))
     study.skip_to(5m)
-    for seconds in 10..=100 by 10 { serve_after(1s * seconds, ann, dan) }
+    for seconds in 10..=100 by 10 { serve(ann, dan, after: 1s * seconds) }
     ride = request_ride(ann, 40).text_at("id")
     move_clock(500s)
-    expect ann.post("/rides/{ride}/cancel", "").status() == 200
+    expect cancel_ride(ann, ride).status() == 200
     study.skip_to(35m)
-    for seconds in [200, 20, 40, 30] { serve_after(1s * seconds, ann, dan) }
+    for seconds in [200, 20, 40, 30] { serve(ann, dan, after: 1s * seconds) }
     study.skip_to(60m)
-    serve_after(60s, ann, dan)
+    serve(ann, dan, after: 60s)
     study.skip_to(70m)
 
     town = study.get("/results/town")

@@ -1,6 +1,8 @@
 import json
 import server/scenarios { kill, start }
-import ./helpers { add_trial, add_zone, log_in, request_ride, set_up_town, sign_up, with_server }
+import ./helpers {
+  add_trial, add_zone, cancel_ride, log_in, request_ride, set_up_town, sign_up, with_server,
+}
 
 with scenarios
 
@@ -35,7 +37,7 @@ test "a zone can be deleted once its trials and rides have ended" {
     ride = request_ride(ann, 0).text_at("id")
     _ = root.post("/trials/{trial}/stop", "")
     expect root.delete("/zones/town").text_at("error") == "in_use"
-    _ = ann.post("/rides/{ride}/cancel", "")
+    _ = cancel_ride(ann, ride)
 
     expect root.delete("/zones/town").status() == 204 and root.delete("/zones/town").status() == 404
     expect request_ride(ann, 0).text_at("error") == "no_service"
