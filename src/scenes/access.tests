@@ -4,9 +4,9 @@ import server/request_search
 import server/scenarios { TestClient, fill_in_path, move_clock, served_routes, stored_rows, wait }
 import server/two_worlds
 import ./helpers {
-  add_trial, add_zone, answer, batched_first, cancel_ride, driver_at, log_in, move_ride,
-  nearest_first, next_offer, out_of_town, point_at, poll, request_and_cancel, request_ride,
-  set_up_town, sign_up, sign_up_as, under_key, with_server,
+  Plan, add_zone, answer, batched_first, cancel_ride, driver_at, log_in, move_ride, nearest_first,
+  next_offer, out_of_town, point_at, poll, post_plan, request_and_cancel, request_ride, set_up_town,
+  sign_up, sign_up_as, start_trial, under_key, with_server,
 }
 
 with scenarios
@@ -14,7 +14,7 @@ with scenarios
 fn with_trial(scene: fn()) {
   with_server(() => {
     root = set_up_town()
-    expect add_trial(root, "town", nearest_first).status() == 201
+    _ = start_trial()
     _ = (add_zone(root, "port", 1), add_zone(root, "hill", 2))
     scene()
   })
@@ -43,8 +43,8 @@ fn set_up_customer(name: Str) -> Customer {
   _ = move_ride(mover, request_ride(mover, place + 990).text_at("id"), place + 1_000)
 
   (spare, economist) = (log_in(name), sign_up_as("economist", "{name}-economist"))
-  plan = `{"zones":["port","hill"],"seed":1,"blocks":2,"block_minutes":1,"settling_minutes":0}`
-  _ = economist.post("/trials/{economist.post("/trials", plan).text_at("id")}/stop", "")
+  plan = Plan { zones: ["port", "hill"], seed: 1, blocks: 2, block_minutes: 1, settling_minutes: 0 }
+  _ = economist.post("/trials/{post_plan(economist, plan).text_at("id")}/stop", "")
   read_second_page(rider, "/rides")
   root = log_in("root")
   read_second_page(root, "/trials")
@@ -103,8 +103,8 @@ test "a rider and a driver are sent the same under either policy" {
     _ = worlds.secretly_either(
       owner: root,
       outsiders: [ann, dan],
-      () => add_trial(root, "town", nearest_first),
-      () => add_trial(root, "town", batched_first),
+      () => post_plan(root, Plan { seed: nearest_first }),
+      () => post_plan(root, Plan { seed: batched_first }),
     )
 
     ride = request_ride(ann, 40).text_at("id")
@@ -137,8 +137,8 @@ test "from an offer to the end of a ride, both are still sent the same under eit
     _ = worlds.secretly_either(
       owner: root,
       outsiders: [ann, dan],
-      () => add_trial(root, "town", nearest_first),
-      () => add_trial(root, "town", batched_first),
+      () => post_plan(root, Plan { seed: nearest_first }),
+      () => post_plan(root, Plan { seed: batched_first }),
     )
 
     // An earlier ride gives her list a second page.

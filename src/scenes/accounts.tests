@@ -1,8 +1,10 @@
 import tasks
 import server/scenarios { TestClient }
 import ../access { Role }
-import ./helpers { add_zone, log_in, poll, set_role, sign_up, sign_up_as, with_server }
-import ./study { start_study }
+import ./helpers {
+  add_zone, half_hour_plan, log_in, poll, set_role, set_up_town, sign_up, sign_up_as, start_trial,
+  with_server,
+}
 
 with scenarios
 
@@ -78,10 +80,11 @@ test "a member can be given a role whatever their name is" {
 
 test "an email address is found however it's spelled, and is refused as any other name is" {
   with_server(() => {
-    (study, dan) = (start_study(), sign_up("dan@example.com"))
-    expect set_role(study.root, "DAN%40example.com", "economist").status() == 200
-    expect dan.get("/trials/{study.id}/results").status() == 200
-    expect set_role(study.root, "nobody@example.com", "driver").status() == 404
+    _ = set_up_town()
+    (trial, dan) = (start_trial(half_hour_plan), sign_up("dan@example.com"))
+    expect set_role(trial.root, "DAN%40example.com", "economist").status() == 200
+    expect dan.get("/trials/{trial.id}/results").status() == 200
+    expect set_role(trial.root, "nobody@example.com", "driver").status() == 404
 
     eve = sign_up_as("admin", "eve@example.com")
     expect set_role(eve, "eve@example.com", "rider").status() == 403

@@ -5,10 +5,9 @@ import server/scenarios {
 }
 import ../main
 import ./helpers {
-  cancel_ride, in_town, move_ride, out_of_town, refusal, request_and_cancel, request_ride,
-  set_clock, sign_up, under_key,
+  cancel_ride, in_town, move_ride, no_settling_plan, out_of_town, refusal, request_and_cancel,
+  request_ride, set_clock, sign_up, start_trial, under_key,
 }
-import ./study { start_trial }
 
 with scenarios
 
@@ -23,14 +22,14 @@ fn calling_from(address: Str, client: TestClient) -> TestClient {
 test "an address's accounts share an allowance, which only new rides use" {
   in_town((ann, _) => {
     restart_with_allowance(3)
-    (study, bo) = (start_trial(), sign_up("bo"))
+    (trial, bo) = (start_trial(no_settling_plan), sign_up("bo"))
     expect request_ride(ann, out_of_town).status() == 422
     for _ in 0..2 { request_and_cancel(ann) }
     bos = request_ride(under_key(bo, "k"), 80)
     expect bos.status() == 201
     refused = request_ride(ann, 80)
     expect refused.status() == 429 and refused.text_at("error") == "too_many"
-    expect study.get("/requests").int_at("requests.size") == 3
+    expect trial.get("/requests").int_at("requests.size") == 3
     expect request_ride(ann, out_of_town).status() == 422
       and refusal(request_ride(bo, 80)) == "409 has_ride"
 
@@ -143,7 +142,7 @@ test "a failing disk doesn't refill an allowance" {
   fault = each(DiskFault.error, :error_after(1), :error_after(2))
   in_town((ann, _) => {
     restart_with_allowance(3)
-    (study, others) = (start_trial(), ["bo", "cy", "di"].map(name => sign_up(name)))
+    (trial, others) = (start_trial(no_settling_plan), ["bo", "cy", "di"].map(name => sign_up(name)))
     for _ in 0..2 { request_and_cancel(ann) }
     set_disk_fault(fault, optional: true)
     _ = request_ride(ann, 80)
@@ -151,7 +150,7 @@ test "a failing disk doesn't refill an allowance" {
     set_disk_fault(:ok)
     wait(1m)
     for rider in others { _ = request_ride(rider, 80) }
-    expect study.get("/requests").int_at("requests.size") == 3
+    expect trial.get("/requests").int_at("requests.size") == 3
   })
 }
 

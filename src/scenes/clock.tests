@@ -1,9 +1,9 @@
 // A server whose clock is set back.
-import json
 import server/scenarios { TestClient, kill, move_clock, start, wait }
 import ./helpers {
-  add_trial, answer, batched_first, cancel_ride, driver_at, log_in, next_offer, offer_to, poll,
-  request_ride, set_up_town, sign_up, sign_up_as, with_server,
+  Plan, answer, batched_first, cancel_ride, driver_at, in_town, log_in, next_offer,
+  no_settling_plan, offer_to, poll, request_ride, set_up_town, sign_up, sign_up_as, start_trial,
+  with_server,
 }
 
 with scenarios
@@ -34,8 +34,8 @@ test "a waiting rider is still offered after the clock is set back" {
 test "so is a batched rider, who is still counted under that policy in her own block" {
   step = each(5m, 1h)
   with_server(() => {
-    (root, dan) = (set_up_town(), sign_up_as("driver", "dan"))
-    trial = add_trial(root, "town", batched_first).text_at("id")
+    _ = set_up_town()
+    (dan, trial) = (sign_up_as("driver", "dan"), start_trial(Plan { seed: batched_first }))
     move_clock(33m)  // Five minutes earlier is a nearest-driver block, and an hour is no trial.
     _ = request_ride(sign_up("ann"), 40)
     wait(2s)
@@ -44,7 +44,7 @@ test "so is a batched rider, who is still counted under that policy in her own b
 
     offer = next_offer(dan, 0)
     _ = (answer(dan, offer, "accept"), answer(dan, offer, "pickup"))
-    town = root.get("/trials/{trial}/results/town")
+    town = trial.get("/results/town")
     expect town.int_at("batched.requests") == 1 and town.int_at("nearest.requests") == 0
     expect town.int_at("blocks.3.picked_up") == 1
   })
@@ -91,7 +91,7 @@ test "drivers who have stopped polling don't stay available for as long as the c
 
 test "riders who come and go after the clock is set back don't keep an earlier one's batch open" {
   with_server(() => {
-    _ = add_trial(set_up_town(), "town", batched_first)
+    _ = (set_up_town(), start_trial(Plan { seed: batched_first }))
     move_clock(9m)
     (dan, others) = (driver_at("dan", 0), [sign_up("bo"), sign_up("cy")])
     _ = request_ride(sign_up("ann"), 40)
@@ -124,24 +124,15 @@ data Setback {
   poll_gap: PollGap,
 }
 
-fn start_batching(root: TestClient, batch_seconds: Int) {
-  plan = json.object()
-    .put("zones", ["town"])
-    .put("seed", batched_first)
-    .put("blocks", 2)
-    .put("block_minutes", 60)
-    .put("settling_minutes", 0)
-    .put("batch_seconds", batch_seconds)
-  expect root.post("/trials", plan.finish()).status() == 201
-}
-
 // Di polls all along, and drives into Ann's reach when the clock is set back.
 fn check_delay(setback: Setback) {
   Setback { step, at, restarts, batch_seconds, lapses, poll_gap } = setback
-  with_server(() => {
-    (root, ann, dan) = (set_up_town(), sign_up("ann"), sign_up_as("driver", "dan"))
+  in_town((ann, dan) => {
     var di = sign_up_as("driver", "di")
-    if batch_seconds is some(seconds) { start_batching(root, seconds) }
+    if batch_seconds is not none {
+      _ = start_trial(Plan { ..no_settling_plan, seed: batched_first, blocks: 2, batch_seconds })
+    }
+
     _ = request_ride(ann, 10)
     if lapses { expect offer_within(62s, dan, 0) == 10 }
 

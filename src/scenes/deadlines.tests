@@ -2,10 +2,9 @@
 import json
 import server/scenarios { TestClient, move_clock, set_disk_fault, stored_rows, wait }
 import ./helpers {
-  answer, cancel_ride, expect_fields, expect_offer, in_town, move_ride, poll, refusal, request_ride,
-  set_role, sign_up, sign_up_as,
+  answer, cancel_ride, expect_fields, expect_offer, in_town, move_ride, no_settling_plan, poll,
+  refusal, request_ride, set_role, sign_up, sign_up_as, start_trial,
 }
-import ./study { start_trial }
 
 with scenarios
 
@@ -37,33 +36,33 @@ type Call =
 test "a request that ran out in an outage is unserved, whatever its rider does next" {
   call = each(Call.cancel, :move, :move_nowhere, :request, :dismiss_rider)
   in_town((ann, _) => {
-    (study, ride) = (start_trial(), request_ride(ann, 80).text_at("id"))
+    (trial, ride) = (start_trial(no_settling_plan), request_ride(ann, 80).text_at("id"))
     fill_disk_for(12m)
     match call {
       :cancel => expect refusal(cancel_ride(ann, ride)) == "409 ended"
       :move => expect refusal(move_ride(ann, ride, 240)) == "409 ended"
       :move_nowhere => expect refusal(move_ride(ann, ride, 80)) == "409 ended"
       :request => expect request_ride(ann, 240).status() == 201
-      else => expect set_role(study.root, "ann", "driver").status() == 200
+      else => expect set_role(trial.root, "ann", "driver").status() == 200
     }
 
     wait(5s)
     expect_fields(
-      study.get("/requests"),
+      trial.get("/requests"),
       "requests.0",
       `{"status": "unserved", "wait_seconds": 600}`,
     )
-    expect_fields(study.get("/results"), "nearest", `{"canceled": 0, "unserved": 1}`)
+    expect_fields(trial.get("/results"), "nearest", `{"canceled": 0, "unserved": 1}`)
   })
 }
 
 test "one that outlasted the outage can still be canceled" {
   in_town((ann, _) => {
-    (study, ride) = (start_trial(), request_ride(ann, 80).text_at("id"))
+    (trial, ride) = (start_trial(no_settling_plan), request_ride(ann, 80).text_at("id"))
     fill_disk_for(9m)
     expect cancel_ride(ann, ride).status() == 200
     expect_fields(
-      study.get("/requests"),
+      trial.get("/requests"),
       "requests.0",
       `{"status": "canceled", "wait_seconds": 540}`,
     )
@@ -73,18 +72,19 @@ test "one that outlasted the outage can still be canceled" {
 test "a ride whose driver became too late in an outage is unserved, whoever calls next" {
   call = each(Call.leave, :dismiss_driver, :cancel)
   in_town((ann, dan) => {
-    (study, _, ride) = (start_trial(), poll(dan, 0), request_ride(ann, 80).text_at("id"))
+    (trial, _, ride) =
+      (start_trial(no_settling_plan), poll(dan, 0), request_ride(ann, 80).text_at("id"))
     expect answer(dan, prompt_offer(dan), "accept").int_at("pickup_seconds") == 80
     fill_disk_for(40m)
     match call {
       :leave => expect dan.delete("/driver/shift").status() == 204
-      :dismiss_driver => expect set_role(study.root, "dan", "rider").status() == 200
+      :dismiss_driver => expect set_role(trial.root, "dan", "rider").status() == 200
       else => expect refusal(cancel_ride(ann, ride)) == "409 ended"
     }
 
     wait(5s)
     expect_fields(
-      study.get("/requests"),
+      trial.get("/requests"),
       "requests.0",
       `{"status": "unserved", "wait_seconds": 1880, "had_driver": true, "declined": 0}`,
     )
@@ -93,15 +93,15 @@ test "a ride whose driver became too late in an outage is unserved, whoever call
 
 test "a driver whose offer lapsed in an outage gets no more until they poll" {
   in_town((ann, dan) => {
-    (study, bo) = (start_trial(), sign_up("bo"))
+    (trial, bo) = (start_trial(no_settling_plan), sign_up("bo"))
     (_, ride, _) = (poll(dan, 0), request_ride(ann, 80).text_at("id"), prompt_offer(dan))
     fill_disk_for(20s)
     expect cancel_ride(ann, ride).status() == 200
-    expect_fields(study.get("/requests"), "requests.0", `{"status": "canceled", "lapsed": 1}`)
+    expect_fields(trial.get("/requests"), "requests.0", `{"status": "canceled", "lapsed": 1}`)
 
     _ = request_ride(bo, 80)
     wait(3s)
-    expect study.get("/requests").int_at("requests.1.offers") == 0
+    expect trial.get("/requests").int_at("requests.1.offers") == 0
     _ = expect_offer(dan, 0, pickup: 80, seconds: 80)
   })
 }
@@ -130,7 +130,7 @@ data Aftermath {
 // Plays one ride, with a trial, a rider and a driver of its own.
 fn aftermath(plight: Plight, call: Call, has_outage: Bool) -> Aftermath {
   (rider, driver) = ("ann-{has_outage}", "dan-{has_outage}")
-  (study, ann, dan) = (start_trial(), sign_up(rider), sign_up_as("driver", driver))
+  (trial, ann, dan) = (start_trial(no_settling_plan), sign_up(rider), sign_up_as("driver", driver))
   ride = request_ride(ann, 80).text_at("id")
   var offer = "none"
   if plight.offered_after is some(delay) {
@@ -148,15 +148,15 @@ fn aftermath(plight: Plight, call: Call, has_outage: Bool) -> Aftermath {
     :move => move_ride(ann, ride, 240)
     :move_nowhere => move_ride(ann, ride, 80)
     :request => request_ride(ann, 240)
-    :dismiss_rider => set_role(study.root, rider, "economist")
+    :dismiss_rider => set_role(trial.root, rider, "economist")
     :poll => poll(dan, 0)
     :accept | :decline | :pickup => answer(dan, offer, call.name)
     :leave => dan.delete("/driver/shift")
-    :dismiss_driver => set_role(study.root, driver, "economist")
+    :dismiss_driver => set_role(trial.root, driver, "economist")
   }
 
   wait(3s)
-  record = json.parse(study.get("/requests").json_at("requests.0"))
+  record = json.parse(trial.get("/requests").json_at("requests.0"))
   found = Aftermath {
     status: reply.status(),
     shows_offer: reply.contains("expires_at"),
@@ -167,8 +167,8 @@ fn aftermath(plight: Plight, call: Call, has_outage: Bool) -> Aftermath {
     wait_seconds: record.at("wait_seconds").opt_float().map(seconds => seconds.round()),
   }
 
-  for name in [rider, driver] { _ = set_role(study.root, name, "economist") }
-  _ = study.root.post("/trials/{study.id}/stop", "")
+  for name in [rider, driver] { _ = set_role(trial.root, name, "economist") }
+  _ = trial.stop()
   found
 }
 

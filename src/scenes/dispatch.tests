@@ -1,8 +1,8 @@
-import json
 import server/scenarios { TestClient, kill, move_clock, start, wait }
 import ./helpers {
-  add_trial, add_zone, batched_first, cancel_ride, clock_time, driver_at, expect_offer, log_in,
-  nearest_first, offer_to, poll, request_ride, set_up_town, sign_up, sign_up_as, with_server,
+  Plan, add_zone, batched_first, cancel_ride, clock_time, driver_at, expect_offer, log_in,
+  nearest_first, offer_to, poll, request_ride, set_up_town, sign_up, sign_up_as, start_trial,
+  with_server,
 }
 
 with scenarios
@@ -10,8 +10,8 @@ with scenarios
 test "a nearest-driver request is offered at once, in a trial or outside one" {
   in_trial = each(true, false)
   with_server(() => {
-    root = set_up_town()
-    if in_trial { _ = add_trial(root, "town", nearest_first) }
+    _ = set_up_town()
+    if in_trial { _ = start_trial(Plan { seed: nearest_first }) }
     (dan, di) = (driver_at("dan", 0), driver_at("di", 50))
     _ = (request_ride(sign_up("ann"), 40), request_ride(sign_up("bo"), 60))
     wait(50ms)
@@ -21,7 +21,7 @@ test "a nearest-driver request is offered at once, in a trial or outside one" {
 
 test "batched requests wait for their batch, even through a crash, and get shorter pickups" {
   with_server(() => {
-    _ = add_trial(set_up_town(), "town", batched_first)
+    _ = (set_up_town(), start_trial(Plan { seed: batched_first }))
     (dan, di) = (driver_at("dan", 0), driver_at("di", 50))
     _ = request_ride(sign_up("ann"), 40)
     wait(5s)
@@ -37,7 +37,7 @@ test "batched requests wait for their batch, even through a crash, and get short
 
 test "a batched request is still batched after the switch, and keeps its place in line" {
   with_server(() => {
-    _ = add_trial(set_up_town(), "town", batched_first)
+    _ = (set_up_town(), start_trial(Plan { seed: batched_first }))
     move_clock(597s)
     dan = driver_at("dan", 0)
     _ = request_ride(sign_up("ann"), 40)
@@ -52,7 +52,7 @@ test "a batched request is still batched after the switch, and keeps its place i
 
 test "a nearest-driver request doesn't wait for a batch after the switch" {
   with_server(() => {
-    _ = add_trial(set_up_town(), "town", nearest_first)
+    _ = (set_up_town(), start_trial(Plan { seed: nearest_first }))
     move_clock(597s)
     _ = request_ride(sign_up("ann"), 40)
     wait(4s)
@@ -94,7 +94,7 @@ test "a driver who has stopped polling, or is in another zone, gets no offer" {
 
 test "a rider doesn't inherit the closing time of a batch that everyone has left" {
   with_server(() => {
-    _ = add_trial(set_up_town(), "town", batched_first)
+    _ = (set_up_town(), start_trial(Plan { seed: batched_first }))
     (dan, ann, bo) = (driver_at("dan", 0), sign_up("ann"), sign_up("bo"))
     id = request_ride(ann, 40).text_at("id")
     wait(9_500ms)
@@ -108,7 +108,7 @@ test "a rider doesn't inherit the closing time of a batch that everyone has left
 
 test "a rider who is left over waits for the next batch" {
   with_server(() => {
-    _ = add_trial(set_up_town(), "town", batched_first)
+    _ = (set_up_town(), start_trial(Plan { seed: batched_first }))
     _ = request_ride(sign_up("ann"), 40)
     wait(11s)
     dan = driver_at("dan", 0)
@@ -125,15 +125,8 @@ test "each zone follows its own schedule, and a batch waits for its trial's batc
     root = set_up_town()
     _ = add_zone(root, "port", 1)
     (ann, dan) = (sign_up("ann"), sign_up_as("driver", "dan"))
-    plan = json.object()
-      .put("zones", ["town", "port"])
-      .put("seed", 7)
-      .put("blocks", 2)
-      .put("block_minutes", 10)
-      .put("settling_minutes", 2)
-      .put("batch_seconds", batch_seconds)
-    id = root.post("/trials", plan.finish()).text_at("id")
-    schedule = root.get("/trials/{id}/schedule")
+    trial = start_trial(Plan { zones: ["town", "port"], seed: 7, blocks: 2, batch_seconds })
+    schedule = trial.get("/schedule")
     for block in 0..2 {
       for at in 0..2 {
         west = if schedule.text_at("zones.{at}.zone") == "town" { 0 } else { 1 }
@@ -164,7 +157,7 @@ fn time_to_offer(rider: TestClient, driver: TestClient, west: Int) -> Duration {
 
 test "a newcomer joins the batch of a rider who was left over, and doesn't close it early" {
   with_server(() => {
-    _ = add_trial(set_up_town(), "town", batched_first)
+    _ = (set_up_town(), start_trial(Plan { seed: batched_first }))
     (dan, bo) = (sign_up_as("driver", "dan"), sign_up("bo"))
     _ = request_ride(sign_up("ann"), 40)
     wait(12s)

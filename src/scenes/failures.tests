@@ -2,9 +2,9 @@
 import tasks
 import server/scenarios { Reply, TestClient, becomes_true, move_clock, wait }
 import ./helpers {
-  add_trial, answer, batched_first, cancel_ride, driver_at, move_ride, nearest_first, next_offer,
-  offer_to, point_at, poll, request_ride, set_role, set_up_town, sign_up, sign_up_as, status_of,
-  under_key, with_server,
+  Plan, answer, batched_first, cancel_ride, driver_at, move_ride, nearest_first, next_offer,
+  offer_to, point_at, poll, request_ride, set_role, set_up_town, sign_up, sign_up_as, start_trial,
+  status_of, under_key, with_server,
 }
 
 with scenarios
@@ -12,7 +12,7 @@ with scenarios
 test "riders and drivers who all call at once are paired off one to one" {
   seed = each(nearest_first, batched_first)
   with_server(() => {
-    _ = add_trial(set_up_town(), "town", seed)
+    _ = (set_up_town(), start_trial(Plan { seed }))
     riders = ["ann", "bo", "cy"].map(name => sign_up(name))
     drivers = ["dan", "di"].map(name => driver_at(name, 0))
     statuses = simulate(only: [], () => tasks.map_index(8, i => {
@@ -30,8 +30,8 @@ test "riders and drivers who all call at once are paired off one to one" {
 
 test "of a pickup and a cancellation that race, one happens and is counted" {
   with_server(() => {
-    (root, ann) = (set_up_town(), sign_up("ann"))
-    trial = add_trial(root, "town", nearest_first).text_at("id")
+    _ = set_up_town()
+    (ann, trial) = (sign_up("ann"), start_trial())
     move_clock(3m)
     dan = driver_at("dan", 0)
     ride = request_ride(ann, 40).text_at("id")
@@ -45,9 +45,9 @@ test "of a pickup and a cancellation that race, one happens and is counted" {
 
     ending = status_of(ann)
     expect statuses == if ending == "picked_up" { [204, 409] } else { [404, 200] }
-    results = root.get("/trials/{trial}/results")
+    results = trial.get("/results")
     expect results.int_at("nearest.requests") == 1 and results.int_at("nearest.{ending}") == 1
-    expect root.get("/trials/{trial}/requests").text_at("requests.0.status") == ending
+    expect trial.get("/requests").text_at("requests.0.status") == ending
   })
 }
 
@@ -94,8 +94,8 @@ fn request_once(rider: TestClient) -> Reply { request_ride(under_key(rider, "k")
 test "whatever fails, an acknowledged request is kept, counted once and offered" {
   set_time_limit(5m)
   with_server(() => {
-    root = set_up_town()
-    trial = add_trial(root, "town", nearest_first).text_at("id")
+    _ = set_up_town()
+    trial = start_trial()
     move_clock(3m)
     (riders, dan) = ([sign_up("ann"), sign_up("bo")], driver_at("dan", 0))
     replies = simulate(() => tasks.map_index(2, i => request_once(riders[i])))
@@ -107,8 +107,8 @@ test "whatever fails, an acknowledged request is kept, counted once and offered"
       expect riders[i].get("/rides").int_at("rides.size") == 1
     }
 
-    expect root.get("/trials/{trial}/results").int_at("nearest.requests") == 2
-    records = root.get("/trials/{trial}/requests")
+    expect trial.get("/results").int_at("nearest.requests") == 2
+    records = trial.get("/requests")
     expect records.int_at("requests.size") == 2 and records.int_at("missing") == 0
     for at in 0..2 { expect records.int_at("requests.{at}.number") == at + 1 }
     expect becomes_true(2m, () => offer_to(dan, 0) == 40)

@@ -3,11 +3,11 @@
 // Their zones lie side by side, and each has one road, which runs north. A place is given by how
 // many seconds a driver takes to get there from the road's start, so a pickup's seconds are the
 // difference of two places. A place is in the zone "town", unless `west` gives another's west edge.
-import json
+import json { Json }
 import time
 import server/scenarios {
-  Reply, StoredRow, TestClient, anonymous, as_user, becomes_true, checkpoint, move_clock,
-  stored_rows, wait,
+  Reply, StoredRow, TestClient, anonymous, as_user, becomes_true, checkpoint, kill, move_clock,
+  start, stored_rows, wait,
 }
 import ../main
 
@@ -41,17 +41,6 @@ pub fn add_zone(staff: TestClient, name: Str, west: Int) -> Reply {
     "/zones",
     json.object().put("name", name).put("speed_kmh", 36).object("area", area).finish(),
   )
-}
-
-// Starts a trial of four 10-minute blocks now, with 2 settling minutes and 10-second batches.
-pub fn add_trial(staff: TestClient, zone: Str, seed: Int) -> Reply {
-  plan = json.object()
-    .put("zones", [zone])
-    .put("seed", seed)
-    .put("blocks", 4)
-    .put("block_minutes", 10)
-    .put("settling_minutes", 2)
-  staff.post("/trials", plan.finish())
 }
 
 // Adds the zone "town", and returns the admin.
@@ -104,10 +93,6 @@ pub fn offer_to(driver: TestClient, at: Int) -> Int? {
   reply = poll(driver, at)
   if reply.json_at("offer") == "null" { none } else { reply.int_at("offer.pickup_seconds") }
 }
-
-// The blocks of these seeds are nearest, batched, batched, nearest, and the reverse.
-pub const nearest_first = 2
-pub const batched_first = 0
 
 pub fn driver_at(name: Str, place: Int) -> TestClient {
   driver = sign_up_as("driver", name)
@@ -186,4 +171,77 @@ pub fn set_clock(to: Moment) { move_clock(to - clock_time()) }
 // Rounds and the clock's readings are left out, since they go on by themselves.
 pub fn lasting_rows() -> List<StoredRow> {
   stored_rows().filter(row => row.table != "rounds" and row.table != "clock_read_at")
+}
+
+// The blocks of these seeds are nearest, batched, batched, nearest, and the reverse.
+pub const nearest_first = 2
+pub const batched_first = 0
+
+// The body of `POST /trials`. A field that's none is left to the server, which makes batches of 10
+// seconds and starts now.
+pub data Plan is Json {
+  zones: List<Text> = ["town"],
+  seed: Int = nearest_first,
+  blocks: Int = 4,
+  block_minutes: Int = 10,
+  settling_minutes: Int = 2,
+  batch_seconds: Int? = none,
+  starts_at: Moment? = none,
+}
+
+pub const half_hour_plan = Plan { block_minutes: 30, settling_minutes: 5 }
+
+// Each request in its first hour gets the nearest driver, and is counted.
+pub const no_settling_plan = Plan { block_minutes: 60, settling_minutes: 0 }
+
+pub fn post_plan(staff: TestClient, plan: Plan) -> Reply {
+  staff.post("/trials", json.encode(plan))
+}
+
+// A trial that the server has, and the admin who reads it.
+pub data StartedTrial { root: TestClient, id: Text, starts_at: Moment }
+
+pub fn start_trial(plan: Plan = Plan {}) -> StartedTrial {
+  root = log_in("root")
+  made = post_plan(root, plan)
+  expect made.status() == 201
+  StartedTrial { root, id: made.text_at("id"), starts_at: moment(made.text_at("starts_at")) }
+}
+
+pub fn StartedTrial.get(self, path: Str) -> Reply { @root.get("/trials/{@id}{path}") }
+
+pub fn StartedTrial.stop(self) -> Reply { @root.post("/trials/{@id}/stop", "") }
+
+pub fn StartedTrial.skip_to(self, offset: Duration) { set_clock(@starts_at + offset) }
+
+// Restarts the server that long after the trial began, and logs in again.
+pub fn StartedTrial.restart_at(self, offset: Duration) -> StartedTrial {
+  kill()
+  @skip_to(offset)
+  start([])
+  wait(2s)
+  StartedTrial { ..self, root: log_in("root") }
+}
+
+// Ann requests in `half_hour_plan`'s first settling minutes. Dan accepts 3 seconds later, and picks
+// her up after 40 more. Returns her ride's id.
+pub fn StartedTrial.serve_ann(self) -> Text {
+  (ann, dan) = (sign_up("ann"), sign_up_as("driver", "dan"))
+  @skip_to(130s)
+  _ = poll(dan, 0)
+  ride = request_ride(ann, 40).text_at("id")
+  offer = next_offer(dan, 0)
+  @skip_to(133s)
+  expect answer(dan, offer, "accept").status() == 200
+  @skip_to(173s)
+  expect answer(dan, offer, "pickup").status() == 204
+  ride
+}
+
+// Bo requests in `half_hour_plan`'s third block, with no driver about.
+pub fn StartedTrial.strand_bo(self) {
+  @skip_to(62m)
+  expect request_ride(sign_up("bo"), 40).status() == 201
+  @skip_to(73m)
+  wait(2s)
 }

@@ -3,8 +3,8 @@
 import json
 import server/scenarios { Reply, TestClient, kill, move_clock, start, wait }
 import ./helpers {
-  add_trial, answer, batched_first, cancel_ride, driver_at, moment, move_ride, point_at, poll,
-  request_ride, serve, set_up_town, sign_up, status_of, with_server,
+  Plan, StartedTrial, answer, batched_first, cancel_ride, driver_at, moment, move_ride, point_at,
+  poll, request_ride, serve, set_up_town, sign_up, start_trial, status_of, with_server,
 }
 
 with scenarios
@@ -104,11 +104,11 @@ fn expect_block_from(records: [json.Node], block: json.Node) {
   expect block.at("p90_wait_seconds").float() == waits[(9 * waits.size - 1) / 10]
 }
 
-fn expect_results_from_records(root: TestClient, trial: Str) {
-  listed = root.get("/trials/{trial}/requests").body
-  results = json.parse(root.get("/trials/{trial}/results/town").body)
-  if root.get("/trials/{trial}/requests").body != listed {
-    return expect_results_from_records(root, trial)  // A job ran between the reads.
+fn expect_results_from_records(trial: StartedTrial) {
+  listed = trial.get("/requests").body
+  results = json.parse(trial.get("/results/town").body)
+  if trial.get("/requests").body != listed {
+    return expect_results_from_records(trial)  // A job ran between the reads.
   }
 
   list = json.parse(listed)
@@ -129,15 +129,15 @@ fn expect_current_pickup(polled: Reply, riders: [TestClient]) {
 
 test "the results agree with what riders saw, and no two drivers hold one ride" (actions: Actions) {
   with_server(() => {
-    root = set_up_town()
-    trial = add_trial(root, "town", batched_first)
+    _ = set_up_town()
+    trial = start_trial(Plan { seed: batched_first })
     riders = ["ann", "bo", "cy"].map(name => sign_up(name))
     move_clock(1m * (actions.size % 12))
     drivers = ["dan", "di", "dot"].map(name => driver_at(name, 0))
     var moves = Map<Text, Int>()  // by ride
     for action in actions {
       play(action, riders, drivers, edit moves)
-      expect_results_from_records(root, trial.text_at("id"))
+      expect_results_from_records(trial)
 
       // Each rider has a pickup point of their own.
       polls =
@@ -148,9 +148,9 @@ test "the results agree with what riders saw, and no two drivers hold one ride" 
 
     move_clock(1h)
     wait(5s)
-    expect_results_from_records(root, trial.text_at("id"))
-    entries = ledger(riders, moment(trial.text_at("starts_at")))
-    results = root.get("/trials/{trial.text_at("id")}/results/town")
+    expect_results_from_records(trial)
+    entries = ledger(riders, trial.starts_at)
+    results = trial.get("/results/town")
     for block in 0..4 {
       expect results.int_at("blocks.{block}.open") == 0
       for count in ["left_out", "picked_up", "canceled", "unserved"] {

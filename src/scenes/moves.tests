@@ -2,11 +2,10 @@
 import tasks
 import server/scenarios { kill, move_clock, start, wait }
 import ./helpers {
-  add_zone, answer, cancel_ride, expect_fields, expect_no_offer, expect_offer, in_town,
-  lasting_rows, log_in, moment, move_ride, off_the_map, out_of_town, point_at, poll, refusal,
-  request_ride, set_clock, sign_up, sign_up_as, status_of, under_key,
+  add_zone, answer, cancel_ride, expect_fields, expect_no_offer, expect_offer, half_hour_plan,
+  in_town, lasting_rows, log_in, moment, move_ride, off_the_map, out_of_town, point_at, poll,
+  refusal, request_ride, set_clock, sign_up, sign_up_as, start_trial, status_of, under_key,
 }
-import ./study { start_study_in }
 
 with scenarios
 
@@ -31,7 +30,7 @@ test "a move withdraws an offer, which is neither declined nor lapsed, and the w
   in_trial = each(false, true)
   in_town((ann, dan) => {
     di = sign_up_as("driver", "di")
-    trial = if in_trial { some(start_study_in(["town"])) } else { none }
+    started = if in_trial { some(start_trial(half_hour_plan)) } else { none }
     move_clock(10m)
     _ = (poll(dan, 0), poll(di, 560))
     requested = request_ride(ann, 80)
@@ -44,18 +43,18 @@ test "a move withdraws an offer, which is neither declined nor lapsed, and the w
     expect_no_offer(dan, 0)
     offer = expect_offer(di, 560, pickup: 400, seconds: 160)
 
-    study = trial else return
+    trial = started else return
     expect answer(di, offer, "accept").status() == 200
     set_clock(moment(requested.text_at("requested_at")) + 200s)
     expect answer(di, offer, "pickup").status() == 204
-    expect study.get("/requests").int_at("requests.size") == 1
+    expect trial.get("/requests").int_at("requests.size") == 1
     expect_fields(
-      study.get("/requests"),
+      trial.get("/requests"),
       "requests.0",
       `{"status": "picked_up", "wait_seconds": 200, "offers": 2, "declined": 0, "lapsed": 0}`,
     )
     expect_fields(
-      study.get("/results"),
+      trial.get("/results"),
       "nearest",
       `{"requests": 1, "picked_up": 1, "canceled": 0, "mean_wait_seconds": 200}`,
     )
@@ -153,20 +152,20 @@ test "a refused move gets the first refusal that applies, and changes nothing" {
 
 test "a move that withdraws an offer after the ten minutes ends the ride there and then" {
   in_town((ann, dan) => {
-    study = start_study_in(["town"])
-    study.skip_to(10m)
+    trial = start_trial(half_hour_plan)
+    trial.skip_to(10m)
     ride = request_ride(ann, 80).text_at("id")
     move_clock(595s)
     offer = expect_offer(dan, 0, pickup: 80, seconds: 80)
-    study.skip_to(10m + 603s)
+    trial.skip_to(10m + 603s)
     expect move_ride(ann, ride, 80).text_at("status") == "waiting"
 
     moved = move_ride(ann, ride, 240)
     expect moved.status() == 200 and moved.text_at("status") == "unserved"
     expect moved.json_at("pickup") == point_at(240) and answer(dan, offer, "accept").status() == 404
-    expect study.get("/results").int_at("nearest.unserved") == 1
+    expect trial.get("/results").int_at("nearest.unserved") == 1
     expect_fields(
-      study.get("/requests"),
+      trial.get("/requests"),
       "requests.0",
       `{"status": "unserved", "wait_seconds": 603, "offers": 1, "declined": 0, "lapsed": 0}`,
     )
@@ -187,7 +186,7 @@ test "a withdrawn offer's driver is free at once, unless they had just let it la
 
 test "a batched ride is still batched when it moves after a switch, and can't hold its batch open" {
   in_town((ann, dan) => {
-    start_study_in(["town"]).skip_to(90m - 2s)
+    start_trial(half_hour_plan).skip_to(90m - 2s)
     ride = request_ride(ann, 80).text_at("id")
     for place in [400, 560, 240] {
       expect_no_offer(dan, 0, for_seconds: 3)

@@ -1,27 +1,29 @@
 // Cursors and query names that are mistyped.
 import server/scenarios { Reply, TestClient, kill, move_clock, start, wait }
-import ./helpers { add_zone, in_town, log_in, request_and_cancel, sign_up }
-import ./study { Study, start_study_in, start_trial }
+import ./helpers {
+  Plan, StartedTrial, add_zone, half_hour_plan, in_town, log_in, no_settling_plan,
+  request_and_cancel, sign_up, start_trial,
+}
 
 with scenarios
 
-fn numbers_from(study: Study, from: Str) -> List<Int> {
-  page = study.get("/requests?limit=2&from={from}")
+fn numbers_from(trial: StartedTrial, from: Str) -> List<Int> {
+  page = trial.get("/requests?limit=2&from={from}")
   List.filled_by(page.int_at("requests.size"), at => page.int_at("requests.{at}.number"))
 }
 
 test "a real cursor outlasts a restart, and a mistyped query gets 400" {
   in_town((ann, _) => {
-    earlier = start_trial()
+    earlier = start_trial(no_settling_plan)
     for _ in 0..3 { request_and_cancel(ann) }
-    _ = earlier.root.post("/trials/{earlier.id}/stop", "")
-    study = start_trial()
+    _ = earlier.stop()
+    trial = start_trial(no_settling_plan)
     for _ in 0..5 { request_and_cancel(ann) }
-    next = study.get("/requests?limit=2").text_at("next")
-    expect numbers_from(study, "") == [1, 2] and numbers_from(study, next) == [3, 4]
+    next = trial.get("/requests?limit=2").text_at("next")
+    expect numbers_from(trial, "") == [1, 2] and numbers_from(trial, next) == [3, 4]
     kill()
     start([])
-    expect numbers_from(study, next) == [3, 4]
+    expect numbers_from(trial, next) == [3, 4]
 
     wrong: List<Text> = [
       "3",
@@ -31,8 +33,8 @@ test "a real cursor outlasts a restart, and a mistyped query gets 400" {
       earlier.get("/requests?limit=2").text_at("next"),
     ]
 
-    for from in wrong { expect study.get("/requests?from={from}").status() == 400 }
-    expect study.root.get("/trials?from=junk").status() == 400
+    for from in wrong { expect trial.get("/requests?from={from}").status() == 400 }
+    expect trial.root.get("/trials?from=junk").status() == 400
     expect ann.get("/rides?from=junk").status() == 400
     for (path, status) in [
       ("/requests?zones=town", 400),
@@ -42,7 +44,7 @@ test "a real cursor outlasts a restart, and a mistyped query gets 400" {
       ("/results?settling_minutes=3", 200),
       ("/requests?zone=town", 200),
     ] {
-      expect study.get(path).status() == status
+      expect trial.get(path).status() == status
     }
   })
 }
@@ -60,14 +62,14 @@ fn with_listings(scene: fn([Listing])) {
     var listings = [ann, bo].map(reader => Listing { reader, path: "/rides?", items: "rides" })
     listings.push(Listing { reader: root, path: "/trials?", items: "trials" })
     for _ in 0..2 {
-      id = start_study_in(["port", "town"]).id
+      trial = start_trial(Plan { ..half_hour_plan, zones: ["port", "town"] })
       for _ in 0..2 { request_and_cancel(ann) }
       for _ in 0..2 { request_and_cancel(bo, west: 1) }
-      _ = root.post("/trials/{id}/stop", "")
+      _ = trial.stop()
       for filter in ["", "zone=port&", "zone=town&"] {
         listings.push(Listing {
           reader: root,
-          path: "/trials/{id}/requests?{filter}",
+          path: "/trials/{trial.id}/requests?{filter}",
           items: "requests",
         })
       }
@@ -118,7 +120,7 @@ test "a cursor still works once its ride has been deleted" {
 
 test "each list and each route for results takes its own query names, and no others" {
   in_town((ann, _) => {
-    Study { root, id, .. } = start_trial()
+    StartedTrial { root, id, .. } = start_trial(no_settling_plan)
     routes: List<(TestClient, Text, List<Text>)> = [
       (ann, "/rides", ["from=", "limit=1"]),
       (root, "/trials", ["from=", "limit=1"]),

@@ -4,8 +4,8 @@ import json
 import random
 import server/scenarios { TestClient, move_clock, wait }
 import ./helpers {
-  add_zone, answer, cancel_ride, clock_time, log_in, moment, poll, request_ride, set_clock, sign_up,
-  sign_up_as, with_server,
+  Plan, StartedTrial, add_zone, answer, cancel_ride, clock_time, log_in, moment, poll, request_ride,
+  set_clock, sign_up, sign_up_as, start_trial, with_server,
 }
 
 with scenarios
@@ -15,9 +15,8 @@ const block_count = 6
 const block_ms = 600_000
 
 // `ends_ms` is sooner than planned if the trial was stopped. Each schedule is a zone's policies.
-data Plan {
-  id: Text,
-  starts_ms: Int,
+data Timetable {
+  trial: StartedTrial,
   ends_ms: Int,
   schedules: Map<Text, List<Text>>,
   settling_minutes: Int = 2,
@@ -26,25 +25,19 @@ data Plan {
 type Fate = picked_up(wait_ms: Int, pickup_ms: Int) | canceled | unserved
 data Trip { zone: Text, requested_ms: Int, fate: Fate }
 
-fn start_trial(root: TestClient, zones: [Str], seed: Int) -> Plan {
-  body = json.object()
-    .put("zones", zones)
-    .put("seed", seed)
-    .put("blocks", block_count)
-    .put("block_minutes", 10)
-    .put("settling_minutes", 2)
-    .put("batch_seconds", 3)
-  made = root.post("/trials", body.finish())
-  id = made.text_at("id")
-  schedule = json.parse(root.get("/trials/{id}/schedule").body)
+fn plan_for(zones: [Text], seed: Int) -> Plan {
+  Plan { zones, seed, blocks: block_count, batch_seconds: 3 }
+}
+
+fn Timetable.new(trial: StartedTrial) -> Timetable {
+  schedule = json.parse(trial.get("/schedule").body)
   var schedules = Map<Text, List<Text>>()
   for zone in schedule.at("zones").items() {
     schedules[zone.at("zone").text()] = zone.at("policies").list(f: policy => policy.text())
   }
 
-  (starts_ms, ends_ms) =
-    (moment(made.text_at("starts_at")).ms(), moment(made.text_at("ends_at")).ms())
-  Plan { id, starts_ms, ends_ms, schedules }
+  ends_ms = moment(trial.get("").text_at("ends_at")).ms()
+  Timetable { trial, ends_ms, schedules }
 }
 
 // One rider asks for a ride in a zone that's drawn at random, and is served, gives up or is left
@@ -72,9 +65,9 @@ fn take_trip(edit rng: random.Rng, rider: TestClient, driver: TestClient) -> Tri
   Trip { ..trip, fate: :picked_up(picked_up_ms - requested_ms, picked_up_ms - accepted_ms) }
 }
 
-fn Plan.start_of(self, block: Int) -> Int { @starts_ms + block * block_ms }
+fn Timetable.start_of(self, block: Int) -> Int { @trial.starts_at.ms() + block * block_ms }
 
-fn Plan.counted_from(self, zone: Str, block: Int) -> Int {
+fn Timetable.counted_from(self, zone: Str, block: Int) -> Int {
   repeats = block > 0 and @schedules[zone][block] == @schedules[zone][block - 1]
   @start_of(block) + if repeats { 0 } else { @settling_minutes * 60_000 }
 }
@@ -82,7 +75,7 @@ fn Plan.counted_from(self, zone: Str, block: Int) -> Int {
 // The requests that arrived in one block of one zone, or in several taken together.
 data Arrivals { counted: List<Fate> = [], left_out: Int = 0 }
 
-fn Plan.arrivals(self, diary: [Trip], zone: Str, block: Int) -> Arrivals {
+fn Timetable.arrivals(self, diary: [Trip], zone: Str, block: Int) -> Arrivals {
   var found = Arrivals {}
   for trip in diary {
     is_inside = @start_of(block) <= trip.requested_ms < min(@start_of(block + 1), @ends_ms)
@@ -149,7 +142,7 @@ fn expect_measures(found: json.Node, wanted: Arrivals) {
   }
 }
 
-fn Plan.pooled(self, diary: [Trip], zones: [Text], policy: Str) -> Arrivals {
+fn Timetable.pooled(self, diary: [Trip], zones: [Text], policy: Str) -> Arrivals {
   var pool = Arrivals {}
   for zone in zones {
     for block in 0..block_count {
@@ -164,7 +157,7 @@ fn Plan.pooled(self, diary: [Trip], zones: [Text], policy: Str) -> Arrivals {
 }
 
 // Batched minus nearest, for each pair of blocks that ran in full and has the figure in both.
-fn Plan.differences(self, diary: [Trip], zones: [Text], figure: Figure) -> List<F64> {
+fn Timetable.differences(self, diary: [Trip], zones: [Text], figure: Figure) -> List<F64> {
   var found = List<F64>()
   for zone in zones {
     for block in 0..block_count by 2 {
@@ -186,32 +179,32 @@ fn standard_error(values: [F64]) -> F64? {
   (variance / count).sqrt()
 }
 
-fn expect_comparison(found: json.Node, plan: Plan, diary: [Trip], zones: [Text]) {
+fn expect_comparison(found: json.Node, timetable: Timetable, diary: [Trip], zones: [Text]) {
   for policy in ["nearest", "batched"] {
-    expect_measures(found.at(policy), plan.pooled(diary, zones, policy))
+    expect_measures(found.at(policy), timetable.pooled(diary, zones, policy))
   }
 
   for figure in Figure.all {
     estimate = found.at("batched_minus_nearest").at(figure.name)
-    differences = plan.differences(diary, zones, figure)
+    differences = timetable.differences(diary, zones, figure)
     expect estimate.at("pairs").int() == differences.size
     figure.expect_near(estimate.at("mean"), mean(differences))
     figure.expect_near(estimate.at("standard_error"), standard_error(differences))
   }
 }
 
-fn expect_results(root: TestClient, plan: Plan, diary: [Trip], query: Str) {
-  overall = json.parse(root.get("/trials/{plan.id}/results{query}").body)
-  expect_comparison(overall.root(), plan, diary, plan.schedules.keys())
-  for zone, policies in plan.schedules {
-    results = json.parse(root.get("/trials/{plan.id}/results/{zone}{query}").body)
-    expect_comparison(results.root(), plan, diary, [zone])
+fn expect_results(timetable: Timetable, diary: [Trip], query: Str) {
+  overall = json.parse(timetable.trial.get("/results{query}").body)
+  expect_comparison(overall.root(), timetable, diary, timetable.schedules.keys())
+  for zone, policies in timetable.schedules {
+    results = json.parse(timetable.trial.get("/results/{zone}{query}").body)
+    expect_comparison(results.root(), timetable, diary, [zone])
     expect results.at("blocks").list(f: row => row.at("policy").text()) == policies
     for block, row in results.at("blocks").items() {
       expect row.at("block").int() == block
-      expect moment(row.at("starts_at").text()).ms() == plan.start_of(block)
-      expect moment(row.at("counted_from").text()).ms() == plan.counted_from(zone, block)
-      expect_measures(row, plan.arrivals(diary, zone, block))
+      expect moment(row.at("starts_at").text()).ms() == timetable.start_of(block)
+      expect moment(row.at("counted_from").text()).ms() == timetable.counted_from(zone, block)
+      expect_measures(row, timetable.arrivals(diary, zone, block))
     }
   }
 }
@@ -230,17 +223,16 @@ test "each figure in the results agrees with a diary, over several zones and tri
 
     // Two trials run side by side. Then a third takes all of the zones, and is stopped early. It
     // needs three, since two zones' schedules mirror each other, and so switch at the same times.
-    var plans = List<Plan>()
-    plans.push(start_trial(root, ["town", "port"], seed))
-    plans.push(start_trial(root, ["hill"], seed))
+    var timetables = List<Timetable>()
+    timetables.push(Timetable(start_trial(plan_for(["town", "port"], seed))))
+    timetables.push(Timetable(start_trial(plan_for(["hill"], seed))))
     for minute in 0..120 {
       if minute == 62 {
-        plans.push(start_trial(root, ["town", "port", "hill"], seed + 6))
+        timetables.push(Timetable(start_trial(plan_for(["town", "port", "hill"], seed + 6))))
       }
 
       if minute == 117 {
-        plans[2].ends_ms =
-          moment(root.post("/trials/{plans[2].id}/stop", "").text_at("ends_at")).ms()
+        timetables[2].ends_ms = moment(timetables[2].trial.stop().text_at("ends_at")).ms()
       }
 
       began = clock_time()
@@ -251,14 +243,14 @@ test "each figure in the results agrees with a diary, over several zones and tri
 
     move_clock(1h)
     wait(5s)
-    expect plans[0].differences(diary, ["town", "port"], :pickup_seconds).size >= 2
-    for plan in plans {
+    expect timetables[0].differences(diary, ["town", "port"], :pickup_seconds).size >= 2
+    for timetable in timetables {
       for settling_minutes in [0, 2, 5, 9] {
         query = "?settling_minutes={settling_minutes}"
-        expect_results(root, Plan { ..plan, settling_minutes }, diary, query)
+        expect_results(Timetable { ..timetable, settling_minutes }, diary, query)
       }
 
-      expect_results(root, plan, diary, "")
+      expect_results(timetable, diary, "")
     }
   })
 }

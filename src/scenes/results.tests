@@ -1,7 +1,6 @@
 import server/scenarios { move_clock }
 import ./helpers {
-  add_trial, clock_time, driver_at, nearest_first, request_and_cancel, serve, set_clock,
-  set_up_town, sign_up, with_server,
+  driver_at, request_and_cancel, serve, set_up_town, sign_up, start_trial, with_server,
 }
 
 with scenarios
@@ -11,25 +10,25 @@ fn whole(number: Str) -> F64 { (number.to_float() else panic("it's a number")).f
 
 test "results count requests in their block of arrival, apart from the minutes after a switch" {
   with_server(() => {
-    (root, ann, dan) = (set_up_town(), sign_up("ann"), driver_at("dan", 0))
+    _ = set_up_town()
+    (ann, dan) = (sign_up("ann"), driver_at("dan", 0))
     request_and_cancel(ann)  // before the trial
-    id = add_trial(root, "town", nearest_first).text_at("id")
-    began = clock_time()
+    trial = start_trial()
     request_and_cancel(ann)  // as the trial settles
-    set_clock(began + 9m)
+    trial.skip_to(9m)
     serve(ann, dan, after: 100_500ms)  // It's picked up in the next block.
     request_and_cancel(ann)            // as the first switch settles
-    set_clock(began + 12m)
+    trial.skip_to(12m)
     serve(ann, dan, after: 70_500ms)  // Ten of those seconds are the wait for a batch.
     request_and_cancel(ann)
-    expect root.get("/trials/{id}/results").int_at("batched_minus_nearest.wait_seconds.pairs") == 0
+    expect trial.get("/results").int_at("batched_minus_nearest.wait_seconds.pairs") == 0
 
-    set_clock(began + 20m)
+    trial.skip_to(20m)
     request_and_cancel(ann)  // This block is batched like the last, so it needn't settle.
-    set_clock(began + 40m)
+    trial.skip_to(40m)
     request_and_cancel(ann)  // after the trial
 
-    town = root.get("/trials/{id}/results/town")
+    town = trial.get("/results/town")
     column = ["policy", "left_out", "requests", "picked_up", "canceled"].map(field => {
       List.filled_by(4, block => town.json_at("blocks.{block}.{field}")).join(" ")
     })
@@ -40,28 +39,26 @@ test "results count requests in their block of arrival, apart from the minutes a
     expect whole(town.json_at("blocks.1.mean_wait_seconds")) == 70.0
     expect whole(town.json_at("blocks.1.mean_pickup_seconds")) == 60.0
 
-    overall = root.get("/trials/{id}/results")
+    overall = trial.get("/results")
     expect overall.json_at("batched_minus_nearest") == town.json_at("batched_minus_nearest")
     expect overall.json_at("batched_minus_nearest.cancel_rate.mean") == "0.5"
     expect overall.int_at("batched.requests") == 3 and overall.int_at("nearest.requests") == 1
-    for zone in ["port", "Not_A_Name"] {
-      expect root.get("/trials/{id}/results/{zone}").status() == 404
-    }
+    for zone in ["port", "Not_A_Name"] { expect trial.get("/results/{zone}").status() == 404 }
   })
 }
 
 test "a pair that a stop cut short isn't compared" {
   with_server(() => {
-    (root, ann) = (set_up_town(), sign_up("ann"))
-    id = add_trial(root, "town", nearest_first).text_at("id")
+    _ = set_up_town()
+    (ann, trial) = (sign_up("ann"), start_trial())
     for _ in 0..2 {
       move_clock(8m)
       request_and_cancel(ann)
     }
 
-    _ = root.post("/trials/{id}/stop", "")
+    _ = trial.stop()
     move_clock(1h)
-    results = root.get("/trials/{id}/results")
+    results = trial.get("/results")
     expect results.int_at("batched.canceled") == 1 and results.int_at("nearest.canceled") == 1
     expect results.int_at("batched_minus_nearest.cancel_rate.pairs") == 0
   })
@@ -69,13 +66,13 @@ test "a pair that a stop cut short isn't compared" {
 
 test "a wait that the clock would make negative counts as zero, and its ride as picked up" {
   with_server(() => {
-    (root, dan) = (set_up_town(), driver_at("dan", 0))
-    id = add_trial(root, "town", nearest_first).text_at("id")
+    _ = set_up_town()
+    (dan, trial) = (driver_at("dan", 0), start_trial())
     move_clock(3m)
     serve(sign_up("bo"), dan, after: 60_500ms)
     serve(sign_up("ann"), dan, after: 40s - 5m)
 
-    town = root.get("/trials/{id}/results/town")
+    town = trial.get("/results/town")
     expect town.int_at("blocks.0.picked_up") == 2
     expect whole(town.json_at("blocks.0.mean_wait_seconds")) == 30.0
     expect whole(town.json_at("blocks.0.mean_pickup_seconds")) == 30.0

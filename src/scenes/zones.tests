@@ -1,7 +1,7 @@
 import json
 import server/scenarios { kill, start }
 import ./helpers {
-  add_trial, add_zone, cancel_ride, log_in, request_ride, set_up_town, sign_up, with_server,
+  Plan, add_zone, cancel_ride, log_in, request_ride, set_up_town, sign_up, start_trial, with_server,
 }
 
 with scenarios
@@ -32,16 +32,16 @@ test "a zone needs a plain name, a real area and a caller who is staff" {
 test "a zone can be deleted once its trials and rides have ended" {
   with_server(() => {
     (root, ann) = (set_up_town(), sign_up("ann"))
-    trial = add_trial(root, "town", 7).text_at("id")
+    trial = start_trial(Plan { seed: 7 })
     expect root.delete("/zones/town").text_at("error") == "in_use"
     ride = request_ride(ann, 0).text_at("id")
-    _ = root.post("/trials/{trial}/stop", "")
+    _ = trial.stop()
     expect root.delete("/zones/town").text_at("error") == "in_use"
     _ = cancel_ride(ann, ride)
 
     expect root.delete("/zones/town").status() == 204 and root.delete("/zones/town").status() == 404
     expect request_ride(ann, 0).text_at("error") == "no_service"
-    expect root.get("/trials/{trial}/results/town").int_at("blocks.0.left_out") == 1
+    expect trial.get("/results/town").int_at("blocks.0.left_out") == 1
   })
 }
 
