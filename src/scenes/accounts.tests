@@ -1,3 +1,4 @@
+// Members, their roles, and who may change them.
 import tasks
 import server/scenarios { TestClient }
 import ../access { Role }

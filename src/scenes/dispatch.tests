@@ -1,3 +1,4 @@
+// Who gets an offer under each policy, and when.
 import server/scenarios { TestClient, kill, move_clock, start, wait }
 import ./helpers {
   Plan, add_zone, batched_first, cancel_ride, clock_time, driver_at, expect_offer, log_in,

@@ -1,3 +1,4 @@
+// What becomes of an offer that is answered, ignored or given up.
 import sim
 import server/scenarios { move_clock, wait }
 import ./helpers {

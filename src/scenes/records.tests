@@ -1,3 +1,4 @@
+// The record of each request in a trial, and the list of them.
 import json
 import server/scenarios { Reply, stored_rows, wait }
 import ./helpers {

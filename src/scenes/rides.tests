@@ -1,3 +1,4 @@
+// A rider's own rides, from requesting one to its deletion.
 import server/scenarios { day, move_clock, stored_rows, wait }
 import ./helpers {
   cancel_ride, log_in, request_and_cancel, request_ride, set_up_town, sign_up, sign_up_as,

@@ -1,3 +1,4 @@
+// Planning and stopping trials.
 import server/scenarios { move_clock, wait }
 import ./helpers {
   Plan, add_zone, answer, batched_first, clock_time, driver_at, log_in, moment, next_offer,

@@ -1,3 +1,4 @@
+// Adding and deleting zones.
 import json
 import server/scenarios { kill, start }
 import ./helpers {

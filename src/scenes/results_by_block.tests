@@ -1,3 +1,5 @@
+// Which block a request counts in, and which pairs of blocks are compared, in examples that were
+// worked out by hand.
 import server/scenarios { move_clock }
 import ./helpers {
   driver_at, request_and_cancel, serve, set_up_town, sign_up, start_trial, with_server,

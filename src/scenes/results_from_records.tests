@@ -1,4 +1,5 @@
-// The figures that the results take from the records.
+// The figures that the results take from the records: percentiles, and recounts by another settling
+// time.
 import server/scenarios { move_clock }
 import ./helpers {
   StartedTrial, cancel_ride, expect_fields, half_hour_plan, moment, request_ride, serve,
