@@ -3,8 +3,8 @@ import tasks
 import server/scenarios { TestClient }
 import ../access { Role }
 import ./helpers {
-  add_zone, half_hour_plan, log_in, poll, set_role, set_up_town, sign_up, sign_up_as, start_trial,
-  with_server,
+  add_zone, half_hour_plan, in_town, log_in, poll, request_ride, set_role, set_up_town, sign_up,
+  sign_up_as, start_trial, status_of, with_server,
 }
 
 with scenarios
@@ -89,5 +89,13 @@ test "an email address is found however it's spelled, and is refused as any othe
 
     eve = sign_up_as("admin", "eve@example.com")
     expect set_role(eve, "eve@example.com", "rider").status() == 403
+  })
+}
+
+test "logging out ends just that session, and leaves the member's ride alone" {
+  in_town((ann, _) => {
+    second = log_in("ann")
+    _ = (request_ride(ann, 80), ann.post("/logout", ""))
+    expect ann.get("/rides").status() == 401 and status_of(second) == "waiting"
   })
 }

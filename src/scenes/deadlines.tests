@@ -2,8 +2,8 @@
 import json
 import server/scenarios { TestClient, move_clock, set_disk_fault, stored_rows, wait }
 import ./helpers {
-  answer, cancel_ride, expect_fields, expect_offer, in_town, move_ride, no_settling_plan, poll,
-  refusal, request_ride, set_role, sign_up, sign_up_as, start_trial,
+  answer, cancel_ride, expect_fields, expect_offer, in_town, log_in, move_ride, no_settling_plan,
+  poll, refusal, request_ride, set_role, sign_up, sign_up_as, sign_up_crowd, start_trial, status_of,
 }
 
 with scenarios
@@ -185,18 +185,26 @@ test "every call does the same whether or not the server has noticed a deadline"
 test "rides that ran out in an outage don't keep their zone full" {
   set_time_limit(2m)
   in_town((ann, _) => {
-    var riders = List<TestClient>()
-    for at in 0..1_000 {
-      if at == 500 { wait(1h) }  // One address can't join any faster.
-      riders.push(sign_up("rider{at}"))
-    }
-
-    for rider in riders { _ = request_ride(rider, 80) }
+    for rider in sign_up_crowd(1_000) { _ = request_ride(rider, 80) }
     expect refusal(request_ride(ann, 80)) == "429 zone_full"
     set_disk_fault(:full)
     move_clock(12m)
     wait(3s)
     set_disk_fault(:ok)
     expect request_ride(ann, 80).status() == 201
+  })
+}
+
+test "a read, and deleting a zone, go by the deadlines that the server has noticed" {
+  in_town((ann, _) => {
+    root = log_in("root")
+    _ = request_ride(ann, 80)
+    set_disk_fault(:full)
+    wait(12m)
+    expect status_of(ann) == "waiting"
+    set_disk_fault(:ok)
+    expect refusal(root.delete("/zones/town")) == "409 in_use"
+    wait(5s)
+    expect root.delete("/zones/town").status() == 204 and status_of(ann) == "unserved"
   })
 }

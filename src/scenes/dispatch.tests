@@ -1,9 +1,9 @@
 // Who gets an offer under each policy, and when.
 import server/scenarios { TestClient, kill, move_clock, start, wait }
 import ./helpers {
-  Plan, add_zone, batched_first, cancel_ride, clock_time, driver_at, expect_offer, log_in,
-  nearest_first, offer_to, poll, request_ride, set_up_town, sign_up, sign_up_as, start_trial,
-  with_server,
+  Plan, add_zone, answer, batched_first, cancel_ride, clock_time, driver_at, expect_offer, in_town,
+  log_in, nearest_first, offer_to, out_of_town, poll, refusal, request_ride, set_role, set_up_town,
+  sign_up, sign_up_as, sign_up_crowd, start_trial, with_server,
 }
 
 with scenarios
@@ -200,5 +200,43 @@ test "a zone's drivers go at 25 km/h unless it says otherwise" {
     expect log_in("root").post("/zones", zone).status() == 201
     _ = request_ride(sign_up("ann"), 100)  // a kilometer along the road
     _ = expect_offer(sign_up_as("driver", "dan"), 0, pickup: 100, seconds: 144)
+  })
+}
+
+test "a driver who polls from outside every zone gets no new offer, but keeps one that they hold" {
+  in_town((ann, dan) => {
+    _ = poll(dan, 0)
+    outside = poll(dan, out_of_town)
+    expect outside.status() == 200 and outside.json_at("offer") == "null"
+    _ = request_ride(ann, 80)
+    wait(3s)
+    expect offer_to(dan, out_of_town) is none
+
+    _ = poll(dan, 0)
+    wait(2s)
+    polled = poll(dan, out_of_town)
+    expect polled.int_at("offer.pickup_seconds") == 80
+    expect answer(dan, polled.text_at("offer.id"), "accept").status() == 200
+  })
+}
+
+test "a full zone refuses a driver's poll only if they hold no offer" {
+  set_time_limit(5m)
+  in_town((ann, dan) => {
+    root = log_in("root")
+    _ = add_zone(root, "port", 1)
+    crowd = sign_up_crowd(2_000)
+    for at in 0..crowd.size {
+      expect set_role(root, "person{at}", "driver").status() == 200
+    }
+
+    for driver in crowd { expect poll(driver, 0, west: 1).status() == 200 }
+
+    _ = (poll(dan, 0), request_ride(ann, 80))
+    wait(1s)
+    polled = poll(dan, 0, west: 1)
+    expect polled.status() == 200 and polled.int_at("offer.pickup_seconds") == 80
+    expect answer(dan, polled.text_at("offer.id"), "decline").status() == 204
+    expect refusal(poll(dan, 0, west: 1)) == "429 zone_full"
   })
 }

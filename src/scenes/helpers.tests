@@ -34,6 +34,17 @@ pub fn sign_up_as(role: Str, name: Str) -> TestClient {
   client
 }
 
+// Signs up person0, person1 and so on.
+pub fn sign_up_crowd(count: Size) -> List<TestClient> {
+  var crowd = List<TestClient>()
+  for at in 0..count {
+    if at > 0 and at % 500 == 0 { wait(1h) }  // One address can't join any faster.
+    crowd.push(sign_up("person{at}"))
+  }
+
+  crowd
+}
+
 // Adds a zone of one degree on each side, just north of the equator. Its drivers go 10 m a second.
 pub fn add_zone(staff: TestClient, name: Str, west: Int) -> Reply {
   area = json.object().put("south", 0).put("west", west).put("north", 1).put("east", west + 1)

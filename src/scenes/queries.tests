@@ -1,8 +1,8 @@
-// Cursors and query names that are mistyped.
+// The pages of a list, and cursors and query names that are mistyped.
 import server/scenarios { Reply, TestClient, kill, move_clock, start, wait }
 import ./helpers {
-  Plan, StartedTrial, add_zone, half_hour_plan, in_town, log_in, no_settling_plan,
-  request_and_cancel, sign_up, start_trial,
+  Plan, StartedTrial, add_zone, cancel_ride, half_hour_plan, in_town, log_in, no_settling_plan,
+  request_and_cancel, request_ride, sign_up, start_trial,
 }
 
 with scenarios
@@ -145,5 +145,46 @@ test "each list and each route for results takes its own query names, and no oth
     // A name that's escaped is still read.
     for _ in 0..2 { request_and_cancel(ann) }
     expect ann.get("/rides?%6cimit=1").int_at("rides.size") == 1
+  })
+}
+
+test "a page has 50 items unless it's asked for more, and up to 200 rides or trials" {
+  in_town((ann, _) => {
+    trial = start_trial()
+    var ids = List<Text>()
+    for at in 0..51 {
+      ids.push(request_ride(ann, 80).text_at("id"))
+      expect cancel_ride(ann, ids[at]).status() == 200
+    }
+
+    (latest, records) = (ann.get("/rides"), trial.get("/requests"))
+    expect latest.int_at("rides.size") == 50 and records.int_at("requests.size") == 50
+    for at in 0..50 {
+      expect latest.text_at("rides.{at}.id") == ids[50 - at]
+      expect records.int_at("requests.{at}.number") == at + 1
+    }
+
+    rest = ann.get("/rides?from={latest.text_at("next")}")
+    expect rest.int_at("rides.size") == 1 and rest.text_at("rides.0.id") == ids[0]
+    expect not rest.contains("next")
+    for (limit, status) in [(200, 200), (0, 400), (201, 400)] {
+      expect ann.get("/rides?limit={limit}").status() == status
+      expect trial.root.get("/trials?limit={limit}").status() == status
+    }
+  })
+}
+
+test "a role is refused first, then a query name, then an unknown trial, and then a cursor" {
+  in_town((ann, _) => {
+    root = log_in("root")
+    for (path, status) in [
+      ("requests?x=1", 400),
+      ("results?x=1", 400),
+      ("results/town?x=1", 400),
+      ("requests?from=junk", 404),
+    ] {
+      expect root.get("/trials/unknown/{path}").status() == status
+      expect ann.get("/trials/unknown/{path}").status() == 403
+    }
   })
 }

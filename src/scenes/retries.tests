@@ -1,9 +1,10 @@
-// Drivers' calls that arrive again, late, under the same idempotency key.
+// Calls that arrive again, late, under the same idempotency key. moves.tests has those for moves.
 import tasks
 import server/scenarios { Call, Reply, TestClient, kill, start, stored_rows, wait }
 import ./helpers {
-  answer, driver_at, lasting_rows, next_offer, offer_to, point_at, poll, request_ride, set_role,
-  set_up_town, sign_up, sign_up_as, status_of, under_key, with_server,
+  answer, cancel_ride, driver_at, in_town, lasting_rows, next_offer, offer_to, point_at, poll,
+  refusal, request_ride, set_role, set_up_town, sign_up, sign_up_as, status_of, under_key,
+  with_server,
 }
 
 with scenarios
@@ -223,4 +224,16 @@ test "whatever came between, a repeat of any call of a driver's changes nothing"
 
 test "nor does one after a ride was accepted, whatever came next" {
   play_and_repeat([(0, :request), (0, :accept), (0, each(Action.all))])
+}
+
+test "a request's key gets its first reply after a cancellation, and can't go to another pickup" {
+  in_town((ann, _) => {
+    phone = under_key(ann, "k")
+    first = request_ride(phone, 80)
+    expect cancel_ride(ann, first.text_at("id")).status() == 200
+    expect refusal(request_ride(phone, 240)) == "409 key_reused"
+    repeat = request_ride(phone, 80)
+    expect repeat.status() == 201 and repeat.body == first.body
+    expect ann.get("/rides").int_at("rides.size") == 1 and status_of(ann) == "canceled"
+  })
 }

@@ -2,7 +2,8 @@
 import json
 import server/scenarios { kill, start }
 import ./helpers {
-  Plan, add_zone, cancel_ride, log_in, request_ride, set_up_town, sign_up, start_trial, with_server,
+  Plan, add_zone, cancel_ride, log_in, refusal, request_ride, set_up_town, sign_up, start_trial,
+  with_server,
 }
 
 with scenarios
@@ -64,5 +65,18 @@ test "there's room for 1,000 zones, and deleting one makes room for another" {
     expect root.get("/zones").int_at("zones.size") == 1_000
     expect root.delete("/zones/zone-0").status() == 204
     expect add_zone(root, "town", 0).status() == 201
+  })
+}
+
+test "a zone has its south and west edges, but not the other two" {
+  with_server(() => {
+    zone = `{"name":"town","area":{"south":51.50,"west":-0.15,"north":51.56,"east":-0.10}}`
+    expect log_in("root").post("/zones", zone).status() == 201
+    ann = sign_up("ann")
+    for body in [`{"pickup":{"lat":51.56,"lon":-0.12}}`, `{"pickup":{"lat":51.51,"lon":-0.10}}`] {
+      expect refusal(ann.post("/rides", body)) == "422 no_service"
+    }
+
+    expect ann.post("/rides", `{"pickup":{"lat":51.50,"lon":-0.15}}`).status() == 201
   })
 }
