@@ -66,7 +66,7 @@ pub fn key_of(request: Request, scope: Str = "") -> KeyHash? {
 
 // A caller is admitted before their change has its turn, and the library only stops the change if
 // their role was lowered in between. So one that puts them into dispatch has to ask again, or it
-// could undo `State.withdraw`.
+// could undo `State.take_out_of_dispatch`.
 pub fn confirm_role(tx: Tx, role: Role) {
   if tx.members.get(tx.user_id)?.role != Int(role) {
     fail error.forbidden("Your role has just changed.")

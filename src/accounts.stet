@@ -42,7 +42,7 @@ fn appoint(caller: Staff<Text>, request: Request, name: Str, body: Appointment) 
     member = error.found(tx.members.any_by_name(name))
     permission = access.may_appoint(caller, member.id)
     members.set_role(edit tx, member.id, Int(body.role), permission, database)
-    if member.role != Int(body.role) { state.withdraw(member.id, tx.now) }
+    if member.role != Int(body.role) { state.take_out_of_dispatch(member.id, tx.now) }
     http.json_of(200, body)
   })
 }

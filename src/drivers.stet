@@ -97,12 +97,12 @@ pub fn leave_shift(edit state: State, driver: Str, key: KeyHash?, now: Moment) -
   claim if (old state).is_repeat(driver, :leave, key) {
     identical(state, old state)
   } else {
-    state.has_withdrawn(old state, driver, now)
+    state.has_given_up_rides(old state, driver, now)
   }
 
   claim if key is not none { state.is_repeat(driver, :leave, key) }
 
-  if state.use_key(driver, :leave, key) { state.withdraw(driver, now) }
+  if state.use_key(driver, :leave, key) { state.take_out_of_dispatch(driver, now) }
   http.empty(204)
 }
 

@@ -15,7 +15,7 @@ import ./clock_watch
 import ./dispatch
 import ./drivers
 import ./privacy
-import ./records
+import ./record_list
 import ./results
 import ./rides
 import ./state { database }
@@ -27,7 +27,7 @@ fn add_routes(edit router: http.Router<Text>) {
   zones.add_routes(edit router)
   trials.add_routes(edit router)
   results.add_routes(edit router)
-  records.add_routes(edit router)
+  record_list.add_routes(edit router)
   rides.add_routes(edit router)
   drivers.add_routes(edit router)
   dispatch.add_jobs(edit router)

@@ -6,7 +6,7 @@ import ./views { RiderStatus }
 import ./zone { ZoneName }
 
 // How long a record is kept once its ride has ended.
-pub const retention = 24h * 365
+pub const record_retention = 24h * 365
 
 pub type Milliseconds = Int where it >= 0
 
@@ -81,7 +81,7 @@ pub proof fn settles_as_if_planned(
 }
 
 // Records that an open ride which was `before` is now `after`.
-pub fn Record.follow(edit self, before: Ride, after: Ride) {
+pub fn Record.follow_ride(edit self, before: Ride, after: Ride) {
   @status = views.rider_status(after)
   @had_driver = (if after.is_open() { after.status } else { before.status }) is :accepted(_)
   is_move = after.arrival.pickup != before.arrival.pickup
@@ -97,7 +97,7 @@ pub fn Record.follow(edit self, before: Ride, after: Ride) {
   if after.is_open() { return }
   @wait_ms = ms_between(after.arrival.at, end_of_wait(before, after))
   if after.status is :picked_up { @pickup_ms = ms_between(before.since, after.since) }
-  @expires_at = after.since + retention
+  @expires_at = after.since + record_retention
 }
 
 // An unserved rider waited until their request ran out, however much later that was noticed.

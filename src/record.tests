@@ -27,7 +27,7 @@ fn record_of(steps: [(Status, Int)]) -> Record {
   var record = Record(plan, current.arrival)
   for (status, seconds) in steps {
     next = current.with_status(status, plan.starts_at + 1s * seconds)
-    record.follow(current, next)
+    record.follow_ride(current, next)
     current = next
   }
 
@@ -109,7 +109,7 @@ fn record_of_move(offered_at: Int, moved_at: Int) -> Record {
   arrival = arrival_in(plan, plan.starts_at)
   held = Ride(arrival).with_status(offered, arrival.at + 1s * offered_at)
   var record = record_of([(offered, offered_at)])
-  record.follow(held, held.moved_to(Point { lat: 0.1, lon: 0.0 }, arrival.at + 1s * moved_at))
+  record.follow_ride(held, held.moved_to(Point { lat: 0.1, lon: 0.0 }, arrival.at + 1s * moved_at))
   record
 }
 

@@ -30,7 +30,7 @@ inline fn records_follow_rides(before: State, after: State) -> Bool {
 
 // No record is added or edited unless its ride is too. This can't run, since a record doesn't say
 // which ride is its own.
-spec fn records_move_with_rides(before: State, after: State) -> Bool {
+spec fn records_change_only_with_rides(before: State, after: State) -> Bool {
   every key: (Text, Int) {
     after.records.row(key) is none
       or identical(after.records.row(key), before.records.row(key))

@@ -62,7 +62,7 @@ fn recount(state: State, id: Str, trial: Trial, zone: Size) -> List<Sample> {
     record = row.value()
     is_settling = record.is_settling(trial.settling_minutes)
     edit sample = by_block[record.block]
-    sample.tally.count(record, is_settling)
+    sample.tally.add_record(record, is_settling)
     if record.status is :picked_up and not is_settling {
       sample.waits_ms.push(record.wait_ms else panic("a pickup ends a wait"))
     }

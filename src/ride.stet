@@ -14,7 +14,7 @@ pub const answer_time = 15s
 pub const max_lateness = 30m
 
 // How long a ride is kept once it has ended.
-pub const retention = 24h * 30
+pub const ride_retention = 24h * 30
 
 // Each move withdraws an offer and asks every driver again, so endless ones would tie a driver up.
 pub const max_moves = 5
@@ -115,7 +115,7 @@ pub fn Ride.due_at(self) -> Moment {
     :waiting => @search_ends_at
     :offered(_) => @since + answer_time
     :accepted(offer) => @since + 1s * Int(offer.pickup_seconds) + max_lateness
-    :picked_up | :canceled | :unserved => @since + retention
+    :picked_up | :canceled | :unserved => @since + ride_retention
   }
 }
 

@@ -1,6 +1,6 @@
 // The stored data, and the rules that it follows. Rows are kept in memory, and each change is
 // synced to a log on disk before its response is sent.
-part deadline_rules, pickup_rules, record_rules, recording, retries, schedule_rules, tally_rules
+part deadline_rules, pickup_rules, record_rules, record_table, retries, schedule_rules, tally_rules
 
 import server/saved_state { Tx }
 import server/store
@@ -101,7 +101,7 @@ pub fn State.save_ride(edit self, id: Str, take ride: Ride, now: Moment) {
   if ride.arrival.enrollment is some(enrollment) {
     key = (enrollment.trial, ride.arrival.zone, Int(enrollment.block))
     var tally = @tallies.get(key) else Tally {}
-    tally.record(@rides.get(id), ride, enrollment.is_settling)
+    tally.follow_ride(@rides.get(id), ride, enrollment.is_settling)
     @tallies.put(key, tally)
   }
 
@@ -156,7 +156,7 @@ pub spec fn State.has_one_offer_each(self) -> Bool {
 
 pub proof fn new_state_has_one_offer_each() { claim State {}.has_one_offer_each() }
 
-spec fn is_withdrawn(was: Ride, ride: Ride, member: Str, now: Moment) -> Bool {
+spec fn is_given_up(was: Ride, ride: Ride, member: Str, now: Moment) -> Bool {
   is_held = was.offer() is some(offer) and offer.driver == member
   if is_held and was.has_run_out(now) { return identical(ride, was.with_status(:unserved, now)) }
   if is_held and not (was.released(now) returns _) { return false }
@@ -166,10 +166,10 @@ spec fn is_withdrawn(was: Ride, ride: Ride, member: Str, now: Moment) -> Bool {
   identical(ride, if is_theirs { ended } else { freed })
 }
 
-pub spec fn State.has_withdrawn(self, before: State, member: Str, now: Moment) -> Bool {
+pub spec fn State.has_given_up_rides(self, before: State, member: Str, now: Moment) -> Bool {
   every id: Text {
     if before.rides.row(id) is some(was) {
-      @rides.row(id) is some(ride) and is_withdrawn(was, ride, member, now)
+      @rides.row(id) is some(ride) and is_given_up(was, ride, member, now)
     } else {
       @rides.row(id) is none
     }
@@ -177,7 +177,7 @@ pub spec fn State.has_withdrawn(self, before: State, member: Str, now: Moment) -
 }
 
 // Takes someone out of dispatch.
-pub fn State.withdraw(edit self, member: Str, now: Moment) {
+pub fn State.take_out_of_dispatch(edit self, member: Str, now: Moment) {
   if @open_ride_of(member) is some((_, own)) { @end_lapsed_shift(own, now) }
   @shifts.remove(member)
   @give_up_rides(member, now)
@@ -186,7 +186,7 @@ pub fn State.withdraw(edit self, member: Str, now: Moment) {
 // A ride that they were to serve goes back in line, and one that they asked for is canceled, unless
 // it has run out.
 fn State.give_up_rides(edit self, member: Str, now: Moment) {
-  claim @has_withdrawn(old self, member, now)
+  claim @has_given_up_rides(old self, member, now)
   claim tallies_follow_rides(old self, self)
   claim every id: Text {
     if @rides.row(id) is some(ride) and ride.record_key() is some(key) {
@@ -286,7 +286,7 @@ pub State is saved_state.Stored {
     if not tx.skips_proof {
       proved require if before.has_no_clash() { after.has_no_clash() }
       proved require if before.has_one_offer_each() { after.has_one_offer_each() }
-      proved require records_move_with_rides(before, after)
+      proved require records_change_only_with_rides(before, after)
     }
 
     arrivals_are_scheduled = rides.all_changes(before.rides, (_, was, now) => match (was, now) {

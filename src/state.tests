@@ -345,7 +345,7 @@ test "a record agrees with its ride" {
   expect is_allowed(before, state => state.save(picked_up))
 
   var right = before.records.get(first_record) else panic("it has a record")
-  right.follow(accepted, picked_up)
+  right.follow_ride(accepted, picked_up)
   wrong = each(
     Record { ..right, zone: "port" },
     Record { ..right, block: 1 },

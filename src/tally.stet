@@ -16,8 +16,8 @@ pub data Tally {
 
 pub fn Tally.requests(self) -> Int { @open + @picked_up + @canceled + @unserved }
 
-// Records that a ride which was `before` is now `after`. `before` is none for a new request.
-pub fn Tally.record(edit self, before: Ride?, after: Ride, is_settling: Bool) {
+// Counts a ride that was `before` and is now `after`. `before` is none for a new request.
+pub fn Tally.follow_ride(edit self, before: Ride?, after: Ride, is_settling: Bool) {
   // A request is counted as it arrives, and never again.
   claim @left_out + @requests()
     == old @left_out + old @requests() + if before is none { 1 } else { 0 }
@@ -60,7 +60,7 @@ pub fn Tally.record(edit self, before: Ride?, after: Ride, is_settling: Bool) {
 }
 
 // Counts a request as its record now has it.
-pub fn Tally.count(edit self, record: Record, is_settling: Bool) {
+pub fn Tally.add_record(edit self, record: Record, is_settling: Bool) {
   if is_settling {
     @left_out += 1
     return

@@ -8,10 +8,10 @@ fn tally_of(steps: [(Status, Int)], is_settling: Bool) -> Tally {
   (pickup, at) = (Point { lat: 0.0, lon: 0.0 }, Moment.epoch())
   var tally = Tally {}
   var ride = Ride(Arrival { rider: "ann", zone: "town", pickup, at, enrollment: none })
-  tally.record(none, ride, is_settling)
+  tally.follow_ride(none, ride, is_settling)
   for (status, seconds) in steps {
     next = ride.with_status(status, at + 1s * seconds)
-    tally.record(ride, next, is_settling)
+    tally.follow_ride(ride, next, is_settling)
     ride = next
   }
 

@@ -1,5 +1,5 @@
 // The rules that keep the stored tallies in step with the rides. They say what each ride is worth
-// to a tally without using `Tally.record`, so that a mistake there can't be in both.
+// to a tally without using `Tally.follow_ride`, so that a mistake there can't be in both.
 part of state
 
 // A ride outside a trial adds nothing, so its key doesn't matter.
@@ -32,7 +32,7 @@ inline fn adds_up(before: State, after: State, field: readonly fn(Tally) -> Int)
   )
 }
 
-// Each tally moves by as much as its rides' shares. But a ride that's deleted leaves its share
+// Each tally changes by as much as its rides' shares. But a ride that's deleted leaves its share
 // behind, so a change that deletes one can't do anything else to the rides or the tallies.
 pub inline fn tallies_follow_rides(before: State, after: State) -> Bool {
   if after.rides.all_changes(before.rides, (_, _, now) => now is not none) {
@@ -51,15 +51,15 @@ pub inline fn tallies_follow_rides(before: State, after: State) -> Bool {
     )
 }
 
-// A tally's `pickup_ms` moves only with a pickup, and by the time since that ride was accepted. So
-// a change can record only one pickup in each tally.
+// A tally's `pickup_ms` changes only with a pickup, and by the time since that ride was accepted.
+// So a change can count only one pickup in each tally.
 inline fn pickups_are_timed(before: State, after: State) -> Bool {
-  moves_with_pickups = after.tallies.all_changes(before.tallies, (_, was, now) => {
+  changes_with_pickups = after.tallies.all_changes(before.tallies, (_, was, now) => {
     (earlier, later) = (was else Tally {}, now else Tally {})
     later.pickup_ms == earlier.pickup_ms or later.picked_up != earlier.picked_up
   })
 
-  moves_with_pickups and after.rides.all_changes(before.rides, (_, was, now) => {
+  changes_with_pickups and after.rides.all_changes(before.rides, (_, was, now) => {
     ride = now else return true
     if share_of(ride).picked_up == 0 { return true }
     accepted = was else return false

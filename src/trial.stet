@@ -11,11 +11,11 @@ import ./zone { ZoneName }
 pub type Policy = nearest | batched
 pub Policy is Json
 
-pub const max_zones = 100
+pub const max_zones_per_trial = 100
 pub const max_blocks = 2_000
 
 pub type TrialZones = List<ZoneName>
-  where 1 <= it.size <= max_zones and Set.of(it).size == it.size,
+  where 1 <= it.size <= max_zones_per_trial and Set.of(it).size == it.size,
     "must name 1 to 100 different zones"
 
 pub type BlockCount = Int

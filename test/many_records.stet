@@ -52,7 +52,7 @@ fn Seeded.add(edit self, id: Str, trial: Trial, number: Int, place: Size) {
   }
 
   var tally = @tallies.get((id, record.zone, block)) else Tally {}
-  tally.count(record, is_settling: false)
+  tally.add_record(record, is_settling: false)
   @tallies.put((id, record.zone, block), tally)
   @records.insert((id, number), record)
 }

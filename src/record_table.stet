@@ -42,7 +42,7 @@ fn State.update_record(edit self, before: Ride?, after: Ride) {
     if was == after { return }  // as when an offer is accepted again
     var record = @records.get((trial, number)) else panic("a record outlasts its open ride")
     if not record.describes(was) { panic("a record agrees with its ride") }
-    record.follow(was, after)
+    record.follow_ride(was, after)
     @records.put((trial, number), record)
   } else {
     plan = @trials.get(trial) else panic("a trial is never deleted")
