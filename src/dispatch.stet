@@ -5,7 +5,7 @@ import server/http
 import server/jobs
 import server/saved_state { Tx }
 import ./allowance
-import ./matching { Pair }
+import ./matching { Assignment }
 import ./ride { Offer, Ride }
 import ./round { FreeDriver }
 import ./state { database, NextRound, State, tallies_follow_rides }
@@ -48,21 +48,24 @@ fn run_round(edit state: State, edit tx: Tx, zone_name: Str) {
   last_batch_at = state.rounds.get(zone_name)?.last_batch_at
   closes_at = batch_closing(rides, last_batch_at, tx.now)
   closes_batch = closes_at is some(time) and time <= tx.now
-  pairs = round.plan(zone, rides, drivers, closes_batch)
+  assignments = round.plan(zone, rides, drivers, closes_batch)
   spec before = state
-  for done, pair in pairs {
-    invariant are_offered(before, state, waiting, drivers, pairs[..done])
-    invariant every at in done..pairs.size {
-      identical(state.rides.row(waiting[pairs[at].rider].0), some(waiting[pairs[at].rider].1))
+  for done, assignment in assignments {
+    invariant are_offered(before, state, waiting, drivers, assignments[..done])
+    invariant every at in done..assignments.size {
+      identical(
+        state.rides.row(waiting[assignments[at].rider].0),
+        some(waiting[assignments[at].rider].1),
+      )
     }
 
-    (id, ride) = waiting[pair.rider]
+    (id, ride) = waiting[assignment.rider]
 
     // Ids from `tx.new_id()` count up, and would show that a batch's offers were made together.
     offer = Offer {
       id: codec.hex(Random.bytes(16)),
-      driver: drivers[pair.driver].id,
-      pickup_seconds: pair.seconds,
+      driver: drivers[assignment.driver].id,
+      pickup_seconds: assignment.seconds,
     }
 
     state.save_ride(id, ride.with_status(:offered(offer), tx.now), tx.now)
@@ -81,23 +84,23 @@ fn run_round(edit state: State, edit tx: Tx, zone_name: Str) {
   )
 }
 
-// Each pair's ride is now offered to that pair's driver, and no other ride has changed.
+// Each assignment's ride is now offered to that assignment's driver, and no other ride has changed.
 spec fn are_offered(
   before: State,
   after: State,
   waiting: [(Text, Ride)],
   drivers: [FreeDriver],
-  pairs: [Pair],
+  assignments: [Assignment],
 ) -> Bool {
-  (every pair in pairs {
-    waiting.get(pair.rider) is some((id, _))
+  (every assignment in assignments {
+    waiting.get(assignment.rider) is some((id, _))
       and after.rides.row(id)?.status is some(:offered(offer))
-      and drivers.get(pair.driver)?.id == offer.driver
-      and offer.pickup_seconds == pair.seconds
+      and drivers.get(assignment.driver)?.id == offer.driver
+      and offer.pickup_seconds == assignment.seconds
   })
     and every id: Text {
-      identical(after.rides.row(id), before.rides.row(id)) or any pair in pairs {
-        waiting.get(pair.rider) is some((offered, _)) and offered == id
+      identical(after.rides.row(id), before.rides.row(id)) or any assignment in assignments {
+        waiting.get(assignment.rider) is some((offered, _)) and offered == id
       }
     }
 }

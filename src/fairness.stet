@@ -7,12 +7,17 @@ spec fn time_to(zone: Zone, ride: Ride, driver: FreeDriver) -> Seconds? {
   zone.pickup_seconds(Ruler(ride.arrival.pickup).meters_to(driver.position))
 }
 
-spec fn has_driver(offers: [Pair], driver: Int) -> Bool {
+spec fn has_driver(offers: [Assignment], driver: Int) -> Bool {
   any offer in offers { offer.driver == driver }
 }
 
 // Each offer has its own driver's time to its own rider, and nobody is in two.
-pub spec fn is_possible(zone: Zone, rides: [Ride], drivers: [FreeDriver], offers: [Pair]) -> Bool {
+pub spec fn is_possible(
+  zone: Zone,
+  rides: [Ride],
+  drivers: [FreeDriver],
+  offers: [Assignment],
+) -> Bool {
   every j in 0..offers.size {
     offers[j].rider < rides.size
       and offers[j].driver < drivers.size
@@ -34,7 +39,12 @@ spec fn place_in_line(rides: [Ride], rider: Int) -> Int {
 
 // If a driver could serve a nearest-driver rider, then either that rider gets one who's at least as
 // near, or the driver goes to someone who is ahead in line.
-spec fn serves_nearest(zone: Zone, rides: [Ride], drivers: [FreeDriver], offers: [Pair]) -> Bool {
+spec fn serves_nearest(
+  zone: Zone,
+  rides: [Ride],
+  drivers: [FreeDriver],
+  offers: [Assignment],
+) -> Bool {
   every rider in 0..rides.size {
     every driver in 0..drivers.size {
       if rides[rider].policy() is :nearest
@@ -53,15 +63,15 @@ spec fn is_batch(
   zone: Zone,
   rides: [Ride],
   drivers: [FreeDriver],
-  ahead: [Pair],
-  batch: [Pair],
+  ahead: [Assignment],
+  batch: [Assignment],
 ) -> Bool {
   is_possible(zone, rides, drivers, batch) and every offer in batch {
     rides[offer.rider].policy() is :batched and not has_driver(ahead, offer.driver)
   }
 }
 
-spec fn under(policy: Policy, rides: [Ride], offers: [Pair]) -> [Pair] {
+spec fn under(policy: Policy, rides: [Ride], offers: [Assignment]) -> [Assignment] {
   offers.filter(offer => rides.get(offer.rider)?.policy() == policy)
 }
 
@@ -71,10 +81,10 @@ spec fn serves_best_batch(
   zone: Zone,
   rides: [Ride],
   drivers: [FreeDriver],
-  offers: [Pair],
+  offers: [Assignment],
 ) -> Bool {
   ahead = offers.filter(offer => offer.rider < batch_place(rides))
-  every other: List<Pair> {
+  every other: List<Assignment> {
     if is_batch(zone, rides, drivers, ahead, other) {
       matching.is_no_worse(under(:batched, rides, offers), other)
     }
@@ -109,8 +119,8 @@ spec fn chose_nearest(
   ride: Ride,
   drivers: [FreeDriver],
   rider: Int,
-  ahead: [Pair],
-  offers: [Pair],
+  ahead: [Assignment],
+  offers: [Assignment],
 ) -> Bool {
   every driver in 0..drivers.size {
     if time_to(zone, ride, drivers[driver]) is some(seconds) and not has_driver(ahead, driver) {

@@ -10,7 +10,8 @@ pub type Seconds = u16 where it <= max_seconds
 // How long each driver would take to reach one rider, or none for one who can't serve them.
 pub type Row = List<Seconds?>
 
-pub data Pair { rider: Size, driver: Size, seconds: Seconds }
+// A driver for a rider, and how long the pickup would take.
+pub data Assignment { rider: Size, driver: Size, seconds: Seconds }
 
 // Returns the driver who'd arrive first, and how long they'd take.
 pub fn nearest(row: [Seconds?]) -> (Size, Seconds)? {
@@ -34,17 +35,17 @@ pub fn nearest(row: [Seconds?]) -> (Size, Seconds)? {
 // greatest gain serves the most riders, and takes the fewest seconds among those that do.
 const reward = max_seconds * max_riders + 1
 
-// A pair that gains nothing is never better than leaving its rider out.
+// An assignment that gains nothing is never better than leaving its rider out.
 fn gain(time: Seconds?) -> Amount {
   if time is some(seconds) { reward - i32(seconds) } else { 0 }
 }
 
 // Serves as many riders as possible, with the least total pickup seconds. Of equally good batches,
 // it doesn't always pick the one with the earliest riders.
-pub fn best_batch(times: [Row], driver_count: Size) -> List<Pair> {
+pub fn best_batch(times: [Row], driver_count: Size) -> List<Assignment> {
   require times.size <= max_riders, times.all(row => row.size == driver_count)
   claim is_matching(times, result)
-  claim every other: List<Pair> {
+  claim every other: List<Assignment> {
     if is_matching(times, other) { is_no_worse(result, other) }
   }
 
@@ -52,22 +53,22 @@ pub fn best_batch(times: [Row], driver_count: Size) -> List<Pair> {
   var market = Market(times.size, driver_count)
   for rider in 0..times.size { market.add_rider(gains, rider) }
 
-  pairs = market.pairs(times)
+  assignments = market.assignments(times)
   rider_prices = market.rider_prices.map(price => Int(price))
   driver_prices = market.driver_prices.map(price => Int(price))
-  if not is_certified(times, pairs, rider_prices, driver_prices) {
+  if not is_certified(times, assignments, rider_prices, driver_prices) {
     panic("a batch's prices show that it's the best")
   }
 
-  prove every other: List<Pair> {
-    if is_matching(times, other) { is_no_worse(pairs, other) }
+  prove every other: List<Assignment> {
+    if is_matching(times, other) { is_no_worse(assignments, other) }
   } by {
     if is_matching(times, other) {
-      certified_is_best(times, pairs, other, rider_prices, driver_prices)
+      certified_is_best(times, assignments, other, rider_prices, driver_prices)
     }
   }
 
-  pairs
+  assignments
 }
 
 // The search's numbers have narrow types, so that its inner loops run on vectors with no guards.
@@ -189,13 +190,13 @@ fn Market.add_rider(edit self, gains: [List<Amount>], newcomer: Size) {
   }
 }
 
-fn Market.pairs(self, times: [Row]) -> List<Pair> {
-  var pairs = List<Pair>()
+fn Market.assignments(self, times: [Row]) -> List<Assignment> {
+  var assignments = List<Assignment>()
   for rider, matched in @driver_of {
     driver = matched else continue
     seconds = times[rider][driver] else panic("a matched driver can reach their rider")
-    pairs.push(Pair { rider, driver, seconds })
+    assignments.push(Assignment { rider, driver, seconds })
   }
 
-  pairs
+  assignments
 }

@@ -1,7 +1,9 @@
 import graph
 import random
 
-fn score(pairs: [Pair]) -> (Int, Int) { (pairs.size, pairs.sum(pair => Int(pair.seconds))) }
+fn score(assignments: [Assignment]) -> (Int, Int) {
+  (assignments.size, assignments.sum(assignment => Int(assignment.seconds)))
+}
 
 // Tries every matching, and returns the most riders served and the least seconds for that many.
 fn best_score(times: [Row], busy: [Size]) -> (Int, Int) {
@@ -44,7 +46,7 @@ test "a batch serves one more rider, however long that makes the pickups" {
 }
 
 test "of two riders who are equally far from the only driver, the earlier gets them" {
-  expect best_batch([[5], [5]], 1) == [Pair { rider: 0, driver: 0, seconds: 5 }]
+  expect best_batch([[5], [5]], 1) == [Assignment { rider: 0, driver: 0, seconds: 5 }]
 }
 
 test "a batch is as good as the best of all matchings" (seed: Int) {
@@ -52,9 +54,9 @@ test "a batch is as good as the best of all matchings" (seed: Int) {
   for riders in 0..=5 {
     for drivers in 0..=5 {
       times = random_times(seed, riders, drivers, longest, reach)
-      pairs = best_batch(times, drivers)
-      expect score(pairs) == best_score(times, [])
-      expect Set.of(pairs.map(pair => pair.driver)).size == pairs.size
+      assignments = best_batch(times, drivers)
+      expect score(assignments) == best_score(times, [])
+      expect Set.of(assignments.map(assignment => assignment.driver)).size == assignments.size
     }
   }
 }
@@ -79,12 +81,22 @@ test "a large batch is as good as the graph library's assignment" {
 test "the check refuses a batch that's slower, smaller or impossible" {
   times: List<Row> = [[10, 20], [15, 300]]
   (rider_prices, driver_prices) = ([reward - 20, reward - 25], [10, 0])
-  (first, second) =
-    (Pair { rider: 0, driver: 1, seconds: 20 }, Pair { rider: 1, driver: 0, seconds: 15 })
+  (first, second) = (
+    Assignment { rider: 0, driver: 1, seconds: 20 },
+    Assignment { rider: 1, driver: 0, seconds: 15 },
+  )
   expect is_certified(times, [first, second], rider_prices, driver_prices)
 
-  greedy = [Pair { rider: 0, driver: 0, seconds: 10 }, Pair { rider: 1, driver: 1, seconds: 300 }]
+  greedy = [
+    Assignment { rider: 0, driver: 0, seconds: 10 },
+    Assignment { rider: 1, driver: 1, seconds: 300 },
+  ]
   expect not is_certified(times, greedy, rider_prices, driver_prices)
   expect not is_certified(times, [first], rider_prices, driver_prices)
-  expect not is_certified(times, [first, Pair { ..second, driver: 1 }], rider_prices, driver_prices)
+  expect not is_certified(
+    times,
+    [first, Assignment { ..second, driver: 1 }],
+    rider_prices,
+    driver_prices,
+  )
 }

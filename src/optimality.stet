@@ -3,28 +3,33 @@
 // beat one that passes.
 part of matching
 
-// Each pair is one that `times` allows, and nobody is in two.
-pub spec fn is_matching(times: [Row], pairs: [Pair]) -> Bool {
-  every j in 0..pairs.size {
-    pairs[j].rider < times.size
-      and pairs[j].driver < times[pairs[j].rider].size
-      and times[pairs[j].rider][pairs[j].driver] == pairs[j].seconds
+// Each assignment is one that `times` allows, and nobody is in two.
+pub spec fn is_matching(times: [Row], assignments: [Assignment]) -> Bool {
+  every j in 0..assignments.size {
+    assignments[j].rider < times.size
+      and assignments[j].driver < times[assignments[j].rider].size
+      and times[assignments[j].rider][assignments[j].driver] == assignments[j].seconds
       and every i in 0..j {
-        pairs[i].rider != pairs[j].rider and pairs[i].driver != pairs[j].driver
+        assignments[i].rider != assignments[j].rider
+          and assignments[i].driver != assignments[j].driver
       }
   }
 }
 
-spec fn total_seconds(pairs: [Pair]) -> Int { pairs.sum(pair => Int(pair.seconds)) }
-
-pub spec fn is_no_worse(pairs: [Pair], other: [Pair]) -> Bool {
-  pairs.size > other.size
-    or (pairs.size == other.size and total_seconds(pairs) <= total_seconds(other))
+spec fn total_seconds(assignments: [Assignment]) -> Int {
+  assignments.sum(assignment => Int(assignment.seconds))
 }
 
-spec fn total_gain(pairs: [Pair]) -> Int { reward * pairs.size - total_seconds(pairs) }
+pub spec fn is_no_worse(assignments: [Assignment], other: [Assignment]) -> Bool {
+  assignments.size > other.size
+    or (assignments.size == other.size and total_seconds(assignments) <= total_seconds(other))
+}
 
-// No price is negative, and no pair could gain more than its two prices.
+spec fn total_gain(assignments: [Assignment]) -> Int {
+  reward * assignments.size - total_seconds(assignments)
+}
+
+// No price is negative, and no assignment could gain more than its two prices.
 spec fn covers(times: [Row], rider_prices: [Int], driver_prices: [Int]) -> Bool {
   rider_prices.size == times.size
     and (every price in rider_prices { price >= 0 })
@@ -38,12 +43,17 @@ spec fn covers(times: [Row], rider_prices: [Int], driver_prices: [Int]) -> Bool 
     }
 }
 
-fn pairs_are_allowed(times: [Row], pairs: [Pair]) -> Bool {
-  claim if result { is_matching(times, pairs) }
+fn assignments_are_allowed(times: [Row], assignments: [Assignment]) -> Bool {
+  claim if result { is_matching(times, assignments) }
 
-  for at, pair in pairs {
-    if times.get(pair.rider)?.get(pair.driver) != some(pair.seconds) { return false }
-    if pairs[..at].any(other => other.rider == pair.rider or other.driver == pair.driver) {
+  for at, assignment in assignments {
+    if times.get(assignment.rider)?.get(assignment.driver) != some(assignment.seconds) {
+      return false
+    }
+
+    if assignments[..at].any(
+      other => other.rider == assignment.rider or other.driver == assignment.driver
+    ) {
       return false
     }
   }
@@ -67,41 +77,51 @@ fn prices_cover_gains(times: [Row], rider_prices: [Int], driver_prices: [Int]) -
   rider_prices.all(price => price >= 0) and driver_prices.all(price => price >= 0)
 }
 
-fn is_certified(times: [Row], pairs: [Pair], rider_prices: [Int], driver_prices: [Int]) -> Bool {
+fn is_certified(
+  times: [Row],
+  assignments: [Assignment],
+  rider_prices: [Int],
+  driver_prices: [Int],
+) -> Bool {
   claim if result {
-    is_matching(times, pairs) and covers(times, rider_prices, driver_prices)
+    is_matching(times, assignments) and covers(times, rider_prices, driver_prices)
   }
 
   claim if result {
-    total_gain(pairs) == rider_prices.sum() + driver_prices.sum()
+    total_gain(assignments) == rider_prices.sum() + driver_prices.sum()
   }
 
-  gained = reward * pairs.size - pairs.sum(pair => Int(pair.seconds))
-  pairs_are_allowed(times, pairs)
+  gained = reward * assignments.size - assignments.sum(assignment => Int(assignment.seconds))
+  assignments_are_allowed(times, assignments)
     and prices_cover_gains(times, rider_prices, driver_prices)
     and gained == rider_prices.sum() + driver_prices.sum()
 }
 
-// No matching gains more than all of the prices together. The last pair gains at most its own two,
-// and the other pairs have no use for those.
-proof fn gain_is_within_prices(pairs: [Pair], rider_prices: [Int], driver_prices: [Int]) {
+// No matching gains more than all of the prices together. The last assignment gains at most its own
+// two, and the other assignments have no use for those.
+proof fn gain_is_within_prices(
+  assignments: [Assignment],
+  rider_prices: [Int],
+  driver_prices: [Int],
+) {
   require every price in rider_prices { price >= 0 }
   require every price in driver_prices { price >= 0 }
-  require every j in 0..pairs.size {
-    pairs[j].rider < rider_prices.size
-      and pairs[j].driver < driver_prices.size
-      and rider_prices[pairs[j].rider] + driver_prices[pairs[j].driver]
-        >= reward - Int(pairs[j].seconds)
+  require every j in 0..assignments.size {
+    assignments[j].rider < rider_prices.size
+      and assignments[j].driver < driver_prices.size
+      and rider_prices[assignments[j].rider] + driver_prices[assignments[j].driver]
+        >= reward - Int(assignments[j].seconds)
       and every i in 0..j {
-        pairs[i].rider != pairs[j].rider and pairs[i].driver != pairs[j].driver
+        assignments[i].rider != assignments[j].rider
+          and assignments[i].driver != assignments[j].driver
       }
   }
 
-  claim total_gain(pairs) <= rider_prices.sum() + driver_prices.sum()
+  claim total_gain(assignments) <= rider_prices.sum() + driver_prices.sum()
 
-  if pairs.last() is some(last) {
+  if assignments.last() is some(last) {
     gain_is_within_prices(
-      pairs[..pairs.size - 1],
+      assignments[..assignments.size - 1],
       rider_prices.with_item_at(last.rider, 0),
       driver_prices.with_item_at(last.driver, 0),
     )
@@ -110,18 +130,18 @@ proof fn gain_is_within_prices(pairs: [Pair], rider_prices: [Int], driver_prices
 
 proof fn certified_is_best(
   times: [Row],
-  pairs: [Pair],
-  other: [Pair],
+  assignments: [Assignment],
+  other: [Assignment],
   rider_prices: [Int],
   driver_prices: [Int],
 ) {
   require times.size <= max_riders, is_matching(times, other)
   require covers(times, rider_prices, driver_prices)
-  require total_gain(pairs) == rider_prices.sum() + driver_prices.sum()
-  claim is_no_worse(pairs, other)
+  require total_gain(assignments) == rider_prices.sum() + driver_prices.sum()
+  claim is_no_worse(assignments, other)
 
   gain_is_within_prices(other, rider_prices, driver_prices)
-  pigeonhole_in_range(other, pair => pair.rider, 0, times.size)
+  pigeonhole_in_range(other, assignment => assignment.rider, 0, times.size)
 
   // So a matching's seconds come to less than the reward for one more rider.
   prove total_seconds(other) <= max_seconds * other.size

@@ -2,7 +2,7 @@
 part fairness
 
 import ./geo { Point, Ruler }
-import ./matching { Pair, Row, Seconds }
+import ./matching { Assignment, Row, Seconds }
 import ./ride { Ride }
 import ./trial { Policy }
 import ./zone { Zone }
@@ -14,7 +14,12 @@ pub data FreeDriver { id: Text, position: Point }
 // Just after a switch, riders of both policies want the same drivers. If the nearest-driver ones
 // took whoever was free while a batch was still open, batching would be blamed for the waits. So
 // the batch has its first rider's place in line, and the drivers it would use are kept for it.
-pub fn plan(zone: Zone, rides: [Ride], drivers: [FreeDriver], closes_batch: Bool) -> List<Pair> {
+pub fn plan(
+  zone: Zone,
+  rides: [Ride],
+  drivers: [FreeDriver],
+  closes_batch: Bool,
+) -> List<Assignment> {
   require rides.size <= matching.max_riders
 
   claim is_possible(zone, rides, drivers, result)
@@ -51,8 +56,8 @@ fn nearest_offers(
   drivers: [FreeDriver],
   start: Size,
   end: Size,
-  ahead: [Pair],
-) -> List<Pair> {
+  ahead: [Assignment],
+) -> List<Assignment> {
   require start <= end <= rides.size
 
   claim is_possible(zone, rides, drivers, result)
@@ -68,7 +73,7 @@ fn nearest_offers(
     }
   }
 
-  var offers = List<Pair>(), is_taken = mark_taken(drivers.size, ahead)
+  var offers = List<Assignment>(), is_taken = mark_taken(drivers.size, ahead)
   for rider in start..end {
     invariant every driver in 0..drivers.size {
       is_taken[driver] == (has_driver(ahead, driver) or has_driver(offers, driver))
@@ -91,18 +96,23 @@ fn nearest_offers(
     times = pickup_times(zone, rides[rider], drivers, is_taken)
     (driver, seconds) = matching.nearest(times) else continue
     is_taken[driver] = true
-    offers.push(Pair { rider, driver, seconds })
+    offers.push(Assignment { rider, driver, seconds })
   }
 
   offers
 }
 
 // Matches all of the batched riders, with the drivers who have none of the offers that are `ahead`.
-fn batch_offers(zone: Zone, rides: [Ride], drivers: [FreeDriver], ahead: [Pair]) -> List<Pair> {
+fn batch_offers(
+  zone: Zone,
+  rides: [Ride],
+  drivers: [FreeDriver],
+  ahead: [Assignment],
+) -> List<Assignment> {
   require rides.size <= matching.max_riders
 
   claim is_batch(zone, rides, drivers, ahead, result)
-  claim every other: List<Pair> {
+  claim every other: List<Assignment> {
     if is_batch(zone, rides, drivers, ahead, other) { matching.is_no_worse(result, other) }
   }
 
@@ -114,14 +124,19 @@ fn batch_offers(zone: Zone, rides: [Ride], drivers: [FreeDriver], ahead: [Pair])
   }
 
   times = batch.map(at => pickup_times(zone, rides[at], drivers, is_taken))
-  pairs = matching.best_batch(times, drivers.size)
-  offers = pairs.map(pair => Pair { ..pair, rider: batch[pair.rider] })
+  assignments = matching.best_batch(times, drivers.size)
+  offers =
+    assignments.map(assignment => Assignment { ..assignment, rider: batch[assignment.rider] })
 
   // Any other batch is also a matching of `times`, once its riders are numbered as the rows are.
-  prove every other: List<Pair> {
+  prove every other: List<Assignment> {
     if is_batch(zone, rides, drivers, ahead, other) { matching.is_no_worse(offers, other) }
   } by {
-    spec renumbered = other.map(pair => Pair { ..pair, rider: batch.find(pair.rider) else 0 })
+    spec renumbered = other.map(assignment => Assignment {
+      ..assignment,
+      rider: batch.find(assignment.rider) else 0,
+    })
+
     prove every j in 0..other.size {
       renumbered[j].rider < batch.size
         and batch[renumbered[j].rider] == other[j].rider
@@ -129,13 +144,13 @@ fn batch_offers(zone: Zone, rides: [Ride], drivers: [FreeDriver], ahead: [Pair])
         and renumbered[j].seconds == other[j].seconds
     }
 
-    prove matching.is_no_worse(pairs, renumbered)
+    prove matching.is_no_worse(assignments, renumbered)
   }
 
   offers
 }
 
-fn mark_taken(driver_count: Size, offers: [Pair]) -> List<Bool> {
+fn mark_taken(driver_count: Size, offers: [Assignment]) -> List<Bool> {
   claim result.size == driver_count
   claim every driver in 0..driver_count { result[driver] == has_driver(offers, driver) }
 

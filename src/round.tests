@@ -27,7 +27,8 @@ fn drivers_at(places: [Int]) -> List<FreeDriver> {
 
 // Returns each offer's rider and driver.
 fn offers(rides: [Ride], places: [Int], closes_batch: Bool) -> List<(Int, Int)> {
-  plan(town, rides, drivers_at(places), closes_batch).map(pair => (pair.rider, pair.driver))
+  plan(town, rides, drivers_at(places), closes_batch)
+    .map(assignment => (assignment.rider, assignment.driver))
 }
 
 test "nearest-driver riders choose in order of arrival, and a batch does better for them all" {
