@@ -4,8 +4,15 @@ import error
 import sha256
 import server/http
 
-pub type PageSize = Int where 1 <= it <= 200
-pub data Paging is http.Query { from: Text = "", limit: PageSize = 50 }
+pub type UpTo200 = Int where 1 <= it <= 200
+pub type UpTo1000 = Int where 1 <= it <= 1_000
+
+// Which page of a list a caller asks for. The range of its limit is given as a type, since a
+// refusal couldn't quote one that was given as a number.
+pub data PageQuery<Limit> { from: Text = "", limit: Limit? }
+pub PageQuery<Limit: http.Query> is http.Query { null_is_none = false }
+
+pub fn page_size(limit: Size?) -> Size { limit else 50 }
 
 // The store takes any cursor that it doesn't know for the first page. So a client's has a checksum
 // of the store's cursor and its list. That's no secret, since forging one misleads only the forger.

@@ -1,9 +1,10 @@
 // The route by which economists list the records of a trial's requests.
 import error
+import format
 import json { Json }
 import server/http { Request, Staff }
 import server/verbs { Verbs }
-import ./paging { Listing }
+import ./paging { Listing, PageQuery, UpTo1000 }
 import ./query
 import ./record { Record }
 import ./state { database }
@@ -52,28 +53,29 @@ fn view(number: Int, record: Record) -> RecordView {
   }
 }
 
-type PageSize = Int where 1 <= it <= 1_000
-data Wanted { from: Text = "", limit: PageSize = 50, zone: Text? }
+// Which page of the records to list, and whether of one zone or of the whole trial.
+data RecordsQuery { page: format.Flat<PageQuery<UpTo1000>>, zone: Text? }
 
 // Otherwise a script whose zone was left blank would get the whole trial.
-Wanted is http.Query { null_is_none = false }
+RecordsQuery is http.Query { null_is_none = false }
 
 data RecordList is Json { requests: List<RecordView>, missing: Int, next: Text? }
 
-fn list(_: Staff<Text>, request: Request, id: Str, wanted: Wanted) -> RecordList {
-  query.allow_only(request, ["from", "limit", "zone"])
+fn list(_: Staff<Text>, request: Request, id: Str, asked: RecordsQuery) -> RecordList {
+  query.refuse_other_names(request, asked)
+  PageQuery { from, limit } = asked.page.value
   database.read(request, state => {
     trial = error.found(state.trials.get(id))
-    zones = trial.zones.filter(name => wanted.zone is none or wanted.zone == name)
+    zones = trial.zones.filter(name => asked.zone is none or asked.zone == name)
     if zones.is_empty() { fail error.not_found() }
-    listing = Listing.records(id, wanted.zone)
-    cursor = listing.cursor(wanted.from)
-    page = if wanted.zone is some(zone) {
+    listing = Listing.records(id, asked.zone)
+    (cursor, size) = (listing.cursor(from), paging.page_size(limit))
+    page = if asked.zone is some(zone) {
       state.records
         .all_with_key(it => it.in_zone, (id, zone))
-        .page(cursor, wanted.limit, (key, record) => view(key.1, record))
+        .page(cursor, size, (key, record) => view(key.1, record))
     } else {
-      state.records.all().under(id).page(cursor, wanted.limit, (key, record) => view(key.1, record))
+      state.records.all().under(id).page(cursor, size, (key, record) => view(key.1, record))
     }
 
     missing = zones.sum(zone => state.missing_records(id, zone))

@@ -133,12 +133,13 @@ spec fn has_zone(pairs: [BlockPair], state: State, id: Str, trial: Trial, zone: 
   }
 }
 
-data Options { settling_minutes: SettlingMinutes? }
-Options is http.Query { null_is_none = false }
+// Asks for the results by other settling minutes than the trial was planned with.
+data SettlingQuery { settling_minutes: SettlingMinutes? }
+SettlingQuery is http.Query { null_is_none = false }
 
 // The trial as if it had been planned with the settling minutes that are asked for, and what to
 // count these zones of it from.
-fn Options.apply(
+fn SettlingQuery.apply(
   self,
   state: State,
   id: Str,
@@ -157,12 +158,12 @@ fn Options.apply(
   (Trial { ..planned, settling_minutes }, :records)
 }
 
-fn for_trial(_: Staff<Text>, request: Request, id: Str, options: Options) -> Comparison {
-  query.allow_only(request, ["settling_minutes"])
+fn for_trial(_: Staff<Text>, request: Request, id: Str, asked: SettlingQuery) -> Comparison {
+  query.refuse_other_names(request, asked)
   now = Clock.now()
   database.read(request, state => {
     planned = error.found(state.trials.get(id))
-    (trial, source) = options.apply(state, id, planned, planned.zones)
+    (trial, source) = asked.apply(state, id, planned, planned.zones)
     comparison.compare(all_pairs(state, id, trial, source, now))
   })
 }
@@ -182,14 +183,14 @@ fn for_zone(
   request: Request,
   id: Str,
   zone: ZoneName,
-  options: Options,
+  asked: SettlingQuery,
 ) -> ZoneResults {
-  query.allow_only(request, ["settling_minutes"])
+  query.refuse_other_names(request, asked)
   now = Clock.now()
   database.read(request, state => {
     planned = error.found(state.trials.get(id))
     position = error.found(planned.zones.find(zone))
-    (trial, source) = options.apply(state, id, planned, [zone])
+    (trial, source) = asked.apply(state, id, planned, [zone])
     by_block = samples(state, id, trial, position, source)
     blocks = List.filled_by(trial.blocks, block => BlockResult {
       block,

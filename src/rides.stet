@@ -10,7 +10,7 @@ import ./allowance { Origin }
 import ./dispatch
 import ./geo { Point }
 import ./matching
-import ./paging { Listing, Paging }
+import ./paging { Listing, PageQuery, UpTo200 }
 import ./query
 import ./ride { Arrival, max_moves, Ride }
 import ./state { database, KeyHash, State }
@@ -40,9 +40,9 @@ fn create(rider: Rider, request: Request, body: PickupBody) -> Response {
   })
 }
 
-fn list(rider: Rider, request: Request, paging: Paging) -> RideList {
-  query.allow_only(request, ["from", "limit"])
-  database.read(request, state => list_rides(state, rider.caller.id, paging))
+fn list(rider: Rider, request: Request, asked: PageQuery<UpTo200>) -> RideList {
+  query.refuse_other_names(request, asked)
+  database.read(request, state => list_rides(state, rider.caller.id, asked))
 }
 
 fn show(rider: Rider, request: Request, id: Str) -> RiderView {
@@ -140,7 +140,7 @@ fn ride_in_the_way(state: State, rider: Str, pickup: Point, now: Moment) -> Text
 
 pub data RideList is Json { rides: List<RiderView>, next: Text? }
 
-pub fn list_rides(state: State, rider: Str, paging: Paging) -> RideList {
+pub fn list_rides(state: State, rider: Str, asked: PageQuery<UpTo200>) -> RideList {
   // A proof can't tell which rows are on a page, so privacy.stet leaves this one out.
   claim if succeeds {
     every view in result.rides {
@@ -154,8 +154,8 @@ pub fn list_rides(state: State, rider: Str, paging: Paging) -> RideList {
 
   listing = Listing.rides(rider)
   own = state.rides.all_with_key(it => it.rider, rider).reversed()
-  page =
-    own.page(listing.cursor(paging.from), paging.limit, (id, ride) => views.for_rider(id, ride))
+  (cursor, size) = (listing.cursor(asked.from), paging.page_size(asked.limit))
+  page = own.page(cursor, size, (id, ride) => views.for_rider(id, ride))
   RideList { rides: page.items, next: listing.next(page.next) }
 }
 

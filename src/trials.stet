@@ -3,7 +3,7 @@ import error
 import json { Json }
 import server/http { Created, Reply, Request, Response, Staff }
 import server/verbs { Verbs }
-import ./paging { Listing, Paging }
+import ./paging { Listing, PageQuery, UpTo200 }
 import ./query
 import ./state { database }
 import ./trial {
@@ -92,11 +92,11 @@ fn create(caller: Staff<Text>, request: Request, new: NewTrial) -> Response {
 
 data TrialList is Json { trials: List<TrialView>, next: Text? }
 
-fn list(_: Staff<Text>, request: Request, paging: Paging) -> TrialList {
-  query.allow_only(request, ["from", "limit"])
-  cursor = Listing.trials.cursor(paging.from)
+fn list(_: Staff<Text>, request: Request, asked: PageQuery<UpTo200>) -> TrialList {
+  query.refuse_other_names(request, asked)
+  (cursor, size) = (Listing.trials.cursor(asked.from), paging.page_size(asked.limit))
   database.read(request, state => {
-    page = state.trials.all().reversed().page(cursor, paging.limit, (id, trial) => view(id, trial))
+    page = state.trials.all().reversed().page(cursor, size, (id, trial) => view(id, trial))
     TrialList { trials: page.items, next: Listing.trials.next(page.next) }
   })
 }

@@ -188,3 +188,13 @@ test "a role is refused first, then a query name, then an unknown trial, and the
     }
   })
 }
+
+test "a limit can't be empty, and one that's out of range is told the range" {
+  with_listings(listings => {
+    for listing in listings {
+      most = if listing.items == "requests" { 1_000 } else { 200 }
+      expect listing.get("limit=0").text_at("message") == "limit: it must be 1 to {most}"
+      expect listing.get("limit=").status() == 400
+    }
+  })
+}
