@@ -1,0 +1,53 @@
+// Takes a member out of dispatch, when they go off shift or are given another role.
+part of state
+
+pub fn State.take_out_of_dispatch(edit self, member: Str, now: Moment) {
+  if @open_ride_of(member) is some((_, own)) { @end_lapsed_shift(own, now) }
+  @shifts.remove(member)
+  @give_up_rides(member, now)
+}
+
+// A ride that they were to serve goes back in line, and one that they asked for is canceled, unless
+// it has run out.
+fn State.give_up_rides(edit self, member: Str, now: Moment) {
+  claim @has_given_up_rides(old self, member, now)
+  claim tallies_follow_rides(old self, self)
+  claim every id: Text {
+    if @rides.row(id) is some(ride) and ride.record_key() is some(key) {
+      identical(@rides.row(id), (old self).rides.row(id))
+        or (@records.row(key) is some(record)
+          and is_kept_up(record, (old self).rides.row(id), ride))
+    }
+  }
+
+  serving = @ride_held_by(member)
+  if serving is some((id, held)) { @save_ride(id, held.left_by_driver(now), now) }
+  if @rides.find(it => it.open_for, member) is some((id, own)) {
+    // A proof starts from any stored rows, so it doesn't know that numbers differ.
+    if serving is some((held_id, held)) and held_id != id and own.record_key() is some(key) {
+      if held.record_key() == key { panic("no two rides share a record") }
+    }
+
+    @save_ride(id, own.left_by_rider(now), now)
+  }
+}
+
+spec fn is_given_up(was: Ride, ride: Ride, member: Str, now: Moment) -> Bool {
+  is_held = was.offer() is some(offer) and offer.driver == member
+  if is_held and was.has_run_out(now) { return identical(ride, was.with_status(:unserved, now)) }
+  if is_held and not (was.released(now) returns _) { return false }
+  freed = if is_held { was.released(now) } else { was }
+  is_theirs = was.is_open() and was.arrival.rider == member
+  ended = freed.with_status(if freed.has_run_out(now) { :unserved } else { :canceled }, now)
+  identical(ride, if is_theirs { ended } else { freed })
+}
+
+pub spec fn State.has_given_up_rides(self, before: State, member: Str, now: Moment) -> Bool {
+  every id: Text {
+    if before.rides.row(id) is some(was) {
+      @rides.row(id) is some(ride) and is_given_up(was, ride, member, now)
+    } else {
+      @rides.row(id) is none
+    }
+  }
+}
