@@ -3,7 +3,7 @@
 // has what every change must obey.
 part state/leaving, state/record_table, state/retries, state/ride_table, state/shifts
 part state/trial_table
-part state/rules, state/rules/deadline_rules, state/rules/pickup_rules, state/rules/record_rules
+part state/rules, state/rules/deadline_rules, state/rules/record_rules, state/rules/ride_rules
 part state/rules/schedule_rules, state/rules/tally_rules
 
 import server/saved_state { Tx }

@@ -69,14 +69,3 @@ pub fn State.holds_offer(self, driver: Str) -> Bool {
 
   @rides.count_by(it => it.held_by, driver) > 0
 }
-
-// No driver holds two offers at once.
-pub spec fn State.has_one_offer_each(self) -> Bool {
-  every id: Text {
-    every other: Text {
-      id == other or @holder_of(id) is none or @holder_of(id) != @holder_of(other)
-    }
-  }
-}
-
-pub proof fn new_state_has_one_offer_each() { claim State {}.has_one_offer_each() }

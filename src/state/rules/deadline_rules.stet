@@ -2,6 +2,20 @@
 // it has. They work the deadlines out without `Ride.due_at`, so that a mistake can't be in both.
 part of state
 
+inline fn keep_deadline_rules(before: State, after: State, edit tx: Tx) {
+  kept_deadlines = tx.keeps_rule(
+    "a ride that has run out ends as unserved, at its deadline",
+    run_out_rides_are_unserved(before, after, tx.now),
+  )
+  proved require kept_deadlines
+
+  kept_lapses = tx.keeps_rule(
+    "a driver whose offer lapsed has to poll again",
+    lapses_end_shifts(before, after, tx.now),
+  )
+  proved require kept_lapses
+}
+
 // When a ride runs out, if nobody does anything more about it.
 fn runs_out_at(ride: Ride) -> Moment? {
   match ride.status {
@@ -12,23 +26,23 @@ fn runs_out_at(ride: Ride) -> Moment? {
   }
 }
 
-inline fn run_out_rides_are_unserved(before: State, after: State, time: Moment) -> Bool {
-  after.rides.all_changes(before.rides, (_, was, now) => {
-    (some(earlier), some(later)) = (was, now) else return true
+inline fn run_out_rides_are_unserved(before: State, after: State, now: Moment) -> Bool {
+  after.rides.all_changes(before.rides, (_, old_row, new_row) => {
+    (some(earlier), some(later)) = (old_row, new_row) else return true
     deadline = runs_out_at(earlier) else return true
-    if time < deadline { return true }
+    if now < deadline { return true }
     if later.status is not :unserved or later.moves != earlier.moves { return false }
     key = later.record_key() else return true
     after.records.get(key)?.wait_ms == max(deadline.ms() - later.arrival.at.ms(), 0)
   })
 }
 
-inline fn lapses_end_shifts(before: State, after: State, time: Moment) -> Bool {
-  after.rides.all_changes(before.rides, (_, was, _) => {
-    earlier = was else return true
+inline fn lapses_end_shifts(before: State, after: State, now: Moment) -> Bool {
+  after.rides.all_changes(before.rides, (_, old_row, _) => {
+    earlier = old_row else return true
     :offered(offer) = earlier.status else return true
     shift = after.shifts.get(offer.driver) else return true
     (lapses_at, polled_at) = (earlier.since + 15s, shift.ends_at - 30s)
-    time < lapses_at or lapses_at <= polled_at
+    now < lapses_at or lapses_at <= polled_at
   })
 }

@@ -1,5 +1,60 @@
-// The rules that tie a new request to its zone's schedule.
+// The rules that keep zones and trials as they were planned, and tie a request to their schedule.
 part of state
+
+inline fn keep_schedule_rules(before: State, after: State, edit tx: Tx) {
+  kept_zones = tx.keeps_rule("a zone is never redrawn", zones_are_fixed(before, after))
+  proved require kept_zones
+
+  kept_plans = tx.keeps_rule(
+    "a trial can be stopped, but its plan never changes",
+    plans_are_fixed(before, after, tx.now),
+  )
+  proved require kept_plans
+
+  kept_schedules = tx.keeps_rule(
+    "a request arrives under its zone's schedule",
+    arrivals_are_scheduled(before, after, tx.now),
+  )
+  proved require kept_schedules
+
+  kept_arrivals = tx.keeps_rule(
+    "a request keeps the policy under which it arrived",
+    arrivals_are_fixed(before, after),
+  )
+  proved require kept_arrivals
+
+  // This is about all of the rows, so it's proved, and doesn't run.
+  if not tx.skips_proof {
+    proved require if before.has_no_clash() { after.has_no_clash() }
+  }
+}
+
+inline fn zones_are_fixed(before: State, after: State) -> Bool {
+  after.zones.all_changes(before.zones, (_, old_row, new_row) => old_row is none or new_row is none)
+}
+
+inline fn plans_are_fixed(before: State, after: State, now: Moment) -> Bool {
+  after.trials.all_changes(before.trials, (_, old_row, new_row) => match (old_row, new_row) {
+    (none, _) => true
+    (some(plan), some(edited)) => plan.stopped_at is none
+      and edited == Trial { ..plan, stopped_at: now }
+    (some(_), none) => false
+  })
+}
+
+inline fn arrivals_are_scheduled(before: State, after: State, now: Moment) -> Bool {
+  after.rides.all_changes(before.rides, (_, old_row, new_row) => match (old_row, new_row) {
+    (none, some(new)) => before.is_placed_right(new.arrival, now)
+    else => true
+  })
+}
+
+inline fn arrivals_are_fixed(before: State, after: State) -> Bool {
+  after.rides.all_changes(before.rides, (_, old_row, new_row) => {
+    (some(earlier), some(later)) = (old_row, new_row) else return true
+    later.arrival == Arrival { ..earlier.arrival, pickup: later.arrival.pickup }
+  })
+}
 
 // Whether an enrollment says what the trial's schedule does for that zone and time.
 fn is_scheduled(plan: Trial?, zone_name: Str, time: Moment, enrollment: Enrollment) -> Bool {

@@ -2,6 +2,18 @@
 // to a tally without using `Tally.follow_ride`, so that a mistake there can't be in both.
 part of state
 
+inline fn keep_tally_rules(before: State, after: State, edit tx: Tx) {
+  kept_times = tx.keeps_rule("no wait or pickup time is negative", times_only_grow(before, after))
+  proved require kept_times
+
+  kept_totals = tx.keeps_rule("the tallies add up the rides", tallies_follow_rides(before, after))
+  proved require kept_totals
+
+  kept_pickups =
+    tx.keeps_rule("a pickup is timed from its acceptance", pickups_are_timed(before, after))
+  proved require kept_pickups
+}
+
 // A ride outside a trial adds nothing, so its key doesn't matter.
 fn tally_key(ride: Ride) -> (Text, Text, Int) {
   enrollment = ride.arrival.enrollment else return ("", "", 0)
@@ -35,7 +47,7 @@ inline fn adds_up(before: State, after: State, field: readonly fn(Tally) -> Int)
 // Each tally changes by as much as its rides' shares. But a ride that's deleted leaves its share
 // behind, so a change that deletes one can't do anything else to the rides or the tallies.
 pub inline fn tallies_follow_rides(before: State, after: State) -> Bool {
-  if after.rides.all_changes(before.rides, (_, _, now) => now is not none) {
+  if after.rides.all_changes(before.rides, (_, _, new_row) => new_row is not none) {
     return adds_up(before, after, it => it.left_out)
       and adds_up(before, after, it => it.open)
       and adds_up(before, after, it => it.picked_up)
@@ -44,25 +56,25 @@ pub inline fn tallies_follow_rides(before: State, after: State) -> Bool {
       and adds_up(before, after, it => it.wait_ms)
   }
 
-  after.rides.all_changes(before.rides, (_, _, now) => now is none)
+  after.rides.all_changes(before.rides, (_, _, new_row) => new_row is none)
     and after.tallies.all_changes(
       before.tallies,
-      (_, was, now) => (now else Tally {}) == (was else Tally {}),
+      (_, old_row, new_row) => (new_row else Tally {}) == (old_row else Tally {}),
     )
 }
 
 // A tally's `pickup_ms` changes only with a pickup, and by the time since that ride was accepted.
 // So a change can count only one pickup in each tally.
 inline fn pickups_are_timed(before: State, after: State) -> Bool {
-  changes_with_pickups = after.tallies.all_changes(before.tallies, (_, was, now) => {
-    (earlier, later) = (was else Tally {}, now else Tally {})
+  changes_with_pickups = after.tallies.all_changes(before.tallies, (_, old_row, new_row) => {
+    (earlier, later) = (old_row else Tally {}, new_row else Tally {})
     later.pickup_ms == earlier.pickup_ms or later.picked_up != earlier.picked_up
   })
 
-  changes_with_pickups and after.rides.all_changes(before.rides, (_, was, now) => {
-    ride = now else return true
+  changes_with_pickups and after.rides.all_changes(before.rides, (_, old_row, new_row) => {
+    ride = new_row else return true
     if share_of(ride).picked_up == 0 { return true }
-    accepted = was else return false
+    accepted = old_row else return false
     earlier = before.tallies.get(tally_key(ride)) else Tally {}
     later = after.tallies.get(tally_key(ride)) else Tally {}
     accepted.status is :accepted(_)
@@ -73,8 +85,8 @@ inline fn pickups_are_timed(before: State, after: State) -> Bool {
 
 // However a ride's times are worked out, they never take anything off a tally.
 inline fn times_only_grow(before: State, after: State) -> Bool {
-  after.tallies.all_changes(before.tallies, (_, was, now) => {
-    (earlier, later) = (was else Tally {}, now else Tally {})
+  after.tallies.all_changes(before.tallies, (_, old_row, new_row) => {
+    (earlier, later) = (old_row else Tally {}, new_row else Tally {})
     later.wait_ms >= earlier.wait_ms and later.pickup_ms >= earlier.pickup_ms
   })
 }
