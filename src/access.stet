@@ -7,6 +7,7 @@ import server/members
 import server/rules
 import server/saved_state { Tx }
 import server/verbs { NoDatabase }
+import ./deadlines
 import ./ride { Offer, Ride }
 import ./state { KeyHash, State }
 
@@ -84,8 +85,8 @@ pub fn own_ride(state: State, rider: Str, id: Str) -> Ride {
 
 // Returns the ride's id too. An offer that has run out gets 404, as someone else's does.
 pub fn own_offer(state: State, driver: Str, id: Str, now: Moment) -> (Text, Ride, Offer) {
-  (ride_id, ride) = error.found(state.ride_held_by(driver))
+  (ride_id, ride) = error.found(deadlines.ride_still_held_by(state, driver, now))
   offer = ride.offer() else panic("a ride that a driver holds has an offer")
-  if offer.id != id or now >= ride.due_at() { fail error.not_found() }
+  if offer.id != id { fail error.not_found() }
   (ride_id, ride, offer)
 }

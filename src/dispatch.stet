@@ -5,10 +5,11 @@ import server/http
 import server/jobs
 import server/saved_state { Tx }
 import ./allowance
+import ./deadlines { time_out_ride }
 import ./matching { Assignment }
 import ./ride { Offer, Ride }
 import ./round { FreeDriver }
-import ./state { database, NextRound, State, tallies_follow_rides }
+import ./state { database, NextRound, State }
 
 // A zone has a round as soon as a rider starts to wait, and then this often while any do.
 pub const round_interval = 1s
@@ -150,7 +151,7 @@ fn waiting_rides(state: State, zone: Str, now: Moment) -> List<(Text, Ride)> {
   state.rides
     .all_with_key(it => it.waiting_in, zone)
     .to_list()
-    .filter(((_, ride)) => now < ride.due_at())
+    .filter(((_, ride)) => not deadlines.has_run_out(ride, now))
 }
 
 fn free_drivers(state: State, zone: Str, now: Moment) -> List<FreeDriver> {
@@ -179,25 +180,6 @@ fn free_drivers(state: State, zone: Str, now: Moment) -> List<FreeDriver> {
     is_free = now < shift.ends_at and not state.holds_offer(id)
     if is_free { FreeDriver { id, position: shift.position } } else { none }
   })
-}
-
-pub fn time_out_ride(edit state: State, edit tx: Tx, id: Str) {
-  claim if state.rides.row(id) is some(after) { tx.now < after.due_at() }
-  claim tallies_follow_rides(old state, state)
-
-  ride = state.rides.get(id) else panic("a row that's due is there")
-  match ride.status {
-    :waiting | :accepted(_) => state.save_ride(id, ride.with_status(:unserved, tx.now), tx.now)
-    :offered(_) => {
-      state.end_lapsed_shift(ride, tx.now)
-      if tx.now < ride.search_ends_at {
-        state.save_ride(id, ride.released(tx.now), tx.now)
-      } else {
-        state.save_ride(id, ride.with_status(:unserved, tx.now), tx.now)
-      }
-    }
-    :picked_up | :canceled | :unserved => state.delete_ride(id)
-  }
 }
 
 fn end_shift(edit state: State, edit _tx: Tx, driver: Str) {

@@ -5,6 +5,7 @@ import json { Json }
 import server/http { Request, Response }
 import server/verbs { Verbs }
 import ./access { Driver }
+import ./deadlines
 import ./geo { Point }
 import ./state { database, KeyHash, Shift, shift_time, State }
 import ./views { DriverView }
@@ -89,8 +90,8 @@ pub fn report_position(
 }
 
 fn current_offer(state: State, driver: Str, now: Moment) -> DriverView? {
-  (_, ride) = try state.ride_held_by(driver)
-  if now < ride.due_at() { views.for_driver(ride) } else { none }
+  (_, ride) = try deadlines.ride_still_held_by(state, driver, now)
+  views.for_driver(ride)
 }
 
 pub fn leave_shift(edit state: State, driver: Str, key: KeyHash?, now: Moment) -> Response {

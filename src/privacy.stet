@@ -2,6 +2,7 @@
 // Nothing calls this code.
 //
 // It doesn't cover dispatch.stet, since which offers are made, and when, is what a policy decides.
+// Nor does it cover the time-outs in deadlines.stet.
 import error
 import server/http { Response }
 import ./allowance { Origin }

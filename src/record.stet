@@ -89,7 +89,7 @@ pub fn Record.follow_ride(edit self, before: Ride, after: Ride) {
   // Time-outs can run late, so it may be a driver's or a rider's call that finds an offer lapsed.
   match (before.status, after.status) {
     (:waiting, :offered(_)) => @offers += 1
-    (:offered(_), _) if after.offer() is none and before.due_at() <= after.since => @lapsed += 1
+    (:offered(_), _) if after.offer() is none and before.is_overdue(after.since) => @lapsed += 1
     (:offered(_) | :accepted(_), :waiting) if not is_move => @declined += 1
     else => {}
   }

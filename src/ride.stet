@@ -119,15 +119,8 @@ pub fn Ride.due_at(self) -> Moment {
   }
 }
 
-// Whether it's past saving, though it hasn't been ended yet. Time-outs can run late, as after an
-// outage, so whatever changes a ride has to ask this.
-pub fn Ride.has_run_out(self, now: Moment) -> Bool {
-  match @status {
-    :waiting | :accepted(_) => @due_at() <= now
-    :offered(_) => @due_at() <= now and @search_ends_at <= now
-    :picked_up | :canceled | :unserved => false
-  }
-}
+// deadlines.stet says what follows from this.
+pub fn Ride.is_overdue(self, now: Moment) -> Bool { @due_at() <= now }
 
 pub fn Ride.with_status(take self, take status: Status, now: Moment) -> Ride {
   Ride { ..self, status, since: now }
@@ -140,14 +133,6 @@ pub fn Ride.released(take self, now: Moment) -> Ride {
   @passed_by.add(offer.driver)
   if @status is :accepted(_) { @search_ends_at = now + search_time }
   @with_status(:waiting, now)
-}
-
-pub fn Ride.left_by_driver(take self, now: Moment) -> Ride {
-  if @has_run_out(now) { @with_status(:unserved, now) } else { @released(now) }
-}
-
-pub fn Ride.left_by_rider(take self, now: Moment) -> Ride {
-  @with_status(if @has_run_out(now) { :unserved } else { :canceled }, now)
 }
 
 // Moves the pickup, which withdraws any offer and lets every driver be asked again. The search

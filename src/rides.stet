@@ -1,23 +1,20 @@
-// The riders' routes. Each handler only passes on what a function of the State returns, since
-// that's what privacy.stet can make claims about.
+// The riders' routes. Each reply is just what a function of the State returns, since that's what
+// privacy.stet can make claims about. Only `create` does more: it first has deadlines.stet run any
+// late time-outs that are in its way.
 import error
 import json { Json }
 import server/http { Created, Reply, Request, Response }
-import server/rules
 import server/verbs { Verbs }
 import ./access { Rider }
 import ./allowance { Origin }
-import ./dispatch
+import ./deadlines
 import ./geo { Point }
-import ./matching
 import ./paging { Listing, PageQuery, UpTo200 }
 import ./query
 import ./ride { Arrival, max_moves, Ride }
 import ./state { database, KeyHash, State }
 import ./views { RiderView }
 
-// Any of them may go back to waiting, and a batch has to have room for them all.
-const max_open_per_zone = matching.max_riders
 const max_kept_per_rider = 1_000
 
 pub fn add_routes(edit router: http.Router<Text>) {
@@ -31,7 +28,7 @@ pub fn add_routes(edit router: http.Router<Text>) {
 data PickupBody is Json { pickup: Point }
 
 fn create(rider: Rider, request: Request, body: PickupBody) -> Response {
-  make_room(rider.caller.id, body.pickup)
+  deadlines.make_room(rider.caller.id, body.pickup)
   origin = allowance.origin_of(request)
   database.write(request, rider.caller, (state, tx) => {
     access.confirm_role(tx, :rider)
@@ -99,43 +96,9 @@ fn check_room(state: State, rider: Str, zone: Str) {
     fail error.new(429, "You've made too many requests this month.", code: "too_many")
   }
 
-  if is_full(state, zone) {
+  if state.is_full_of_rides(zone) {
     fail error.new(429, "This zone has too many rides under way.", code: "zone_full")
   }
-}
-
-fn is_full(state: State, zone: Str) -> Bool {
-  state.rides.count_by(it => it.open_in, zone) >= max_open_per_zone
-}
-
-// Runs the late time-outs that `check_room` would otherwise refuse a request for. If they can't be
-// saved, the request goes on, since a keyed repeat can still be answered.
-fn make_room(rider: Str, pickup: Point) {
-  while ride_in_the_way(database.state(), rider, pickup, Clock.now()) is not none {
-    has_ended_one = database.change(rules.no_caller(), (state, tx) => {
-      id = ride_in_the_way(state, rider, pickup, tx.now) else return false
-      dispatch.time_out_ride(edit state, edit tx, id)
-      true
-    }) catch _ {
-      false
-    }
-
-    if not has_ended_one { return }
-  }
-}
-
-// The id of a ride that has run out, and is the rider's own or is keeping the pickup's zone full.
-fn ride_in_the_way(state: State, rider: Str, pickup: Point, now: Moment) -> Text? {
-  if state.open_ride_of(rider) is some((id, own)) and own.has_run_out(now) { return id }
-
-  zone = try state.zone_at(pickup)
-  if not is_full(state, zone) { return none }
-  for row in state.rides.all_by(it => it.due.index).through(now) {
-    ride = row.value()
-    if ride.arrival.zone == zone and ride.has_run_out(now) { return row.key() }
-  }
-
-  none
 }
 
 pub data RideList is Json { rides: List<RiderView>, next: Text? }
@@ -199,12 +162,11 @@ fn move_pickup(edit state: State, rider: Str, id: Str, pickup: Point, now: Momen
     fail error.new(429, "That ride can't be moved again.", code: "too_many_moves")
   }
 
-  state.end_lapsed_shift(ride, now)
   state.save_ride(id, ride.moved_to(pickup, now), now)
 }
 
 fn check_move(state: State, ride: Ride, pickup: Point, now: Moment) {
-  if not ride.is_open() or ride.has_run_out(now) { fail already_ended() }
+  if not ride.is_open() or deadlines.has_run_out(ride, now) { fail already_ended() }
   if ride.status is :accepted(_) {
     fail error.conflict("A driver is already on the way.", code: "has_driver")
   }
@@ -219,15 +181,12 @@ fn already_ended() -> error.Error {
   error.conflict("That ride has already ended.", code: "ended")
 }
 
+// Canceling again changes nothing.
 pub fn cancel_ride(edit state: State, rider: Str, id: Str, now: Moment) -> Response {
   var ride = access.own_ride(state, rider, id)
-  if ride.is_open() and not ride.has_run_out(now) {
-    state.end_lapsed_shift(ride, now)
-    ride = ride.with_status(:canceled, now)
-    state.save_ride(id, ride, now)
-  } else if ride.status is not :canceled {
-    fail already_ended()
-  }
-
+  was_open = ride.is_open()
+  if was_open { ride = deadlines.left_by_rider(ride, now) }
+  if ride.status is not :canceled { fail already_ended() }
+  if was_open { state.save_ride(id, ride, now) }
   http.json_of(200, views.for_rider(id, ride))
 }

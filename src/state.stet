@@ -9,7 +9,9 @@ part state/rules/schedule_rules, state/rules/tally_rules
 import server/saved_state { Tx }
 import server/store
 import ./allowance { Allowances }
+import ./deadlines
 import ./geo { Point }
+import ./matching
 import ./record { Record }
 import ./ride { Arrival, Enrollment, Ride }
 import ./tally { Tally }

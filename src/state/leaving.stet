@@ -2,7 +2,6 @@
 part of state
 
 pub fn State.take_out_of_dispatch(edit self, member: Str, now: Moment) {
-  if @open_ride_of(member) is some((_, own)) { @end_lapsed_shift(own, now) }
   @shifts.remove(member)
   @give_up_rides(member, now)
 }
@@ -21,24 +20,28 @@ fn State.give_up_rides(edit self, member: Str, now: Moment) {
   }
 
   serving = @ride_held_by(member)
-  if serving is some((id, held)) { @save_ride(id, held.left_by_driver(now), now) }
+  if serving is some((id, held)) { @save_ride(id, deadlines.left_by_driver(held, now), now) }
   if @rides.find(it => it.open_for, member) is some((id, own)) {
     // A proof starts from any stored rows, so it doesn't know that numbers differ.
     if serving is some((held_id, held)) and held_id != id and own.record_key() is some(key) {
       if held.record_key() == key { panic("no two rides share a record") }
     }
 
-    @save_ride(id, own.left_by_rider(now), now)
+    @save_ride(id, deadlines.left_by_rider(own, now), now)
   }
 }
 
 spec fn is_given_up(was: Ride, ride: Ride, member: Str, now: Moment) -> Bool {
   is_held = was.offer() is some(offer) and offer.driver == member
-  if is_held and was.has_run_out(now) { return identical(ride, was.with_status(:unserved, now)) }
+  if is_held and deadlines.has_run_out(was, now) {
+    return identical(ride, was.with_status(:unserved, now))
+  }
+
   if is_held and not (was.released(now) returns _) { return false }
   freed = if is_held { was.released(now) } else { was }
   is_theirs = was.is_open() and was.arrival.rider == member
-  ended = freed.with_status(if freed.has_run_out(now) { :unserved } else { :canceled }, now)
+  ended =
+    freed.with_status(if deadlines.has_run_out(freed, now) { :unserved } else { :canceled }, now)
   identical(ride, if is_theirs { ended } else { freed })
 }
 

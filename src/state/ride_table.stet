@@ -27,17 +27,19 @@ pub RideIndexes is store.Indexes<Text, Ride> {
   }
 }
 
-// Every ride is saved through this, so that the tallies and the records miss nothing, and so that a
-// ride that's waiting always has a round coming.
+// Every ride is saved through this, so that the tallies and the records miss nothing, a lapsed
+// offer always ends its driver's shift, and a ride that's waiting always has a round coming.
 pub fn State.save_ride(edit self, id: Str, take ride: Ride, now: Moment) {
+  before = @rides.get(id)
+  if before is some(was) { deadlines.end_lapsed_shift(edit self, was, now) }
   if ride.arrival.enrollment is some(enrollment) {
     key = (enrollment.trial, ride.arrival.zone, Int(enrollment.block))
     var tally = @tallies.get(key) else Tally {}
-    tally.follow_ride(@rides.get(id), ride, enrollment.is_settling)
+    tally.follow_ride(before, ride, enrollment.is_settling)
     @tallies.put(key, tally)
   }
 
-  @update_record(@rides.get(id), ride)
+  @update_record(before, ride)
   if ride.status is :waiting {
     last_batch_at = @rounds.get(ride.arrival.zone)?.last_batch_at
     @rounds.put(ride.arrival.zone, NextRound { at: now, last_batch_at })
@@ -47,6 +49,11 @@ pub fn State.save_ride(edit self, id: Str, take ride: Ride, now: Moment) {
 }
 
 pub fn State.delete_ride(edit self, id: Str) { @rides.remove(id) }
+
+// Any open ride may go back to waiting, and a batch has to have room for them all.
+pub fn State.is_full_of_rides(self, zone: Str) -> Bool {
+  @rides.count_by(it => it.open_in, zone) >= matching.max_riders
+}
 
 pub fn State.ride_held_by(self, driver: Str) -> (Text, Ride)? {
   @rides.find(it => it.held_by, driver)

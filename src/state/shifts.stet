@@ -14,10 +14,3 @@ pub ShiftIndexes is store.Indexes<Text, Shift> {
     @due.add(shift.ends_at)
   }
 }
-
-// A driver who let an offer lapse may be gone, so they get no more unless they've polled since.
-pub fn State.end_lapsed_shift(edit self, ride: Ride, now: Moment) {
-  :offered(offer) = ride.status else return
-  shift = @shifts.get(offer.driver) else return
-  if shift.ends_at - shift_time < ride.due_at() <= now { @shifts.remove(offer.driver) }
-}
