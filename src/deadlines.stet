@@ -41,7 +41,7 @@ pub fn ride_still_held_by(state: State, driver: Str, now: Moment) -> (Text, Ride
 }
 
 // A driver who let an offer lapse may be gone, so they get no more unless they've polled since.
-// `State.save_ride` calls this with each ride that it replaces.
+// `State.save_ride` and `State.take_out_of_dispatch` call this, so no route or job has to.
 pub fn end_lapsed_shift(edit state: State, ride: Ride, now: Moment) {
   :offered(offer) = ride.status else return
   if not ride.is_overdue(now) { return }

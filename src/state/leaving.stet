@@ -1,7 +1,10 @@
 // Takes a member out of dispatch, when they go off shift or are given another role.
 part of state
 
+// This ends the shifts itself, and `give_up_rides` uses `write_ride`, only for the proof of
+// `agree_on_leave` in privacy.stet. That can't follow the shifts through two calls of `save_ride`.
 pub fn State.take_out_of_dispatch(edit self, member: Str, now: Moment) {
+  if @open_ride_of(member) is some((_, own)) { deadlines.end_lapsed_shift(edit self, own, now) }
   @shifts.remove(member)
   @give_up_rides(member, now)
 }
@@ -20,14 +23,14 @@ fn State.give_up_rides(edit self, member: Str, now: Moment) {
   }
 
   serving = @ride_held_by(member)
-  if serving is some((id, held)) { @save_ride(id, deadlines.left_by_driver(held, now), now) }
+  if serving is some((id, held)) { @write_ride(id, deadlines.left_by_driver(held, now), now) }
   if @rides.find(it => it.open_for, member) is some((id, own)) {
     // A proof starts from any stored rows, so it doesn't know that numbers differ.
     if serving is some((held_id, held)) and held_id != id and own.record_key() is some(key) {
       if held.record_key() == key { panic("no two rides share a record") }
     }
 
-    @save_ride(id, deadlines.left_by_rider(own, now), now)
+    @write_ride(id, deadlines.left_by_rider(own, now), now)
   }
 }
 

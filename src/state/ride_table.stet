@@ -27,11 +27,16 @@ pub RideIndexes is store.Indexes<Text, Ride> {
   }
 }
 
-// Every ride is saved through this, so that the tallies and the records miss nothing, a lapsed
-// offer always ends its driver's shift, and a ride that's waiting always has a round coming.
+// Saves a new or a changed ride. The change may be the first to find that its offer had lapsed.
 pub fn State.save_ride(edit self, id: Str, take ride: Ride, now: Moment) {
+  if @rides.get(id) is some(was) { deadlines.end_lapsed_shift(edit self, was, now) }
+  @write_ride(id, ride, now)
+}
+
+// Every ride is written through this, so that the tallies and the records miss nothing, and so that
+// a ride that's waiting always has a round coming.
+fn State.write_ride(edit self, id: Str, take ride: Ride, now: Moment) {
   before = @rides.get(id)
-  if before is some(was) { deadlines.end_lapsed_shift(edit self, was, now) }
   if ride.arrival.enrollment is some(enrollment) {
     key = (enrollment.trial, ride.arrival.zone, Int(enrollment.block))
     var tally = @tallies.get(key) else Tally {}

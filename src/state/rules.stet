@@ -31,5 +31,13 @@ pub State is saved_state.Stored {
     keep_tally_rules(before, after, edit tx)
     keep_record_rules(before, after, edit tx)
     keep_deadline_rules(before, after, edit tx)
+
+    // These are about all of the rows, so they're proved, and don't run. They can't join the lists,
+    // since a function passes its callees' `proved require` lines on only if it has one itself.
+    if not tx.skips_proof {
+      proved require if before.has_no_clash() { after.has_no_clash() }
+      proved require if before.has_one_offer_each() { after.has_one_offer_each() }
+      proved require records_change_only_with_rides(before, after)
+    }
   }
 }

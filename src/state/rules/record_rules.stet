@@ -17,11 +17,6 @@ inline fn keep_record_rules(before: State, after: State, edit tx: Tx) {
     records_are_final(before, after),
   )
   proved require kept_endings
-
-  // This is about all of the rows, so it's proved, and doesn't run.
-  if not tx.skips_proof {
-    proved require records_change_only_with_rides(before, after)
-  }
 }
 
 // A new request in a trial takes the next number, and no change takes one back.

@@ -23,11 +23,6 @@ inline fn keep_ride_rules(before: State, after: State, edit tx: Tx) {
     endings_are_final(before, after),
   )
   proved require kept_endings
-
-  // This is about all of the rows, so it's proved, and doesn't run.
-  if not tx.skips_proof {
-    proved require if before.has_one_offer_each() { after.has_one_offer_each() }
-  }
 }
 
 inline fn moves_are_allowed(before: State, after: State) -> Bool {

@@ -22,11 +22,6 @@ inline fn keep_schedule_rules(before: State, after: State, edit tx: Tx) {
     arrivals_are_fixed(before, after),
   )
   proved require kept_arrivals
-
-  // This is about all of the rows, so it's proved, and doesn't run.
-  if not tx.skips_proof {
-    proved require if before.has_no_clash() { after.has_no_clash() }
-  }
 }
 
 inline fn zones_are_fixed(before: State, after: State) -> Bool {
