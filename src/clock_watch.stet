@@ -61,6 +61,8 @@ fn restart_rides(edit state: State, now: Moment) -> Bool {
     }
 
     ride = state.rides.get(id) else panic("a row in an index is there")
+
+    // This test is only for the proofs of the store's rules.
     if ride.status is not :waiting | :offered(_) { panic("the index has only unanswered rides") }
     state.save_ride(id, Ride { ..ride, since: now }, now)
   }

@@ -24,7 +24,7 @@ pub fn has_run_out(ride: Ride, now: Moment) -> Bool {
   }
 }
 
-// What an open ride becomes when its driver leaves it, or its time is up with no driver's answer.
+// What an open ride becomes when its driver leaves it, or when its time is up.
 pub fn left_by_driver(take ride: Ride, now: Moment) -> Ride {
   if has_run_out(ride, now) { ride.with_status(:unserved, now) } else { ride.released(now) }
 }
@@ -55,6 +55,8 @@ pub fn time_out_ride(edit state: State, edit tx: Tx, id: Str) {
   claim tallies_follow_rides(old state, state)
 
   ride = state.rides.get(id) else panic("a row that's due is there")
+
+  // This test is only for the proofs, which don't know how a job picks its rows.
   if not ride.is_overdue(tx.now) { panic("a ride is timed out only once it's due") }
   if ride.is_open() {
     state.save_ride(id, left_by_driver(ride, tx.now), tx.now)

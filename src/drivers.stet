@@ -81,6 +81,8 @@ pub fn report_position(
       if state.shifts.count_by(it => it.zone, zone) < max_per_zone {
         state.shifts.insert(driver, Shift { zone, position, ends_at: now + shift_time })
       } else if offer is none {
+        // A poll is the only way to see an offer, so a driver who holds one isn't refused. They
+        // still get no shift here, so the zone stays within its limit.
         fail error.new(429, "This zone has too many drivers.", code: "zone_full")
       }
     }

@@ -120,6 +120,9 @@ pub fn Twins.agree_on_poll(
   claim succeeds and result
   claim @look_alike()
 
+  prove @one.is_repeat(driver, :poll, key) == @other.is_repeat(driver, :poll, key)
+  prove identical(@one.zone_at(position), @other.zone_at(position))
+
   @agree_on(state => drivers.report_position(edit state, driver, key, position, now))
 }
 

@@ -104,8 +104,9 @@ pub fn Record.follow_ride(edit self, before: Ride, after: Ride) {
 fn end_of_wait(before: Ride, ended: Ride) -> Moment {
   if ended.status is not :unserved { return ended.since }
   match before.status {
-    // An offer holds off the end of the search, until it lapses or is given up or withdrawn.
+    // `since` is the later one if a driver handed the ride back after its search had ended.
     :waiting => max(before.search_ends_at, before.since)
+    // An offer holds off the end of the search, until it lapses or is withdrawn.
     :offered(_) => max(before.search_ends_at, min(before.due_at(), ended.since))
     else => before.due_at()
   }

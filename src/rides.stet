@@ -82,6 +82,8 @@ pub fn request_ride(
   allowance.spend(edit state.allowances, origin, now)
   enrollment = state.enrollment(zone, now)
   ride = Ride(Arrival { rider, zone, pickup, at: now, enrollment })
+
+  // This test is only for the proofs of the store's rules, which don't know that the id is new.
   if state.rides.has(id) { panic("a new id isn't in use") }
   state.save_ride(id, ride, now)
   Created(views.for_rider(id, ride)).respond()

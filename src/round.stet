@@ -117,6 +117,8 @@ fn batch_offers(
   }
 
   is_taken = mark_taken(drivers.size, ahead)
+
+  // This list has a name only so that the proof step below can refer to it.
   everyone = List.filled_by(rides.size, at => at)
   batch = everyone.filter(at => rides[at].policy() is :batched)
   prove every at in 0..rides.size {

@@ -30,8 +30,9 @@ pub type State {
     store.Table(),
   // By trial. These outlast the records, so that no number is used again.
   pub readonly last_numbers: store.Table<Text, Int> = store.Table(),
-  pub shifts: store.Table<Text, Shift, store.InMemory, ShiftIndexes> = store.Table(),  // by driver
-  // by zone
+  // By driver.
+  pub shifts: store.Table<Text, Shift, store.InMemory, ShiftIndexes> = store.Table(),
+  // By zone.
   pub rounds: store.Table<Text, NextRound, store.InMemory, RoundIndexes> = store.Table(),
   // By member and route.
   pub readonly recent_keys: store.Table<(Text, Text), RecentKeys> = store.Table(),

@@ -24,8 +24,11 @@ fn State.give_up_rides(edit self, member: Str, now: Moment) {
 
   serving = @ride_held_by(member)
   if serving is some((id, held)) { @write_ride(id, deadlines.left_by_driver(held, now), now) }
+
+  // This is `open_ride_of`, written out only for the proof. With that function's claims to search
+  // too, the one about the tallies takes eight times as long, and barely passes.
   if @rides.find(it => it.open_for, member) is some((id, own)) {
-    // A proof starts from any stored rows, so it doesn't know that numbers differ.
+    // This test is only for the proof, which doesn't know that rides' numbers differ.
     if serving is some((held_id, held)) and held_id != id and own.record_key() is some(key) {
       if held.record_key() == key { panic("no two rides share a record") }
     }

@@ -41,6 +41,8 @@ fn State.update_record(edit self, before: Ride?, after: Ride) {
   if before is some(was) {
     if was == after { return }  // as when an offer is accepted again
     var record = @records.get((trial, number)) else panic("a record outlasts its open ride")
+
+    // The proofs start from any stored rows, so they need this test, and `delete_record`'s.
     if not record.describes(was) { panic("a record agrees with its ride") }
     record.follow_ride(was, after)
     @records.put((trial, number), record)

@@ -2,7 +2,7 @@
 // list of its own, and then defines them.
 //
 // `keeps_rule` tests a rule as the server runs, and the `proved require` after it has every route
-// and job proved to pass. The functions are `inline` only so that those proofs see inside them.
+// and job proved to pass.
 part of state
 
 pub State is saved_state.Stored {

@@ -2,7 +2,7 @@
 // it has. They work the deadlines out without `Ride.due_at`, so that a mistake can't be in both.
 part of state
 
-inline fn keep_deadline_rules(before: State, after: State, edit tx: Tx) {
+fn keep_deadline_rules(before: State, after: State, edit tx: Tx) {
   kept_deadlines = tx.keeps_rule(
     "a ride that has run out ends as unserved, at its deadline",
     run_out_rides_are_unserved(before, after, tx.now),
@@ -19,6 +19,8 @@ inline fn keep_deadline_rules(before: State, after: State, edit tx: Tx) {
 // When a ride runs out, if nobody does anything more about it.
 fn runs_out_at(ride: Ride) -> Moment? {
   match ride.status {
+    // An offer can outlast the search. If it's then given up, the ride runs out at that moment,
+    // which is its `since`, and its rider really did wait until then.
     :waiting => max(ride.search_ends_at, ride.since)
     :offered(_) => max(ride.search_ends_at, ride.since + 15s)
     :accepted(offer) => ride.since + 1s * Int(offer.pickup_seconds) + 30m
@@ -26,7 +28,7 @@ fn runs_out_at(ride: Ride) -> Moment? {
   }
 }
 
-inline fn run_out_rides_are_unserved(before: State, after: State, now: Moment) -> Bool {
+fn run_out_rides_are_unserved(before: State, after: State, now: Moment) -> Bool {
   after.rides.all_changes(before.rides, (_, old_row, new_row) => {
     (some(earlier), some(later)) = (old_row, new_row) else return true
     deadline = runs_out_at(earlier) else return true
@@ -37,7 +39,7 @@ inline fn run_out_rides_are_unserved(before: State, after: State, now: Moment) -
   })
 }
 
-inline fn lapses_end_shifts(before: State, after: State, now: Moment) -> Bool {
+fn lapses_end_shifts(before: State, after: State, now: Moment) -> Bool {
   after.rides.all_changes(before.rides, (_, old_row, _) => {
     earlier = old_row else return true
     :offered(offer) = earlier.status else return true

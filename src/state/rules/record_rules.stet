@@ -1,7 +1,7 @@
 // The rules that keep the records in step with the rides and the tallies.
 part of state
 
-inline fn keep_record_rules(before: State, after: State, edit tx: Tx) {
+fn keep_record_rules(before: State, after: State, edit tx: Tx) {
   kept_numbers = tx.keeps_rule(
     "a request in a trial takes the next number",
     requests_are_numbered(before, after),
@@ -20,7 +20,7 @@ inline fn keep_record_rules(before: State, after: State, edit tx: Tx) {
 }
 
 // A new request in a trial takes the next number, and no change takes one back.
-inline fn requests_are_numbered(before: State, after: State) -> Bool {
+fn requests_are_numbered(before: State, after: State) -> Bool {
   after.last_numbers.all_changes(
     before.last_numbers,
     (_, old_row, new_row) => (old_row else 0) <= (new_row else 0),
@@ -36,7 +36,7 @@ inline fn requests_are_numbered(before: State, after: State) -> Bool {
 }
 
 // A ride's record has all that tally_rules.stet counts the ride by, so the two can't disagree.
-inline fn records_follow_rides(before: State, after: State) -> Bool {
+fn records_follow_rides(before: State, after: State) -> Bool {
   after.rides.all_changes(before.rides, (_, old_row, new_row) => {
     ride = new_row else return true
     key = ride.record_key() else return true
@@ -49,7 +49,7 @@ inline fn records_follow_rides(before: State, after: State) -> Bool {
   })
 }
 
-inline fn records_are_final(before: State, after: State) -> Bool {
+fn records_are_final(before: State, after: State) -> Bool {
   after.records.all_changes(before.records, (_, old_row, new_row) => {
     earlier = old_row else return true
     earlier.is_open() == (new_row is not none)

@@ -1,7 +1,7 @@
 // The rules about a ride's moves, its offers and its end.
 part of state
 
-inline fn keep_ride_rules(before: State, after: State, edit tx: Tx) {
+fn keep_ride_rules(before: State, after: State, edit tx: Tx) {
   kept_moves = tx.keeps_rule(
     "a pickup moves only within its zone, and while its rider waits",
     moves_are_allowed(before, after),
@@ -25,7 +25,7 @@ inline fn keep_ride_rules(before: State, after: State, edit tx: Tx) {
   proved require kept_endings
 }
 
-inline fn moves_are_allowed(before: State, after: State) -> Bool {
+fn moves_are_allowed(before: State, after: State) -> Bool {
   after.rides.all_changes(before.rides, (_, old_row, new_row) => {
     (some(earlier), some(later)) = (old_row, new_row) else return true
     if later.arrival.pickup == earlier.arrival.pickup { return true }
@@ -35,7 +35,7 @@ inline fn moves_are_allowed(before: State, after: State) -> Bool {
 }
 
 // A MoveCount stops at five, so this is all that it takes to limit them.
-inline fn moves_are_counted(before: State, after: State) -> Bool {
+fn moves_are_counted(before: State, after: State) -> Bool {
   after.rides.all_changes(before.rides, (_, old_row, new_row) => {
     (some(earlier), some(later)) = (old_row, new_row) else return true
     later.moves
@@ -44,7 +44,7 @@ inline fn moves_are_counted(before: State, after: State) -> Bool {
 }
 
 // No offer outlasts a move, and the only one that can be accepted is the one that the ride has.
-inline fn offers_keep_their_pickups(before: State, after: State) -> Bool {
+fn offers_keep_their_pickups(before: State, after: State) -> Bool {
   after.rides.all_changes(before.rides, (_, old_row, new_row) => {
     (some(earlier), some(later)) = (old_row, new_row) else return true
     if later.status is :accepted(offer) and earlier.offer() != offer { return false }
@@ -52,7 +52,7 @@ inline fn offers_keep_their_pickups(before: State, after: State) -> Bool {
   })
 }
 
-inline fn endings_are_final(before: State, after: State) -> Bool {
+fn endings_are_final(before: State, after: State) -> Bool {
   after.rides.all_changes(before.rides, (_, old_row, new_row) => {
     earlier = old_row else return true
     earlier.is_open() == (new_row is not none)

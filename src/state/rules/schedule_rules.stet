@@ -1,7 +1,7 @@
 // The rules that keep zones and trials as they were planned, and tie a request to their schedule.
 part of state
 
-inline fn keep_schedule_rules(before: State, after: State, edit tx: Tx) {
+fn keep_schedule_rules(before: State, after: State, edit tx: Tx) {
   kept_zones = tx.keeps_rule("a zone is never redrawn", zones_are_fixed(before, after))
   proved require kept_zones
 
@@ -24,11 +24,11 @@ inline fn keep_schedule_rules(before: State, after: State, edit tx: Tx) {
   proved require kept_arrivals
 }
 
-inline fn zones_are_fixed(before: State, after: State) -> Bool {
+fn zones_are_fixed(before: State, after: State) -> Bool {
   after.zones.all_changes(before.zones, (_, old_row, new_row) => old_row is none or new_row is none)
 }
 
-inline fn plans_are_fixed(before: State, after: State, now: Moment) -> Bool {
+fn plans_are_fixed(before: State, after: State, now: Moment) -> Bool {
   after.trials.all_changes(before.trials, (_, old_row, new_row) => match (old_row, new_row) {
     (none, _) => true
     (some(plan), some(edited)) => plan.stopped_at is none
@@ -37,14 +37,14 @@ inline fn plans_are_fixed(before: State, after: State, now: Moment) -> Bool {
   })
 }
 
-inline fn arrivals_are_scheduled(before: State, after: State, now: Moment) -> Bool {
+fn arrivals_are_scheduled(before: State, after: State, now: Moment) -> Bool {
   after.rides.all_changes(before.rides, (_, old_row, new_row) => match (old_row, new_row) {
     (none, some(new)) => before.is_placed_right(new.arrival, now)
     else => true
   })
 }
 
-inline fn arrivals_are_fixed(before: State, after: State) -> Bool {
+fn arrivals_are_fixed(before: State, after: State) -> Bool {
   after.rides.all_changes(before.rides, (_, old_row, new_row) => {
     (some(earlier), some(later)) = (old_row, new_row) else return true
     later.arrival == Arrival { ..earlier.arrival, pickup: later.arrival.pickup }

@@ -2,7 +2,7 @@
 // to a tally without using `Tally.follow_ride`, so that a mistake there can't be in both.
 part of state
 
-inline fn keep_tally_rules(before: State, after: State, edit tx: Tx) {
+fn keep_tally_rules(before: State, after: State, edit tx: Tx) {
   kept_times = tx.keeps_rule("no wait or pickup time is negative", times_only_grow(before, after))
   proved require kept_times
 
@@ -33,7 +33,7 @@ fn share_of(ride: Ride) -> Tally {
   }
 }
 
-inline fn adds_up(before: State, after: State, field: readonly fn(Tally) -> Int) -> Bool {
+fn adds_up(before: State, after: State, field: readonly fn(Tally) -> Int) -> Bool {
   after.rides.totals_match(
     before.rides,
     key: ride => tally_key(ride),
@@ -65,7 +65,7 @@ pub inline fn tallies_follow_rides(before: State, after: State) -> Bool {
 
 // A tally's `pickup_ms` changes only with a pickup, and by the time since that ride was accepted.
 // So a change can count only one pickup in each tally.
-inline fn pickups_are_timed(before: State, after: State) -> Bool {
+fn pickups_are_timed(before: State, after: State) -> Bool {
   changes_with_pickups = after.tallies.all_changes(before.tallies, (_, old_row, new_row) => {
     (earlier, later) = (old_row else Tally {}, new_row else Tally {})
     later.pickup_ms == earlier.pickup_ms or later.picked_up != earlier.picked_up
@@ -84,7 +84,7 @@ inline fn pickups_are_timed(before: State, after: State) -> Bool {
 }
 
 // However a ride's times are worked out, they never take anything off a tally.
-inline fn times_only_grow(before: State, after: State) -> Bool {
+fn times_only_grow(before: State, after: State) -> Bool {
   after.tallies.all_changes(before.tallies, (_, old_row, new_row) => {
     (earlier, later) = (old_row else Tally {}, new_row else Tally {})
     later.wait_ms >= earlier.wait_ms and later.pickup_ms >= earlier.pickup_ms
