@@ -1,6 +1,8 @@
 # Notes
 
 ## Rules that must always hold
+README.md says what checks each of these, under the same number.
+
 1. Whatever the clock does, no driver holds two offers at once, and no request is offered to two
    drivers at once.
 2. A request gets the policy and the block that its zone's schedule gives when it arrives, and keeps
@@ -22,8 +24,8 @@
 11. A deadline counts from when it passes, even in an outage, for a change of role and for every
     call by a rider or a driver that writes. So a ride that has run out ends as `unserved`, with its
     wait running to its deadline, whatever call comes next. It doesn't stand in a new request's way,
-    and a poll doesn't show an offer whose time is up. Only reads, deleting a zone, and a request
-    that comes while nothing can be saved go by what the server has noticed.
+    and an offer whose time is up has `lapsed`, so no poll shows it. Only reads, deleting a zone,
+    and a request that comes while nothing can be saved go by what the server has noticed.
 12. No ride moves more than five times, and a refused move changes nothing. A driver can only accept
     an offer that was made for the pickup which the ride has now.
 13. A repeat of a driver's recent keyed poll or going off shift changes nothing.
@@ -37,9 +39,6 @@
   or trusted, start the server with a new `ADMIN_NAME` to add one.
 - A change of role cancels the member's open ride, and gives up any offer that they hold. A
   request, a move or a poll of theirs that it overtakes gets 403.
-- A poll under one of a driver's recent keys is a repeat even if its position differs, and a repeat
-  doesn't make its key more recent. The keys don't expire, and outlast a change of role. On a poll
-  or going off shift, an empty key is no key.
 
 **Zones and trials**
 - Zones don't overlap or cross the 180th meridian. One has its south and west edges, but not the
@@ -50,8 +49,6 @@
 - A trial starts within the coming year, and never in the past. Once it's stopped, new requests are
   outside it, and the earlier ones carry on and are counted.
 - A schedule depends on the seed and on the set of zones, but not on the order they're listed in.
-- Only a change of policy, or a trial's start, is a switch. A block that repeats the policy before
-  it is counted from its first second.
 
 **Dispatch**
 - A request outside every zone gets 422, and a rider's second open request gets 409.
@@ -67,43 +64,53 @@
 - Nobody is offered a pickup that would take longer than the zone's `max_pickup_seconds`.
 - A poll makes a driver available for 30 seconds. A pickup ends that, so a driver's app shouldn't
   poll again until the passenger has been dropped off.
-- An offer lasts 15 seconds. A driver who lets it lapse gets no more until they next poll.
+- A driver who lets an offer lapse gets no more until they next poll.
 - A driver holds an accepted offer until the pickup, and may still decline it. An offer that has
   lapsed, or whose rider has canceled, gets 404.
 - A ride that's declined or lapses keeps its place in line, and isn't offered to that driver again
   unless its pickup moves.
 - A rider sees `waiting` until a driver accepts, and is never told about offers.
-- A request is `unserved` if nobody has taken it in 10 minutes, which start over when a driver backs
-  out after accepting. So is one whose driver is 30 minutes late. An offer that's out when the 10
-  minutes end still gets its 15 seconds, unless the pickup moves.
+- A request's 10 minutes start over when a driver backs out after accepting. An offer that's out
+  when they end still gets its 15 seconds. A move in that time gets 200, and ends the ride as
+  `unserved`.
+- Canceling a ride that has run out or been picked up gets 409 `ended`.
 - A ride is deleted 30 days after it ends, and the results keep their counts. If it ran out in an
   outage, those 30 days and its record's 365 run from the end of the outage.
 
 **Moving a pickup**
 - A moved ride is matched as a new request from that point would be. It keeps its policy, its place
   in line and the end of its 10 minutes, and its wait still runs from its request.
-- A move withdraws an unanswered offer. Its driver is free again, and answering it gets 404. If its
-  15 seconds were already up, it has lapsed as usual.
+- A move withdraws an unanswered offer. Its driver is free again, and answering it gets 404.
 - A move doesn't put off an open batch. A batched ride whose offer it withdraws waits for another
   batch, as after a decline.
-- If the 10 minutes are up but an offer still has some of its 15 seconds, a move gets 200, and ends
-  the ride as `unserved`. Once a ride has run out, any new move gets 409 `ended`.
-- A move to the point that a waiting ride already has gets 200, and changes nothing about the ride.
-- Only a move that changes the pickup counts toward the five, and nothing gives one back. A ride
-  from an earlier release starts with all five.
-- A move under a key that recently succeeded for that ride is a repeat, even if its point differs or
-  the first one went nowhere. An empty key is no key.
+- A move gets the first of these refusals that applies: 403 for a member who isn't a rider, 400 for
+  a bad point, 404 for an unknown ride or someone else's, 409 `has_driver` or `ended`, 422
+  `outside_zone`, and 429 `too_many_moves` for a sixth. A ride that has run out counts as ended.
+- Only a move that changes the pickup counts toward the five, and nothing gives one back. One to the
+  point that a waiting ride already has gets 200, and changes nothing about the ride. A ride from
+  before moves were counted starts with all five.
+
+**Idempotency keys**
+- Polling, going off shift and moving each remember a member's last 20 keys that succeeded, and an
+  older key runs again. These keys don't expire, and outlast a restart and a change of role. A
+  repeat doesn't make its key more recent, and an empty key is no key.
+- A call under one of them is a repeat even if its point differs, or the first move went nowhere,
+  but a move's key holds only for its own ride. A repeat changes nothing. A poll gets 200 with the
+  offer that the driver holds now, going off shift gets 204, and a move gets 200 with the ride as it
+  is now.
+- Canceling and accepting ignore the key, and just run again.
+- A repeated request gets its first reply, and another pickup under its key gets 409 `key_reused`.
 
 **Records**
-- A record is deleted 365 days after its ride ended. Requests from before records were kept have
-  none, even if they were still open.
-- An offer whose 15 seconds are up has `lapsed`, even if its driver leaves or its rider cancels
-  before the server has noticed. One that a cancellation or a move cuts short is neither `lapsed`
-  nor `declined`, and nor is one whose driver accepted and never came.
-- A median or a p90 is null if any pickup that it covers has no record. Other missing records don't
-  matter to it, but any in the route's zones make `?settling_minutes=` get 409.
+- Requests from before records were kept have none, even if they were still open.
+- An offer that a cancellation or a move cuts short within its 15 seconds is neither `lapsed` nor
+  `declined`, and nor is one whose driver accepted and never came.
+
+**Pages and queries**
+- An empty `from` is the first page. A real one still works after a restart, or its item's deletion.
+- One that's damaged, from another list, or from a release that didn't check them gets 400. Each
+  rider's rides are a list of their own, as are each trial's records, and each `?zone=` of them.
 - An empty `?settling_minutes=` gets 400, and an empty `?zone=` gets 404.
-- As in the other lists, `limit` is 50 unless it's given, and the last page has no `next`.
 - An unknown query name gets its 400 before any 404. A bad `from` gets its 400 after.
 
 **When the clock is set back**
@@ -120,8 +127,12 @@
 **Limits**
 - A zone has up to 1,000 open rides and 2,000 available drivers, and a rider has up to 1,000 rides
   that haven't been deleted yet. One more gets 429.
-- An address's allowance is a request's last check, so any other refusal comes first. Setting the
-  clock neither refills it nor holds it back.
+- A driver who holds an offer is still shown it when they poll from a full zone, or from outside
+  every zone, though neither poll makes them available.
+- An address's allowance is a request's last check, so any other refusal comes first. A refused
+  request uses none, and a keyed repeat still gets its first reply. A restart refills it, but
+  setting the clock neither refills it nor holds it back.
+- The server won't start with a `RIDES_PER_ADDRESS` that isn't a positive integer.
 - There are up to 1,000 zones and 10,000 trials. A trial has up to 100 zones, and 2,000 blocks of up
   to a week each. A batch waits up to 60 seconds, and a zone's longest pickup is up to an hour.
 - Trials are never deleted, so those that have ended count toward the limit.
