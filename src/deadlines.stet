@@ -7,7 +7,8 @@
 // - A ride that ended long enough ago is deleted.
 //
 // A job calls `time_out_ride` for each, but it can run late, as after an outage. So other code
-// can't go by a ride's status alone, and asks these functions instead.
+// can't go by a ride's status alone, and asks these functions instead. `Record.follow_ride` then
+// writes down the lapse, or the end of the wait.
 import server/rules
 import server/saved_state { Tx }
 import ./geo { Point }
